@@ -1,0 +1,123 @@
+// Decides which of one person's worked minutes are overtime, and under which rule.
+import ./calendar { Day, Weekday, week_of }
+
+pub type Factor = Decimal(4)
+pub type Multiplier = Factor where 1 <= it <= 100, "must be 1 to 100"
+pub type Hours = Decimal(2)
+
+pub type Threshold = Hours
+  where 0 <= it <= 168 and it.units % 5 == 0, "must be 0 to 168 hours, in whole minutes"
+
+// Time past `after_hours` is paid at `multiplier` times the rate.
+pub data Tier { after_hours: Threshold, multiplier: Multiplier }
+
+pub data Thresholds { week_starts: Weekday, daily: List<Tier> = [], weekly: List<Tier> = [] }
+
+pub table Rule | title: Str {
+  daily        | "daily"
+  weekly       | "weekly"
+}
+
+pub data Overtime { rule: Rule, multiplier: Multiplier }
+
+// A worked minute. It has one field for its overtime, so it can't be overtime under two rules.
+pub data Minute { day: Day, overtime: Overtime? }
+
+fn Tier.after_minutes(self) -> Int {
+  claim result * 100 == @after_hours.units * 60
+
+  @after_hours.units * 60 / 100
+}
+
+// Returns the multiplier for the minute that follows `worked` minutes, if it's past any tier.
+fn multiplier_after(tiers: [Tier], worked: Int) -> Multiplier? {
+  claim (result is none) == every tier in tiers { worked < tier.after_minutes() }
+  claim if result is some(best) {
+    any tier in tiers { worked >= tier.after_minutes() and tier.multiplier == best }
+  }
+
+  claim if result is some(best) {
+    every tier in tiers {
+      if worked >= tier.after_minutes() { tier.multiplier <= best }
+    }
+  }
+
+  var best: Multiplier? = none
+  for tier in tiers {
+    if worked < tier.after_minutes() { continue }
+    if best is some(so_far) and so_far >= tier.multiplier { continue }
+    best = tier.multiplier
+  }
+
+  best
+}
+
+// The higher multiplier wins, and `so_far` wins a tie.
+fn higher(so_far: Overtime?, rule: Rule, offered: Multiplier?) -> Overtime? {
+  multiplier = offered else return so_far
+  if so_far is some(kept) and kept.multiplier >= multiplier { return so_far }
+  Overtime { rule, multiplier }
+}
+
+// Decides one minute, from the minutes before it that count toward its day and its week.
+fn Thresholds.decide(self, in_day: Int, in_week: Int) -> Overtime? {
+  daily = higher(none, :daily, multiplier_after(@daily, in_day))
+  higher(daily, :weekly, multiplier_after(@weekly, in_week))
+}
+
+fn Minute.counts_toward_week(self) -> Bool {
+  paid = @overtime else return true
+  paid.rule is :weekly
+}
+
+spec fn worked_in_day(minutes: [Minute], day: Int) -> Int {
+  minutes.count(minute => minute.day == day)
+}
+
+// The minutes of a workweek that haven't been paid as daily overtime.
+spec fn counted_in_week(minutes: [Minute], week_starts: Weekday, week: Int) -> Int {
+  minutes.count(minute => {
+    week_of(minute.day, week_starts) == week
+      and not (minute.overtime is some(paid) and paid.rule is :daily)
+  })
+}
+
+// Whether `minute` got what the rules give it, after the minutes in `earlier`.
+spec fn follows_rules(thresholds: Thresholds, earlier: [Minute], minute: Minute) -> Bool {
+  week = week_of(minute.day, thresholds.week_starts)
+  minute.overtime == thresholds.decide(
+    worked_in_day(earlier, minute.day),
+    counted_in_week(earlier, thresholds.week_starts, week),
+  )
+}
+
+// `days` has the workday of each minute that one person worked, in the order that they were worked.
+pub fn classify(thresholds: Thresholds, days: [Day]) -> List<Minute> {
+  require days.is_sorted()
+
+  claim result.size == days.size
+  claim every at, minute in result { minute.day == days[at] }
+  claim every at, minute in result { follows_rules(thresholds, result[..at], minute) }
+
+  week_starts = thresholds.week_starts
+  var minutes = List<Minute>(), in_day = 0, in_week = 0
+  var today = days.first() else return []
+  for at, day in days {
+    invariant minutes.size == at and today == days[max(at - 1, 0)]
+    invariant every done, minute in minutes { minute.day == days[done] and minute.day <= today }
+    invariant in_day == worked_in_day(minutes, today)
+    invariant in_week == counted_in_week(minutes, week_starts, week_of(today, week_starts))
+    invariant every done, minute in minutes { follows_rules(thresholds, minutes[..done], minute) }
+
+    if day != today { in_day = 0 }
+    if week_of(day, week_starts) != week_of(today, week_starts) { in_week = 0 }
+    today = day
+
+    minute = Minute { day, overtime: thresholds.decide(in_day, in_week) }
+    in_day += 1
+    if minute.counts_toward_week() { in_week += 1 }
+    minutes.push(minute)
+  }
+
+  minutes
+}
