@@ -11,9 +11,20 @@ pub type Threshold = Hours
 // Time past `after_hours` is paid at `multiplier` times the rate.
 pub data Tier { after_hours: Threshold, multiplier: Multiplier }
 
-pub data Thresholds { week_starts: Weekday, daily: List<Tier> = [], weekly: List<Tier> = [] }
+pub type DayCount = Int where 1 <= it <= 366
+
+// The tiers for a workday that follows `after_days` worked days in a row.
+pub data Streak { after_days: DayCount, resets_each_week: Bool, tiers: List<Tier> }
+
+pub data Thresholds {
+  week_starts: Weekday,
+  daily: List<Tier> = [],
+  weekly: List<Tier> = [],
+  consecutive: Streak? = none,
+}
 
 pub table Rule | title: Str {
+  consecutive  | "consecutive-day"
   daily        | "daily"
   weekly       | "weekly"
 }
@@ -59,10 +70,27 @@ fn higher(so_far: Overtime?, rule: Rule, offered: Multiplier?) -> Overtime? {
   Overtime { rule, multiplier }
 }
 
+// Whether the consecutive-day tiers apply on `day`, after unbroken work from `run_start` on.
+fn Thresholds.is_streak_day(self, day: Day, run_start: Day) -> Bool {
+  streak = @consecutive else return false
+  first = if streak.resets_each_week {
+    max(run_start, week_of(day, @week_starts))
+  } else {
+    run_start
+  }
+
+  day - first >= streak.after_days
+}
+
 // Decides one minute, from the minutes before it that count toward its day and its week.
-fn Thresholds.decide(self, in_day: Int, in_week: Int) -> Overtime? {
-  daily = higher(none, :daily, multiplier_after(@daily, in_day))
-  higher(daily, :weekly, multiplier_after(@weekly, in_week))
+fn Thresholds.decide(self, in_day: Int, in_week: Int, is_streak_day: Bool) -> Overtime? {
+  var best: Overtime? = none
+  if is_streak_day and @consecutive is some(streak) {
+    best = higher(best, :consecutive, multiplier_after(streak.tiers, in_day))
+  }
+
+  best = higher(best, :daily, multiplier_after(@daily, in_day))
+  higher(best, :weekly, multiplier_after(@weekly, in_week))
 }
 
 fn Minute.counts_toward_week(self) -> Bool {
@@ -74,12 +102,20 @@ spec fn worked_in_day(minutes: [Minute], day: Int) -> Int {
   minutes.count(minute => minute.day == day)
 }
 
-// The minutes of a workweek that haven't been paid as daily overtime.
+// The minutes of a workweek that haven't been paid as daily or consecutive-day overtime.
 spec fn counted_in_week(minutes: [Minute], week_starts: Weekday, week: Int) -> Int {
   minutes.count(minute => {
     week_of(minute.day, week_starts) == week
-      and not (minute.overtime is some(paid) and paid.rule is :daily)
+      and not (minute.overtime is some(paid) and paid.rule is :daily | :consecutive)
   })
+}
+
+// Whether there was work on each of the days that have to come before `day`.
+spec fn ends_streak(thresholds: Thresholds, minutes: [Minute], day: Day) -> Bool {
+  streak = thresholds.consecutive else return false
+  first = day - streak.after_days
+  if streak.resets_each_week and first < week_of(day, thresholds.week_starts) { return false }
+  every earlier in first..day { worked_in_day(minutes, earlier) > 0 }
 }
 
 // Whether `minute` got what the rules give it, after the minutes in `earlier`.
@@ -88,6 +124,7 @@ spec fn follows_rules(thresholds: Thresholds, earlier: [Minute], minute: Minute)
   minute.overtime == thresholds.decide(
     worked_in_day(earlier, minute.day),
     counted_in_week(earlier, thresholds.week_starts, week),
+    ends_streak(thresholds, earlier, minute.day),
   )
 }
 
@@ -102,18 +139,25 @@ pub fn classify(thresholds: Thresholds, days: [Day]) -> List<Minute> {
   week_starts = thresholds.week_starts
   var minutes = List<Minute>(), in_day = 0, in_week = 0
   var today = days.first() else return []
+  var run_start = today
   for at, day in days {
     invariant minutes.size == at and today == days[max(at - 1, 0)]
     invariant every done, minute in minutes { minute.day == days[done] and minute.day <= today }
     invariant in_day == worked_in_day(minutes, today)
     invariant in_week == counted_in_week(minutes, week_starts, week_of(today, week_starts))
+    invariant run_start <= today and worked_in_day(minutes, run_start - 1) == 0
+    invariant every earlier in run_start..today { worked_in_day(minutes, earlier) > 0 }
+    invariant at == 0 or in_day > 0
     invariant every done, minute in minutes { follows_rules(thresholds, minutes[..done], minute) }
 
     if day != today { in_day = 0 }
+    if day > today + 1 { run_start = day }
     if week_of(day, week_starts) != week_of(today, week_starts) { in_week = 0 }
     today = day
 
-    minute = Minute { day, overtime: thresholds.decide(in_day, in_week) }
+    is_streak_day = thresholds.is_streak_day(day, run_start)
+    prove is_streak_day == ends_streak(thresholds, minutes, day)
+    minute = Minute { day, overtime: thresholds.decide(in_day, in_week, is_streak_day) }
     in_day += 1
     if minute.counts_toward_week() { in_week += 1 }
     minutes.push(minute)

@@ -57,3 +57,29 @@ test "a threshold may be part of an hour" {
   expect overtime_of(Thresholds { ..usual(), daily: [tier(7.6, 1.5)] }, [8])
     == "day 1: 24m daily x1.5"
 }
+
+fn with_streak(resets_each_week: Bool) -> Thresholds {
+  tiers: List<Tier> = [tier(0, 1.5), tier(8, 2)]
+  Thresholds { ..usual(), consecutive: Streak { after_days: 6, resets_each_week, tiers } }
+}
+
+test "the seventh day in a row has its own tiers" {
+  expect overtime_of(with_streak(true), [1, 1, 1, 1, 1, 1, 9])
+    == "day 7: 480m consecutive-day x1.5, day 7: 60m consecutive-day x2"
+}
+
+test "a day off ends a streak" {
+  expect overtime_of(with_streak(each(true, false)), [1, 1, 1, 0, 1, 1, 1, 1, 1, 1]) == ""
+}
+
+test "a streak crosses into a new workweek unless the rules reset it" {
+  hours = [0, 0, 1, 1, 1, 1, 1, 1, 1, 1]
+  expect overtime_of(with_streak(true), hours) == ""
+  expect overtime_of(with_streak(false), hours)
+    == "day 9: 60m consecutive-day x1.5, day 10: 60m consecutive-day x1.5"
+}
+
+test "consecutive-day overtime doesn't count toward weekly overtime" {
+  expect overtime_of(with_streak(false), [0, 1, 1, 1, 1, 1, 1, 8, 0, 8, 8, 8, 8, 8])
+    == "day 8: 480m consecutive-day x1.5"
+}
