@@ -165,3 +165,38 @@ pub fn classify(thresholds: Thresholds, days: [Day]) -> List<Minute> {
 
   minutes
 }
+
+// Whether `rule` has a tier with this multiplier that the work in `earlier` has passed.
+spec fn is_due(thresholds: Thresholds, earlier: [Minute], day: Day, due: Overtime) -> Bool {
+  week_starts = thresholds.week_starts
+  match due.rule {
+    :daily => has_passed(thresholds.daily, due.multiplier, worked_in_day(earlier, day))
+    :weekly => {
+      counted = counted_in_week(earlier, week_starts, week_of(day, week_starts))
+      has_passed(thresholds.weekly, due.multiplier, counted)
+    }
+    :consecutive => {
+      thresholds.consecutive is some(streak)
+        and ends_streak(thresholds, earlier, day)
+        and has_passed(streak.tiers, due.multiplier, worked_in_day(earlier, day))
+    }
+  }
+}
+
+spec fn has_passed(tiers: [Tier], multiplier: Multiplier, minutes: Int) -> Bool {
+  any tier in tiers {
+    tier.multiplier == multiplier and minutes * 100 >= tier.after_hours.units * 60
+  }
+}
+
+// The two harms, stated without `decide`: overtime that wasn't earned, and overtime that was earned
+// and not given.
+pub proof fn overtime_is_fair(thresholds: Thresholds, days: [Day], at: Int, due: Overtime) {
+  require days.is_sorted(), 0 <= at < days.size
+
+  spec minutes = classify(thresholds, days)
+  claim if minutes[at].overtime is some(paid) { is_due(thresholds, minutes[..at], days[at], paid) }
+  claim if is_due(thresholds, minutes[..at], days[at], due) {
+    minutes[at].overtime is some(paid) and paid.multiplier >= due.multiplier
+  }
+}
