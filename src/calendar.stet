@@ -1,7 +1,18 @@
-// The employer's workdays and workweeks.
+// The employer's clock, workdays and workweeks.
+import zone
+
+pub const minutes_per_day = 1440
 
 // Days since 1 January 1970. The range has room to spare around the years 0 to 9999.
 pub type Day = Int where -4_000_000 <= it <= 4_000_000
+
+// Minutes since 1970 began in UTC. Time worked is the difference between two of these.
+pub type Instant = Int where -5_000_000_000 <= it <= 5_000_000_000
+
+// Minutes since 1970 began on the local clock, which jumps when the clocks change.
+pub type Wall = Int where -5_100_000_000 <= it <= 5_100_000_000
+
+pub type MinuteOfDay = Int where 0 <= it < minutes_per_day
 
 pub type Weekday = monday | tuesday | wednesday | thursday | friday | saturday | sunday
 
@@ -13,11 +24,56 @@ pub fn week_of(day: Day, week_starts: Weekday) -> Int {
   day - (day + Int(Weekday.thursday) - Int(week_starts)).floor_mod(7)
 }
 
-// Day 4 is Monday 5 January 1970.
-test week_of {
-  4, :monday  => 4
-  10, :monday => 4
-  3, :monday  => -3
-  4, :sunday  => 3
-  -5, :sunday => -11
+pub data Calendar { zone: zone.Zone, day_starts: MinuteOfDay }
+
+pub table TimeProblem | message: Str {
+  malformed           | "isn't a date and time such as 2027-01-04 22:30"
+  has_seconds         | "isn't a whole minute"
+  skipped             | "never happened, since the clocks went forward"
+  repeated            | "happened twice, since the clocks went back, so add its UTC offset, as in 01:30-08:00"
+  wrong_offset        | "has an offset that's neither UTC nor the time zone's at that time"
+}
+
+fn moment_of(instant: Instant) -> Moment { Moment.from_seconds(instant * 60) }
+
+pub fn Calendar.wall_at(self, instant: Instant) -> Wall {
+  instant + @zone.offset_at(moment_of(instant)).seconds.floor_div(60)
+}
+
+// A workday has the date on which it starts.
+pub fn Calendar.workday_at(self, instant: Instant) -> Day {
+  var wall = @wall_at(instant)
+
+  // Setting the clocks back doesn't return to a workday that has ended.
+  if @zone.previous_change(moment_of(instant) + 1s) is some(change) {
+    wall = max(wall, @wall_at(change.seconds().ceil_div(60) - 1))
+  }
+
+  (wall - @day_starts).floor_div(minutes_per_day)
+}
+
+// Reads a local time such as 2027-01-04 22:30, which may end with an offset from UTC.
+pub fn Calendar.read_time(self, text: Str) -> Instant {
+  // The parser would take a bare date as midnight.
+  if text.get(13) != ':' { fail TimeProblem.malformed }
+  parsed = zone.parse_iso8601(text) else fail TimeProblem.malformed
+  clock = parsed.local_time().time
+  if clock.second != 0 or clock.ms != 0 { fail TimeProblem.has_seconds }
+
+  moment = match parsed.moment_in(@zone) {
+    :unique(only) => only
+    :ambiguous(_, _) => fail TimeProblem.repeated
+    :skipped(_, _) => fail TimeProblem.skipped
+  }
+
+  // Otherwise 09:00-17:00 would pass for a time with an offset.
+  if parsed.offset is some(offset) and offset != 0 and offset != @zone.offset_at(moment).seconds {
+    fail TimeProblem.wrong_offset
+  }
+
+  moment.seconds().ceil_div(60)
+}
+
+pub fn Calendar.show_time(self, instant: Instant) -> Text {
+  @zone.format("%Y-%m-%d %H:%M", moment_of(instant))
 }

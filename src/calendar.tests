@@ -1,0 +1,77 @@
+import time
+import tzdata
+
+// Day 4 is Monday 5 January 1970.
+test week_of {
+  4, :monday  => 4
+  10, :monday => 4
+  3, :monday  => -3
+  4, :sunday  => 3
+  -5, :sunday => -11
+}
+
+fn pacific(day_starts: MinuteOfDay = 0) -> Calendar {
+  Calendar { zone: tzdata.load("America/Los_Angeles") else panic("it's a real zone"), day_starts }
+}
+
+fn minutes_between(start: Str, end: Str) -> Int {
+  pacific().read_time(end) - pacific().read_time(start)
+}
+
+fn workday(day_starts: MinuteOfDay, text: Str) -> Text {
+  calendar = pacific(day_starts)
+  day = calendar.workday_at(calendar.read_time(text))
+  "{time.date(Moment.from_seconds(day * 86_400))}"
+}
+
+test "time worked is real time, when the clocks change too" {
+  expect minutes_between("2027-01-04 22:00", "2027-01-05T06:00:00") == 8 * 60
+  expect minutes_between("2027-03-13 22:00", "2027-03-14 06:00") == 7 * 60
+  expect minutes_between("2027-11-06 22:00", "2027-11-07 06:00") == 9 * 60
+  expect minutes_between("2027-11-07 01:30-07:00", "2027-11-07 01:30-08:00") == 60
+  expect minutes_between("2027-01-04 09:00", "2027-01-04T17:00Z") == 0
+}
+
+test "a time that's unclear is refused" {
+  calendar = pacific()
+  expect calendar.read_time(
+    each("", "2027-01-04", "2027-01-04 09", "2027-02-30 09:00", "09:00")
+  ) fails :malformed
+  expect calendar.read_time("2027-01-04 09:00:30") fails :has_seconds
+  expect calendar.read_time("2027-03-14 02:30") fails :skipped
+  expect calendar.read_time("2027-11-07 01:30") fails :repeated
+  expect calendar.read_time("2027-01-04 09:00-17:00") fails :wrong_offset
+}
+
+test "a time is shown as it was written, even in the first and last years" {
+  text = each("2027-01-04 22:30", "0000-01-02 00:00", "9999-12-30 23:59")
+  expect pacific().show_time(pacific().read_time(text)) == text
+}
+
+test workday {
+  0, "2027-01-04 23:59"        => "2027-01-04"
+  0, "2027-01-05 00:00"        => "2027-01-05"
+  360, "2027-01-05 05:59"      => "2027-01-04"
+  360, "2027-01-05 06:00"      => "2027-01-05"
+  150, "2027-03-14 01:59"      => "2027-03-13"
+  150, "2027-03-14 03:00"      => "2027-03-14"
+  90, "2027-11-07 01:29-07:00" => "2027-11-06"
+  90, "2027-11-07 01:30-07:00" => "2027-11-07"
+  90, "2027-11-07 01:00-08:00" => "2027-11-07"
+}
+
+test "workdays never go backward, even where a whole day was skipped or repeated" {
+  (name, near) = each(
+    ("America/Los_Angeles", "2027-11-06 12:00"),
+    ("America/Havana", "2027-11-06 12:00"),
+    ("Pacific/Apia", "2011-12-29 12:00"),
+    ("America/Juneau", "1867-10-17 12:00"),
+  )
+  calendar = Calendar {
+    zone: tzdata.load(name) else panic("it's a real zone"),
+    day_starts: each(0, 30, 90),
+  }
+
+  first = calendar.read_time(near)
+  expect List.filled_by(4 * 1440, step => calendar.workday_at(first + step)).is_sorted()
+}
