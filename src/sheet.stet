@@ -1,0 +1,73 @@
+// Reads the CSV files that an office manager keeps, and reports all of their bad rows at once.
+import csv
+import unicode
+
+// What's wrong with an input file.
+pub data Invalid { problems: List<Text> }
+
+pub data BadRow { reason: Text }
+
+// The current row of a file.
+pub type Row { reader: read csv.Reader }
+
+pub fn Row.line(self) -> Int { @reader.line }
+
+// A blank cell is none, and so is a column that the file leaves out.
+pub fn Row.optional(self, column: Str) -> Str? {
+  cell = unicode.trim(try @reader.get(column))
+  if cell.is_empty() { none } else { cell }
+}
+
+pub fn Row.required(self, column: Str) -> Str {
+  @optional(column) else fail BadRow { reason: "{column} is blank" }
+}
+
+pub fn bad_cell(column: Str, cell: Str, reason: Str) -> BadRow {
+  BadRow { reason: "{column} \"{cell}\" {reason}" }
+}
+
+// An unknown column is refused, since ignoring one such as "break" would give the wrong pay.
+fn header_problems(names: [Text], required: [Str], optional: [Str]) -> List<Text> {
+  var problems = List<Text>()
+  for column in required {
+    if not names.any(name => name == column) { problems.push("there's no \"{column}\" column") }
+  }
+
+  for name in names {
+    if name == "note" or required.has(name) or optional.has(name) { continue }
+    problems.push("unknown column \"{name}\"")
+  }
+
+  problems
+}
+
+// Every file may also have a "note" column, which is ignored.
+pub fn each_row(text: Str, required: [Str], optional: [Str], handle: fn(Row) fails BadRow) {
+  var problems = List<Text>()
+  {
+    var reader = csv.named_reader(text, ',')
+    reader.rename_columns(name => name.trim().lower_ascii())
+    problems = header_problems(reader.names, required, optional)
+    if not problems.is_empty() { fail Invalid { problems } }
+
+    while reader.next() {
+      if reader.row.all(cell => cell.is_blank()) { continue }
+      handle(Row { reader }) catch bad { problems.push("line {reader.line}: {bad.reason}") }
+    }
+  } catch csv.ParseError(e) {
+    problems.push("line {e.line}: {e.kind.message()}")
+  }
+
+  if not problems.is_empty() { fail Invalid { problems } }
+}
+
+// Gives each person or department one spelling, the first that was seen, so that "ann  lee" can't
+// escape the overtime and the overlaps of "Ann Lee".
+pub type Names { spellings: Map<Text, Text> }
+
+pub fn Names.new() -> Names { Names { spellings: Map() } }
+
+pub fn Names.spelling(edit self, name: Str) -> Text {
+  tidy = name.replace("\u{a0}", " ").words().list().join(" ")
+  @spellings.get_or_insert(unicode.name_key(tidy), tidy)
+}

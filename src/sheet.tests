@@ -1,0 +1,38 @@
+// Reads a file that needs a name and may have a size.
+fn rows_of(text: Str) -> Text {
+  var rows = List<Text>()
+  each_row(text, ["name"], ["size"], row => {
+    rows.push("{row.line()}:{row.required("name")}/{row.optional("size") else "-"}")
+  })
+
+  rows.join(" ")
+}
+
+fn problems_of(text: Str) -> Text {
+  _ = rows_of(text) catch invalid { return invalid.problems.join("; ") }
+  "none"
+}
+
+test "a file is read as a spreadsheet saves it" {
+  expect rows_of("\u{feff}Size, Name ,note\r\n3,\"Lee, Ann\",hi\r\n,,\r\n, Bo ,\r\n")
+    == "2:Lee, Ann/3 4:Bo/-"
+  expect rows_of("name\nAnn") == "2:Ann/-"
+}
+
+test problems_of {
+  ""                      => `there's no "name" column`
+  "nam,size\n"            => `there's no "name" column; unknown column "nam"`
+  "name,size\n,1\nA,\n,2" => "line 2: name is blank; line 4: name is blank"
+}
+
+test "a row that breaks the CSV ends the list of problems" {
+  expect problems_of("name,size\n,1\nA\n,2")
+    == "line 2: name is blank; line 3: a row has a different number of cells than the header"
+}
+
+test "a name keeps its first spelling" {
+  var names = Names.new()
+  expect names.spelling("Zoë  Lee") == "Zoë Lee"
+  expect names.spelling(each("ZOË LEE", "zoe\u{308}\u{a0}lee")) == "Zoë Lee"
+  expect names.spelling("Zoe Lee") == "Zoe Lee"
+}
