@@ -1,0 +1,75 @@
+// Decides what a minute is paid, and which of its premiums stack.
+import ./overtime { Multiplier }
+
+pub type Amount = Decimal(4)
+pub type Rate = Amount where 0 <= it <= 1_000_000, "must be 0 to 1,000,000"
+pub type Hourly = Decimal(8)  // An Amount times a multiplier, with nothing rounded.
+pub type Money = Decimal(2)
+
+const one = 10_000  // The units in a multiplier of 1.
+
+// Something that raises the base rate, which is overtime or a premium.
+pub data Uplift { name: Text, multiplier: Multiplier = 1, per_hour: Rate = 0 }
+
+// The names of uplifts that may be paid together.
+pub type Stack = List<Text>
+
+pub spec fn exact_hourly(base: Rate, uplifts: [Uplift]) -> Int {
+  (base.units + uplifts.sum(uplift => uplift.per_hour.units))
+    * (one + uplifts.sum(uplift => uplift.multiplier.units - one))
+}
+
+// Amounts per hour join the base rate, and then each multiplier adds its part above 1.
+pub fn hourly(base: Rate, uplifts: [Uplift]) -> Hourly {
+  claim result.units == exact_hourly(base, uplifts)
+  claim result.units >= base.units * one
+
+  rate = base.units + uplifts.sum(uplift => uplift.per_hour.units)
+  multiplier = one + uplifts.sum(uplift => uplift.multiplier.units - one)
+  Hourly.units(rate * multiplier)
+}
+
+spec fn may_stack(stacks: [Stack], uplifts: [Uplift]) -> Bool {
+  uplifts.size <= 1 or any stack in stacks { uplifts.all(uplift => stack.has(uplift.name)) }
+}
+
+spec fn stacked_hourly(base: Rate, offered: [Uplift], stack: [Text]) -> Int {
+  exact_hourly(base, offered.filter(uplift => stack.has(uplift.name)))
+}
+
+// Chooses the uplifts that pay most, out of those that apply to a minute and may be paid together.
+pub fn best_uplifts(base: Rate, offered: [Uplift], stacks: [Stack]) -> List<Uplift> {
+  claim every uplift in result { offered.has(uplift) }
+  claim may_stack(stacks, result)
+  claim every uplift in offered { exact_hourly(base, result) >= exact_hourly(base, [uplift]) }
+  claim every stack in stacks {
+    exact_hourly(base, result) >= stacked_hourly(base, offered, stack)
+  }
+
+  var best = List<Uplift>()
+  for uplift in offered {
+    if hourly(base, [uplift]) > hourly(base, best) { best = [uplift] }
+  }
+
+  for at, stack in stacks {
+    invariant every done in stacks[..at] {
+      exact_hourly(base, best) >= stacked_hourly(base, offered, done)
+    }
+
+    stacked = offered.filter(uplift => stack.has(uplift.name))
+    prove exact_hourly(base, stacked) == stacked_hourly(base, offered, stack)
+    if hourly(base, stacked) > hourly(base, best) { best = stacked }
+  }
+
+  best
+}
+
+// Rounds to the nearest cent, and half a cent goes to the worker.
+pub fn pay_for(minutes: Size, rate: Hourly) -> Money {
+  require rate >= 0
+
+  // A cent is a million of Hourly's units, and an hour is 60 minutes.
+  claim -30_000_000 < result.units * 60_000_000 - rate.units * minutes <= 30_000_000
+
+  Money.units(Int((i128(rate.units) * minutes + 30_000_000) / 60_000_000))
+}
