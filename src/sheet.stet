@@ -1,6 +1,8 @@
 // Reads the CSV files that an office manager keeps, and reports all of their bad rows at once.
 import csv
+import time
 import unicode
+import ./calendar { Day }
 
 // What's wrong with an input file.
 pub data Invalid { problems: List<Text> }
@@ -24,6 +26,11 @@ pub fn Row.required(self, column: Str) -> Str {
 
 pub fn bad_cell(column: Str, cell: Str, reason: Str) -> BadRow {
   BadRow { reason: "{column} \"{cell}\" {reason}" }
+}
+
+pub fn read_day(column: Str, cell: Str) -> Day {
+  date = time.Date.parse(cell) else fail bad_cell(column, cell, "isn't a date such as 2027-01-04")
+  date.day_number()
 }
 
 // An unknown column is refused, since ignoring one such as "break" would give the wrong pay.
