@@ -1,0 +1,48 @@
+// The pay rates file.
+import ./calendar { Day }
+import ./pricing { Rate }
+import ./sheet { Names }
+
+// Without a department it's for any department, and without `from` it has always been in effect.
+data Entry { department: Text?, from: Day?, rate: Rate }
+
+pub type Rates { by_person: Map<Text, List<Entry>> }
+
+fn Entry.applies(self, department: Str, day: Day) -> Bool {
+  (@department else department) == department and (@from else day) <= day
+}
+
+// A department's own rate beats a general one, and then a later rate beats an earlier one.
+fn Entry.rank(self) -> (Bool, Int) { (@department is not none, @from else Int.min_value()) }
+
+pub fn Rates.find(self, person: Str, department: Str, day: Day) -> Rate? {
+  entries = try @by_person.get(person)
+  entries.filter(entry => entry.applies(department, day)).max_by(entry => entry.rank())?.rate
+}
+
+// A spreadsheet may shorten a number to 1.23E+05, which has lost digits.
+fn read_rate(cell: Str) -> Rate? {
+  if not cell.bytes.all(byte => byte.is_digit() or byte == '.') { return none }
+  Rate.of(try pricing.Amount.read(cell))
+}
+
+pub fn parse(text: Str, edit names: Names) -> Rates {
+  var by_person = Map<Text, List<Entry>>()
+  sheet.each_row(text, ["person", "rate"], ["department", "from"], row => {
+    person = names.spelling(row.required("person"))
+    department = row.optional("department").map(name => names.spelling(name))
+    from = row.optional("from").map(cell => sheet.read_day("from", cell))
+    cell = row.required("rate")
+    rate = read_rate(cell)
+      else fail sheet.bad_cell("rate", cell, "isn't a number from 0 to 1000000 with up to 4 places")
+
+    edit entries = by_person.get_or_insert(person, [])
+    if entries.any(entry => entry.department == department and entry.from == from) {
+      fail sheet.BadRow { reason: "{person} already has a rate with this department and date" }
+    }
+
+    entries.push(Entry { department, from, rate })
+  })
+
+  Rates { by_person }
+}
