@@ -1,0 +1,65 @@
+fn parse_with(fields: Str) -> Rules {
+  parse(`{"time_zone": "UTC", "week_starts": "sunday", ` + fields + "}")
+}
+
+fn problems_with(fields: Str) -> Text {
+  _ = parse_with(fields) catch invalid { return invalid.problems.join("; ") }
+  "none"
+}
+
+test "every part of the rules is read" {
+  rules = parse_with(`
+    "day_starts": "06:30",
+    "daily": [{"after_hours": 7.5, "multiplier": 1.5}],
+    "weekly": [{"after_hours": 40, "multiplier": 1.25}],
+    "consecutive": {"after_days": 6, "resets_each_week": true, "tiers": []},
+    "premiums": [
+      {"name": "night", "from": "22:00", "to": "06:00", "per_hour": 2},
+      {"name": "rest", "on": ["sunday", "holiday"], "multiplier": 2}
+    ],
+    "stacks": [["overtime", "night"]]
+    `)
+  expect rules.calendar.day_starts == 390
+  expect rules.thresholds == Thresholds {
+    week_starts: :sunday,
+    daily: [Tier { after_hours: 7.5, multiplier: 1.5 }],
+    weekly: [Tier { after_hours: 40, multiplier: 1.25 }],
+    consecutive: Streak { after_days: 6, resets_each_week: true, tiers: [] },
+  }
+
+  expect rules.premiums == [
+    Premium {
+      uplift: Uplift { name: "night", per_hour: 2 },
+      on: [:monday, :tuesday, :wednesday, :thursday, :friday, :saturday, :sunday],
+      from: 22 * 60,
+      to: 6 * 60,
+    },
+    Premium {
+      uplift: Uplift { name: "rest", multiplier: 2 },
+      on: [:sunday, :holiday],
+      from: 0,
+      to: 0,
+    },
+  ]
+  expect rules.stacks.map(stack => stack.join("+")) == ["overtime+night"]
+}
+
+test problems_with {
+  `"dialy": []`                                         => `line 1: dialy isn't allowed here. Did you mean daily?`
+  `"daily": [{"after_hours": 7.33, "multiplier": 1.5}]` => `line 1: "daily[0].after_hours": must be 0 to 168 hours, in whole minutes`
+  `"daily": [{"after_hours": 8, "multiplier": 0.5}]`    => `line 1: "daily[0].multiplier": must be 1 to 100`
+  `"day_starts": "06:00:30"`                            => `line 1: "day_starts": must be a whole minute`
+  `"premiums": [{"name": "a"}]`                         => `line 1: "premiums[0]": needs a multiplier or a per_hour`
+  `"premiums": [{"name": "a", "on": [], "per_hour": 1}]` => `line 1: "premiums[0].on": can't be empty`
+  `"premiums": [{"name": "a", "on": ["weekend"], "per_hour": 1}]` => `line 1: "premiums[0].on[0]": must be monday, tuesday, wednesday, thursday, friday, saturday, sunday or holiday`
+  `"premiums": [{"name": "overtime", "per_hour": 1}]`   => `the premium name "overtime" is taken`
+  `"stacks": [["overtime", "nite"]]`                    => `a stack has "nite", which isn't a premium`
+  `"premiums": [{"name": "a", "multiplier": 60}, {"name": "b", "multiplier": 60}]` => "together the premiums may add at most 100 times the rate, and 1000000 an hour"
+  `"daily": [,]`                                        => `line 1: must be JSON, but has a syntax error at byte 56`
+}
+
+test "the time zone has to exist" {
+  expect parse(`{"time_zone": "Mars", "week_starts": "monday"}`) fails Invalid {
+    problems: [`"Mars" isn't a time zone such as America/Chicago`],
+  }
+}
