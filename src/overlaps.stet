@@ -4,32 +4,44 @@ import ./shifts { Shift }
 // Whether two shifts share a minute. One that starts as another ends doesn't.
 spec fn overlap(a: Shift, b: Shift) -> Bool { max(a.start, b.start) < min(a.end, b.end) }
 
-spec fn overlaps_another(own: [Shift], at: Int) -> Bool {
-  0 <= at < own.size and any other in 0..own.size { other != at and overlap(own[at], own[other]) }
+// Whether `found` is another shift that overlaps the one at `at`, or rightly says that there's
+// none.
+spec fn is_overlap_of(own: [Shift], at: Int, found: Size?) -> Bool {
+  if not (0 <= at < own.size) { return false }
+  if found is some(other) {
+    return other < own.size and other != at and overlap(own[at], own[other])
+  }
+
+  every other in 0..own.size { other == at or not overlap(own[at], own[other]) }
 }
 
-// Takes one person's shifts in order of their starts, and says of each whether it's held.
-pub fn find_held(own: [Shift]) -> List<Bool> {
+// Takes one person's shifts in order of their starts. For each, it gives the position of another
+// that overlaps it, if there is one.
+pub fn find(own: [Shift]) -> List<Size?> {
   require every at in 1..own.size { own[at - 1].start <= own[at].start }
 
   claim result.size == own.size
-  claim every at, is_held in result { is_held == overlaps_another(own, at) }
+  claim every at, found in result { is_overlap_of(own, at, found) }
 
-  var held = List<Bool>()
+  var others = List<Size?>()
   var latest = 0  // Of the shifts so far, this is the one that ends last.
   for at, shift in own {
-    invariant held.size == at and 0 <= latest < max(at, 1)
+    invariant others.size == at and 0 <= latest < max(at, 1)
     invariant every done in 0..at { own[done].end <= own[latest].end }
-    invariant every done, is_held in held { is_held == overlaps_another(own, done) }
+    invariant every done, found in others { is_overlap_of(own, done, found) }
 
-    overlaps_earlier = at > 0 and own[latest].end > shift.start
-    overlaps_later = at + 1 < own.size and own[at + 1].start < shift.end
-    prove if overlaps_earlier { overlap(own[at], own[latest]) }
-    prove if overlaps_later { overlap(own[at], own[at + 1]) }
-    prove (overlaps_earlier or overlaps_later) == overlaps_another(own, at)
-    held.push(overlaps_earlier or overlaps_later)
+    other: Size? = if at > 0 and own[latest].end > shift.start {
+      latest
+    } else if at + 1 < own.size and own[at + 1].start < shift.end {
+      at + 1
+    } else {
+      none
+    }
+
+    prove is_overlap_of(own, at, other)
+    others.push(other)
     if shift.end > own[latest].end { latest = at }
   }
 
-  held
+  others
 }
