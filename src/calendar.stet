@@ -24,6 +24,11 @@ pub fn week_of(day: Day, week_starts: Weekday) -> Int {
   day - (day + Int(Weekday.thursday) - Int(week_starts)).floor_mod(7)
 }
 
+// A range of workdays that includes both ends.
+pub data Period { first: Day, last: Day } where first <= last
+
+pub fn Period.has(self, day: Day) -> Bool { @first <= day <= @last }
+
 pub data Calendar { zone: zone.Zone, day_starts: MinuteOfDay }
 
 pub table TimeProblem | message: Str {

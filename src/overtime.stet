@@ -70,6 +70,14 @@ fn higher(so_far: Overtime?, rule: Rule, offered: Multiplier?) -> Overtime? {
   Overtime { rule, multiplier }
 }
 
+// Returns the first day whose work can change the overtime on `day` or after it.
+pub fn Thresholds.looks_back_to(self, day: Day) -> Int {
+  week = week_of(day, @week_starts)
+  counts_from = if @weekly.is_empty() { day } else { week }
+  streak = @consecutive else return counts_from
+  if streak.resets_each_week { week } else { counts_from - streak.after_days }
+}
+
 // Whether the consecutive-day tiers apply on `day`, after unbroken work from `run_start` on.
 fn Thresholds.is_streak_day(self, day: Day, run_start: Day) -> Bool {
   streak = @consecutive else return false
