@@ -1,7 +1,11 @@
 // Inputs that several modules' tests use.
 import time
 import ./calendar { Period }
+import ./payroll { Inputs }
+import ./rates
 import ./rulebook { Rules }
+import ./sheet { Names }
+import ./shifts
 
 pub const rules_json: Str = `
   {
@@ -30,4 +34,22 @@ pub fn day_shifts(who: Str, days: [Int], start: Str = "09:00", end: Str = "17:00
       "{who},{date} {start},{date} {end}\n"
     })
     .join("")
+}
+
+// Ann earns 20 an hour, or 30 in the Bar, and 24 from 8 January. Bo earns 15.01.
+pub const rates_csv: Str =
+  "person,department,from,rate\nAnn,,,20\nAnn,Bar,,30\nAnn,,2027-01-08,24\nBo,,,15.01\n"
+
+pub fn inputs(shift_rows: Str, employer: Rules) -> Inputs {
+  var names = Names.new()
+  Inputs {
+    rules: employer,
+    rates: rates.parse(rates_csv, edit names),
+    holidays: Set(),
+    shifts: shifts.parse(
+      "person,department,start,end\n{shift_rows}",
+      employer.calendar,
+      edit names,
+    ),
+  }
 }

@@ -1,0 +1,124 @@
+// Works out a pay period: what each person is paid for each stretch of their time.
+import ./calendar { Period }
+import ./overtime { Overtime }
+import ./premiums { Holidays }
+import ./pricing { Hourly, Money, Rate, Uplift }
+import ./rates { Rates }
+import ./rulebook { Rules }
+import ./sheet { Invalid }
+import ./shifts { Shift }
+import ./timesheet { Stretch, Timesheet }
+
+pub data Inputs { rules: Rules, rates: Rates, holidays: Holidays, shifts: List<Shift> }
+
+pub type Category = regular | overtime | premium
+
+// How a minute is paid.
+pub data Terms {
+  base: Rate,
+  overtime: Overtime?,
+  paid: List<Uplift>,
+  hourly: Hourly,
+  without_overtime: Hourly,  // what the same minute would be paid if it weren't overtime
+}
+
+// All of the time that a person worked in one department on the same terms. Pay is rounded here and
+// nowhere else, so it doesn't depend on how the time was cut into shifts.
+pub data PayLine {
+  person: Text,
+  department: Text,
+  terms: Terms,
+  minutes: Size,
+  pay: Money,
+  overtime_extra: Money,  // the part of `pay` that's there only because the time was overtime
+}
+
+pub data Person {
+  name: Text,
+  timesheet: Timesheet,
+  priced: List<(Stretch, Terms)>,  // the stretches that are in the period
+}
+
+pub data Payroll { period: Period, people: List<Person>, lines: List<PayLine> }
+
+pub fn Terms.category(self) -> Category {
+  if @overtime is not none { :overtime } else if @paid.is_empty() { :regular } else { :premium }
+}
+
+fn PayLine.new(person: Str, department: Str, terms: Terms, minutes: Size) -> PayLine {
+  pay = pricing.pay_for(minutes, terms.hourly)
+  overtime_extra = pay - pricing.pay_for(minutes, terms.without_overtime)
+  PayLine { person, department, terms, minutes, pay, overtime_extra }
+}
+
+pub fn Person.is_complete(self) -> Bool { @timesheet.held.is_empty() }
+
+pub fn Payroll.is_complete(self) -> Bool { @people.all(person => person.is_complete()) }
+
+fn terms_of(stretch: Stretch, base: Rate, rules: Rules) -> Terms {
+  claim result.hourly.units >= base.units * 10_000
+  claim if stretch.overtime is some(due) {
+    result.hourly.units >= base.units * due.multiplier.units
+  }
+
+  var offered = List<Uplift>()
+  if stretch.overtime is some(due) {
+    offered.push(Uplift { name: rulebook.overtime_name, multiplier: due.multiplier })
+  }
+
+  offered.extend(stretch.premiums)
+  paid = pricing.best_uplifts(base, offered, rules.stacks)
+  otherwise = pricing.best_uplifts(base, stretch.premiums, rules.stacks)
+  Terms {
+    base,
+    overtime: stretch.overtime,
+    paid,
+    hourly: pricing.hourly(base, paid),
+    without_overtime: pricing.hourly(base, otherwise),
+  }
+}
+
+fn pay_lines(person: Person) -> List<PayLine> {
+  var minutes_by_kind = Map<(Text, Terms), Size>()
+  for (stretch, terms) in person.priced {
+    minutes_by_kind.get_or_insert((stretch.shift.department, terms), 0) += stretch.minutes
+  }
+
+  var lines = List<PayLine>()
+  for (department, terms), minutes in minutes_by_kind {
+    lines.push(PayLine(person.name, department, terms, minutes))
+  }
+
+  lines.sorted_by(line => (line.department[..], Int(line.terms.category()), line.terms.hourly))
+}
+
+// It fails if a minute that has to be paid has no rate. The problems are about the shifts file.
+pub fn work_out(inputs: Inputs, period: Period) -> Payroll {
+  var people = List<Person>(), unpriced = Map<Int, Shift>()
+  for name, own in inputs.shifts.group_by(shift => shift.person) {
+    built = timesheet.build(own, inputs.rules, inputs.holidays, period)
+    var priced = List<(Stretch, Terms)>()
+    for stretch in built.stretches {
+      if not period.has(stretch.day) { continue }
+      if inputs.rates.find(name, stretch.shift.department, stretch.day) is some(base) {
+        priced.push((stretch, terms_of(stretch, base, inputs.rules)))
+      } else {
+        unpriced[stretch.shift.line] = stretch.shift
+      }
+    }
+
+    if priced.is_empty() and built.held.is_empty() { continue }
+    people.push(Person { name, timesheet: built, priced })
+  }
+
+  if not unpriced.is_empty() {
+    problems = unpriced.values().sorted_by(shift => shift.line).map(shift => {
+      "line {shift.line}: {shift.person} has no rate for this shift in {shift.department}"
+    })
+
+    fail Invalid { problems }
+  }
+
+  people.sort_by(person => person.name.lower_ascii())
+  Payroll { period, people, lines: people.flat_map(person => pay_lines(person)) }
+}

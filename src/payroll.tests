@@ -1,0 +1,60 @@
+import ./samples { day_shifts, january }
+
+fn first_week(rows: Str) -> Payroll {
+  work_out(samples.inputs(rows, samples.rules()), january(4, 10))
+}
+
+fn describe(payroll: Payroll) -> List<Text> {
+  payroll.lines.map(line => {
+    "{line.person} {line.department} {line.terms.category().name} {line.minutes}m {line.pay}"
+  })
+}
+
+test "overtime multiplies the rate of the department where it's worked" {
+  payroll = first_week(day_shifts("Ann,Shop", [4]) + day_shifts("ann,Bar", [4], "17:00", "19:00"))
+  expect describe(payroll) == ["Ann Bar overtime 120m 90.00", "Ann Shop regular 480m 160.00"]
+  expect payroll.lines[0].overtime_extra == 30
+  expect payroll.is_complete()
+}
+
+test "a night shift gets its premium, and a raise from the workday that it's dated" {
+  expect describe(first_week("Ann,Shop,2027-01-07 21:00,2027-01-08 01:00"))
+    == ["Ann Shop regular 60m 20.00", "Ann Shop premium 120m 44.00", "Ann Shop premium 60m 26.00"]
+}
+
+test "overtime that loses to a premium is still overtime, and costs nothing extra" {
+  var rules = samples.rules()
+  rules.stacks = []
+  rules.premiums[0].uplift.multiplier = 2
+  inputs = samples.inputs(day_shifts("Ann,Shop", [4], "14:00", "23:00"), rules)
+  payroll = work_out(inputs, january(4, 10))
+  expect describe(payroll) == ["Ann Shop regular 480m 160.00", "Ann Shop overtime 60m 44.00"]
+  expect payroll.lines[1].overtime_extra == 0
+}
+
+test "pay is rounded once, however many shifts there are" {
+  expect describe(first_week(day_shifts("Bo,Shop", [4, 5, 6, 7], "09:00", "09:30")))
+    == ["Bo Shop regular 120m 30.02"]
+}
+
+test "an overlap makes only that person incomplete, and two people may work at once" {
+  payroll = first_week(day_shifts("Bo,Shop", [4, 4]) + day_shifts("Ann,Shop", [4]))
+  expect payroll.people.map(person => (person.name, person.is_complete()))
+    == [("Ann", true), ("Bo", false)]
+  expect describe(payroll) == ["Ann Shop regular 480m 160.00"]
+  expect not payroll.is_complete()
+}
+
+test "work before the period counts toward its overtime, but isn't paid again" {
+  inputs = samples.inputs(day_shifts("Ann,Shop", [4, 5, 6, 7, 8, 9]), samples.rules())
+  expect describe(work_out(inputs, january(9, 15))) == ["Ann Shop overtime 480m 288.00"]
+}
+
+test "a shift in the period needs a rate" {
+  expect first_week(day_shifts("Cy,Shop", [5, 4, 20], "09:00", "23:00")) fails Invalid {
+    problems: [
+      "line 2: Cy has no rate for this shift in Shop",
+      "line 3: Cy has no rate for this shift in Shop",
+    ],
+  }
+}
