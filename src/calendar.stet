@@ -1,4 +1,5 @@
 // The employer's clock, workdays and workweeks.
+import time
 import zone
 
 pub const minutes_per_day = 1440
@@ -28,6 +29,10 @@ pub fn week_of(day: Day, week_starts: Weekday) -> Int {
 pub data Period { first: Day, last: Day } where first <= last
 
 pub fn Period.has(self, day: Day) -> Bool { @first <= day <= @last }
+
+pub fn Period.text(self) -> Text { "{date_of(@first)} to {date_of(@last)}" }
+
+pub fn date_of(day: Day) -> time.Date { time.date(Moment.from_seconds(day * 86_400)) }
 
 pub data Calendar { zone: zone.Zone, day_starts: MinuteOfDay }
 

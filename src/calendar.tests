@@ -1,4 +1,3 @@
-import time
 import tzdata
 
 // Day 4 is Monday 5 January 1970.
@@ -21,7 +20,7 @@ fn minutes_between(start: Str, end: Str) -> Int {
 fn workday(day_starts: MinuteOfDay, text: Str) -> Text {
   calendar = pacific(day_starts)
   day = calendar.workday_at(calendar.read_time(text))
-  "{time.date(Moment.from_seconds(day * 86_400))}"
+  "{date_of(day)}"
 }
 
 test "time worked is real time, when the clocks change too" {

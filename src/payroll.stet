@@ -55,6 +55,22 @@ pub fn Person.is_complete(self) -> Bool { @timesheet.held.is_empty() }
 
 pub fn Payroll.is_complete(self) -> Bool { @people.all(person => person.is_complete()) }
 
+pub fn Payroll.incomplete_people(self) -> Set<Text> {
+  Set.of(@people.filter_map(person => if person.is_complete() { none } else { person.name }))
+}
+
+// Mending a held shift can move overtime to any other department in which its person worked.
+pub fn Payroll.incomplete_departments(self) -> Set<Text> {
+  var departments = Set<Text>()
+  for person in @people {
+    if person.is_complete() { continue }
+    departments.extend(person.timesheet.held.map(held => held.shift.department))
+    departments.extend(person.priced.map(((stretch, _)) => stretch.shift.department))
+  }
+
+  departments
+}
+
 fn terms_of(stretch: Stretch, base: Rate, rules: Rules) -> Terms {
   claim result.hourly.units >= base.units * 10_000
   claim if stretch.overtime is some(due) {

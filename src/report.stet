@@ -1,0 +1,69 @@
+// The report that the office manager reads.
+import unicode { Align }
+import ./calendar { Calendar }
+import ./payroll { Payroll }
+import ./totals { Grouping, Totals }
+
+// Hours and minutes, since rounded decimal hours wouldn't add up.
+fn hours(minutes: Int) -> Text {
+  "{(minutes / 60).with_commas()}:{(minutes % 60).zero_pad(2)}"
+}
+
+// `layout` has an l or an r for each column, to align it left or right.
+fn section(title: Str, layout: Str, rows: [List<Text>]) -> Text {
+  alignments = layout.bytes.map(side => if side == 'r' { Align.right } else { :left })
+  "\n{title}\n{unicode.format_table(rows, alignments)}"
+}
+
+fn totals_row(name: Str, sum: Totals, is_incomplete: Bool) -> List<Text> {
+  var row: List<Text> = [
+    name,
+    hours(sum.regular),
+    hours(sum.overtime),
+    hours(sum.premium),
+    hours(sum.minutes()),
+    sum.pay.text().with_commas(),
+  ]
+  if is_incomplete { row.push("INCOMPLETE") }
+  row
+}
+
+fn totals_section(payroll: Payroll, grouping: Grouping, incomplete: Set<Text>) -> Text {
+  var groups = totals.grouped(payroll.lines, grouping)
+  for name in incomplete { _ = groups.get_or_insert(name, Totals {}) }
+
+  var rows: List<List<Text>> = [["", "Regular", "Overtime", "Premium", "All hours", "Gross pay"]]
+  for group in groups.entry_list().sorted_by(entry => entry.key.lower_ascii()) {
+    rows.push(totals_row(group.key, group.value, incomplete.has(group.key)))
+  }
+
+  rows.push(totals_row("Total", totals.overall(payroll.lines), not payroll.is_complete()))
+  section("By {grouping.name}", "lrrrrrl", rows)
+}
+
+fn held_section(payroll: Payroll, calendar: Calendar) -> Text {
+  if payroll.is_complete() { return "" }
+
+  var rows: List<List<Text>> = [["Line", "Person", "Department", "Start", "End", "Overlaps"]]
+  for person in payroll.people {
+    for held in person.timesheet.held {
+      rows.push([
+        "{held.shift.line}",
+        person.name,
+        held.shift.department,
+        calendar.show_time(held.shift.start),
+        calendar.show_time(held.shift.end),
+        "line {held.overlaps_line}",
+      ])
+    }
+  }
+
+  section("Held for review, and not counted above", "rlllll", rows)
+}
+
+pub fn summary(payroll: Payroll, calendar: Calendar) -> Text {
+  "Hours and overtime, {payroll.period.text()}\n"
+    + totals_section(payroll, :person, payroll.incomplete_people())
+    + totals_section(payroll, :department, payroll.incomplete_departments())
+    + held_section(payroll, calendar)
+}
