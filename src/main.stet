@@ -66,7 +66,7 @@ fn run(options: Options) -> Exit {
   period = Period { first: options.from.day_number(), last: options.to.day_number() }
   worked_out = payroll.work_out(inputs, period) catch e { fail refusal(options.shifts, e) }
 
-  output = report.summary(worked_out, inputs.rules.calendar)
+  output = report.summary(worked_out, inputs.rules)
   io.write_stdout(output) catch e {
     complain("output was lost: {e}")
     return :output_lost

@@ -33,6 +33,12 @@ test "a complete period" with scenarios {
     Shop      8:00      2:00     0:00      10:00     220.00
     Total     9:00      2:00     1:15      12:15     256.27
 
+    Overtime by department
+           Daily  Weekly  Consecutive  Extra cost  Drove  Share
+    Shop    2:00    0:00         0:00       20.00   2:00   100%
+    Total   2:00    0:00         0:00       20.00   2:00   100%
+    "Drove" shares each person's overtime out by the hours that led up to it.
+
     """
   with_shifts(rows, () => {
     expect run_command(first_week) == CommandResult { stdout: expected }
@@ -58,6 +64,8 @@ test "an overlap marks its person, their departments and the total" with scenari
     Shop      8:00      0:00     0:00       8:00     160.00
     Yard      0:00      0:00     0:00       0:00       0.00  INCOMPLETE
     Total     8:00      0:00     0:00       8:00     160.00  INCOMPLETE
+
+    None of these hours are overtime.
 
     Held for review, and not counted above
     Line  Person  Department  Start             End               Overlaps

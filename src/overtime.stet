@@ -101,8 +101,8 @@ fn Thresholds.decide(self, in_day: Int, in_week: Int, is_streak_day: Bool) -> Ov
   higher(best, :weekly, multiplier_after(@weekly, in_week))
 }
 
-fn Minute.counts_toward_week(self) -> Bool {
-  paid = @overtime else return true
+pub fn counts_toward_week(overtime: Overtime?) -> Bool {
+  paid = overtime else return true
   paid.rule is :weekly
 }
 
@@ -167,7 +167,7 @@ pub fn classify(thresholds: Thresholds, days: [Day]) -> List<Minute> {
     prove is_streak_day == ends_streak(thresholds, minutes, day)
     minute = Minute { day, overtime: thresholds.decide(in_day, in_week, is_streak_day) }
     in_day += 1
-    if minute.counts_toward_week() { in_week += 1 }
+    if counts_toward_week(minute.overtime) { in_week += 1 }
     minutes.push(minute)
   }
 

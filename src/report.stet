@@ -1,7 +1,10 @@
 // The report that the office manager reads.
 import unicode { Align }
 import ./calendar { Calendar }
+import ./drivers { Driver }
+import ./overtime { Thresholds }
 import ./payroll { Payroll }
+import ./rulebook { Rules }
 import ./totals { Grouping, Totals }
 
 // Hours and minutes, since rounded decimal hours wouldn't add up.
@@ -15,17 +18,19 @@ fn section(title: Str, layout: Str, rows: [List<Text>]) -> Text {
   "\n{title}\n{unicode.format_table(rows, alignments)}"
 }
 
+fn mark(is_incomplete: Bool) -> List<Text> {
+  if is_incomplete { ["INCOMPLETE"] } else { [] }
+}
+
 fn totals_row(name: Str, sum: Totals, is_incomplete: Bool) -> List<Text> {
-  var row: List<Text> = [
+  [
     name,
     hours(sum.regular),
     hours(sum.overtime),
     hours(sum.premium),
     hours(sum.minutes()),
     sum.pay.text().with_commas(),
-  ]
-  if is_incomplete { row.push("INCOMPLETE") }
-  row
+  ] + mark(is_incomplete)
 }
 
 fn totals_section(payroll: Payroll, grouping: Grouping, incomplete: Set<Text>) -> Text {
@@ -39,6 +44,37 @@ fn totals_section(payroll: Payroll, grouping: Grouping, incomplete: Set<Text>) -
 
   rows.push(totals_row("Total", totals.overall(payroll.lines), not payroll.is_complete()))
   section("By {grouping.name}", "lrrrrrl", rows)
+}
+
+fn driver_row(name: Str, driver: Driver, all_minutes: Int, is_incomplete: Bool) -> List<Text> {
+  percent = (driver.driven * 100 + all_minutes / 2) / all_minutes
+  [
+    name,
+    hours(driver.daily),
+    hours(driver.weekly),
+    hours(driver.consecutive),
+    driver.extra_cost.text().with_commas(),
+    hours(driver.driven),
+    "{percent}%",
+  ] + mark(is_incomplete)
+}
+
+fn overtime_section(payroll: Payroll, thresholds: Thresholds) -> Text {
+  ranked = drivers.ranked(payroll, thresholds)
+  if ranked.is_empty() { return "\nNone of these hours are overtime.\n" }
+
+  total = drivers.total(ranked)
+  incomplete = payroll.incomplete_departments()
+  var rows: List<List<Text>> = [
+    ["", "Daily", "Weekly", "Consecutive", "Extra cost", "Drove", "Share"],
+  ]
+  for (name, driver) in ranked {
+    rows.push(driver_row(name, driver, total.worked(), incomplete.has(name)))
+  }
+
+  rows.push(driver_row("Total", total, total.worked(), not payroll.is_complete()))
+  section("Overtime by department", "lrrrrrrl", rows)
+    + "\"Drove\" shares each person's overtime out by the hours that led up to it.\n"
 }
 
 fn held_section(payroll: Payroll, calendar: Calendar) -> Text {
@@ -61,9 +97,10 @@ fn held_section(payroll: Payroll, calendar: Calendar) -> Text {
   section("Held for review, and not counted above", "rlllll", rows)
 }
 
-pub fn summary(payroll: Payroll, calendar: Calendar) -> Text {
+pub fn summary(payroll: Payroll, rules: Rules) -> Text {
   "Hours and overtime, {payroll.period.text()}\n"
     + totals_section(payroll, :person, payroll.incomplete_people())
     + totals_section(payroll, :department, payroll.incomplete_departments())
-    + held_section(payroll, calendar)
+    + overtime_section(payroll, rules.thresholds)
+    + held_section(payroll, rules.calendar)
 }
