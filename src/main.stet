@@ -4,6 +4,7 @@ import io
 import system
 import time
 import ./calendar { Period }
+import ./export
 import ./payroll { Inputs }
 import ./premiums { Holidays }
 import ./rates
@@ -11,6 +12,8 @@ import ./report
 import ./rulebook { Rules }
 import ./sheet { Invalid, Names }
 import ./shifts
+
+type Format = summary | detail | csv
 
 // Reports a pay period's regular, overtime and premium hours, and their cost.
 data Options {
@@ -20,9 +23,10 @@ data Options {
   holidays: cli.File?,  // holiday dates, as CSV
   from: time.Date,      // the first workday of the pay period
   to: time.Date,        // the last workday of the pay period
+  format: Format = :summary,
 } where from <= to, "--from is after --to"
 
-Options is cli.Cli { shifts as "SHIFTS" }
+Options is cli.Cli { shifts as "SHIFTS", format as "--format" }
 
 table Exit    | code: u8 {
   complete    | 0
@@ -66,7 +70,13 @@ fn run(options: Options) -> Exit {
   period = Period { first: options.from.day_number(), last: options.to.day_number() }
   worked_out = payroll.work_out(inputs, period) catch e { fail refusal(options.shifts, e) }
 
-  output = report.summary(worked_out, inputs.rules)
+  output = match options.format {
+    :summary => report.summary(worked_out, inputs.rules)
+    :detail =>
+      report.summary(worked_out, inputs.rules) + report.detail(worked_out, inputs.rules.calendar)
+    :csv => export.pay_lines(worked_out)
+  }
+
   io.write_stdout(output) catch e {
     complain("output was lost: {e}")
     return :output_lost

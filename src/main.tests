@@ -82,6 +82,48 @@ test "an overlap marks its person, their departments and the total" with scenari
   })
 }
 
+test "the detail shows each pay line and each stretch, after the summary" with scenarios {
+  expected = """
+
+    Pay lines
+    Person  Department  Hours     Pay    Rate  Category        Paid as
+    Bo      Bar          7:00  105.07   15.01  regular
+    Bo      Bar          1:00   25.52  25.515  daily overtime  overtime x1.5 & night +2
+    Bo      Bar          1:30   25.52   17.01  premium         night +2
+
+    Time worked
+    Line  Person  Department  From              Hours    Rate  Category        Paid as
+       2  Bo      Bar         2027-01-04 15:00   7:00   15.01  regular
+       2  Bo      Bar         2027-01-04 22:00   1:00   17.01  premium         night +2
+       2  Bo      Bar         2027-01-04 23:00   1:00  25.515  daily overtime  overtime x1.5 & night +2
+       2  Bo      Bar         2027-01-05 00:00   0:30   17.01  premium         night +2
+
+    """
+  with_shifts("Bo,Bar,2027-01-04 15:00,2027-01-05 00:30\n", () => {
+    summary = run_command(first_week).stdout
+    expect run_command("{first_week} --format detail")
+      == CommandResult { stdout: summary + expected }
+  })
+}
+
+test "the CSV marks an incomplete person, and runs no formula" with scenarios {
+  rows = day_shifts("Ann,=A1", [4], "09:00", "18:00") + day_shifts("Bo,Bar", [4, 5, 5])
+  expected = """
+    person,department,category,overtime_rule,paid_as,minutes,hourly_rate,pay,status
+    "Ann","'=A1","regular","","","480","20.00","160.00","complete"
+    "Ann","'=A1","overtime","daily","overtime x1.5","60","30.00","30.00","complete"
+    Bo,Bar,regular,,,480,15.01,120.08,incomplete
+    Bo,Bar,held,,,,,,incomplete
+    Bo,Bar,held,,,,,,incomplete
+
+    """
+  with_shifts(rows, () => {
+    result = run_command("{first_week} --format csv")
+    expect result.stdout == expected
+    expect result.exit_code == 1
+  })
+}
+
 test "bad input is reported by file and line, and there's no report" with scenarios {
   with_shifts(day_shifts("Cy,Shop", [4]), () => {
     expect run_command(first_week)

@@ -45,6 +45,24 @@ pub fn Terms.category(self) -> Category {
   if @overtime is not none { :overtime } else if @paid.is_empty() { :regular } else { :premium }
 }
 
+// For example, "overtime x1.5 & night +2".
+pub fn Terms.paid_as(self) -> Text {
+  @paid
+    .map(uplift => {
+      var text = uplift.name
+      if uplift.per_hour > 0 {
+        text.add(" +{uplift.per_hour.text().without_trailing_zeros()}")
+      }
+
+      if uplift.multiplier > 1 {
+        text.add(" x{uplift.multiplier.text().without_trailing_zeros()}")
+      }
+
+      text
+    })
+    .join(" & ")
+}
+
 fn PayLine.new(person: Str, department: Str, terms: Terms, minutes: Size) -> PayLine {
   pay = pricing.pay_for(minutes, terms.hourly)
   overtime_extra = pay - pricing.pay_for(minutes, terms.without_overtime)

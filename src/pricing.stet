@@ -64,6 +64,16 @@ pub fn best_uplifts(base: Rate, offered: [Uplift], stacks: [Stack]) -> List<Upli
   best
 }
 
+// Shows cents, and any further places that aren't zero.
+pub fn rate_text(rate: Hourly) -> Text {
+  in_cents = Money.from_decimal(rate, :down) else panic("dropping places makes room")
+  if in_cents.units * 1_000_000 == rate.units {
+    in_cents.text()
+  } else {
+    rate.text().without_trailing_zeros()
+  }
+}
+
 // Rounds to the nearest cent, and half a cent goes to the worker.
 pub fn pay_for(minutes: Size, rate: Hourly) -> Money {
   require rate >= 0

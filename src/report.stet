@@ -3,7 +3,8 @@ import unicode { Align }
 import ./calendar { Calendar }
 import ./drivers { Driver }
 import ./overtime { Thresholds }
-import ./payroll { Payroll }
+import ./payroll { Payroll, Terms }
+import ./pricing
 import ./rulebook { Rules }
 import ./totals { Grouping, Totals }
 
@@ -103,4 +104,48 @@ pub fn summary(payroll: Payroll, rules: Rules) -> Text {
     + totals_section(payroll, :department, payroll.incomplete_departments())
     + overtime_section(payroll, rules.thresholds)
     + held_section(payroll, rules.calendar)
+}
+
+fn terms_cells(terms: Terms) -> List<Text> {
+  category = if terms.overtime is some(due) {
+    "{due.rule.title} overtime"
+  } else {
+    terms.category().name
+  }
+
+  [pricing.rate_text(terms.hourly), category, terms.paid_as()]
+}
+
+// The working behind the summary: each pay line, and then each stretch of time.
+pub fn detail(payroll: Payroll, calendar: Calendar) -> Text {
+  var lines: List<List<Text>> = [
+    ["Person", "Department", "Hours", "Pay", "Rate", "Category", "Paid as"],
+  ]
+  for line in payroll.lines {
+    cells: List<Text> = [
+      line.person,
+      line.department,
+      hours(line.minutes),
+      line.pay.text().with_commas(),
+    ]
+    lines.push(cells + terms_cells(line.terms))
+  }
+
+  var time: List<List<Text>> = [
+    ["Line", "Person", "Department", "From", "Hours", "Rate", "Category", "Paid as"],
+  ]
+  for person in payroll.people {
+    for (stretch, terms) in person.priced {
+      cells: List<Text> = [
+        "{stretch.shift.line}",
+        person.name,
+        stretch.shift.department,
+        calendar.show_time(stretch.start),
+        hours(stretch.minutes),
+      ]
+      time.push(cells + terms_cells(terms))
+    }
+  }
+
+  section("Pay lines", "llrrrll", lines) + section("Time worked", "rlllrrll", time)
 }
