@@ -12,6 +12,7 @@ import ./report
 import ./rulebook { Rules }
 import ./sheet { Invalid, Names }
 import ./shifts
+import ./warnings
 
 type Format = summary | detail | csv
 
@@ -82,6 +83,7 @@ fn run(options: Options) -> Exit {
     return :output_lost
   }
 
+  for warning in warnings.about(inputs, period) { complain("warning: {warning}") }
   if worked_out.is_complete() { return :complete }
   complain("overlapping shifts are held for review, so some totals are incomplete")
   :incomplete

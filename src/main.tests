@@ -124,6 +124,15 @@ test "the CSV marks an incomplete person, and runs no formula" with scenarios {
   })
 }
 
+test "a warning goes to standard error, and doesn't fail the run" with scenarios {
+  with_shifts(day_shifts("Ann,Shop", [4, 11]), () => {
+    result = run_command(first_week)
+    expect result.exit_code == 0
+    expect result.stderr
+      == "overtime: warning: time outside the period isn't paid here, and is in 1 shift\n"
+  })
+}
+
 test "bad input is reported by file and line, and there's no report" with scenarios {
   with_shifts(day_shifts("Cy,Shop", [4]), () => {
     expect run_command(first_week)
