@@ -1,0 +1,252 @@
+// Compares the program with a slow and plain reading of the rules, on random employers and shifts.
+// The model shares no code with the program, and looks at all earlier work, however old.
+import csv
+import random { Rng }
+import ./calendar { Period }
+import ./export
+import ./payroll { Inputs }
+import ./premiums
+import ./rates
+import ./rulebook
+import ./sheet { Names }
+import ./shifts
+
+// Times are whole hours since Thursday 1 January 1970 in UTC, and multipliers are in quarters.
+data Job { person: Text, department: Text, start: Int, end: Int }
+data Hour { at: Int, day: Int, rule: Text }
+data Raise { name: Text, quarters: Int = 4, per_hour: Int = 0 }
+
+data World {
+  week_start: Int,  // 0 is Thursday
+  day_start: Int,
+  daily_after: Int,
+  weekly_after: Int?,
+  weekly_quarters: Int,
+  streak_days: Int?,
+  streak_resets: Bool,
+  stacks: List<List<Text>>,
+  holiday: Int,
+  raise_day: Int,
+  first: Int,
+  last: Int,
+  jobs: List<Job>,
+}
+
+fn random_world(edit rng: Rng) -> World {
+  var jobs = List<Job>()
+  for person in ["Ann", "Bo"] {
+    var start = 24
+    while start < 22 * 24 {
+      end = start + 1 + rng.below(10)
+      jobs.push(Job {
+        person,
+        department: if rng.below(2) == 0 { "Bar" } else { "Shop" },
+        start,
+        end,
+      })
+
+      start = end + match rng.below(60) {
+        0 => -1
+        1..=15 => 0
+        else => rng.below(34)
+      }
+    }
+  }
+
+  rng.shuffle(edit jobs)
+  names: List<Text> = ["overtime", "night", "holiday", "weekend"]
+  first = 2 + rng.below(16)
+  World {
+    week_start: rng.below(7),
+    day_start: rng.below(2) * rng.below(24),
+    daily_after: 4 + rng.below(6),
+    weekly_after: if rng.below(4) > 0 { 10 + rng.below(31) } else { none },
+    weekly_quarters: 5 + rng.below(3),
+    streak_days: if rng.below(4) > 0 { 1 + rng.below(7) } else { none },
+    streak_resets: rng.below(2) == 0,
+    stacks: List.filled_by(rng.below(3), _ => names.filter(_ => rng.below(3) > 0)),
+    holiday: first + rng.below(4),
+    raise_day: first + rng.below(4),
+    first,
+    last: first + rng.below(8),
+    jobs,
+  }
+}
+
+fn date(day: Int) -> Text { "1970-01-{(day + 1).zero_pad(2)}" }
+fn clock(hour: Int) -> Text { "{date(hour / 24)} {(hour % 24).zero_pad(2)}:00" }
+
+fn tier(hours: Int, quarters: Int) -> Text {
+  "\{\"after_hours\": {hours}, \"multiplier\": {F64(quarters) / 4.0}}"
+}
+
+fn World.rules_json(self) -> Text {
+  weekdays = ["thursday", "friday", "saturday", "sunday", "monday", "tuesday", "wednesday"]
+  stacks = @stacks.map(stack => "[{stack.map(name => "\"{name}\"").join(",")}]")
+  var fields: List<Text> = [
+    `"time_zone": "UTC"`,
+    "\"week_starts\": \"{weekdays[@week_start]}\"",
+    "\"day_starts\": \"{@day_start.zero_pad(2)}:00\"",
+    "\"daily\": [{tier(@daily_after, 6)}, {tier(12, 8)}]",
+    "\"stacks\": [{stacks.join(",")}]",
+    `
+      "premiums": [
+        {"name": "night", "from": "22:00", "to": "06:00", "per_hour": 2},
+        {"name": "holiday", "on": ["holiday"], "multiplier": 2},
+        {"name": "weekend", "on": ["saturday", "sunday"], "multiplier": 1.25}
+      ]
+      `,
+  ]
+  if @weekly_after is some(hours) { fields.push("\"weekly\": [{tier(hours, @weekly_quarters)}]") }
+  if @streak_days is some(days) {
+    streak = "\"after_days\": {days}, \"resets_each_week\": {@streak_resets}"
+    fields.push("\"consecutive\": \{{streak}, \"tiers\": [{tier(0, 6)}, {tier(8, 8)}]}")
+  }
+
+  "\{{fields.join(",")}}"
+}
+
+// Returns the minutes that the program's CSV has for each kind of line.
+fn World.actual(self) -> Map<Text, Int> {
+  var names = Names.new()
+  rules = rulebook.parse(@rules_json())
+  rate_rows = "Ann,,,20\nAnn,Bar,,30\nAnn,,{date(@raise_day)},24\nBo,,,15\n"
+  rows = @jobs.map(job => "{job.person},{job.department},{clock(job.start)},{clock(job.end)}\n")
+  inputs = Inputs {
+    rules,
+    rates: rates.parse("person,department,from,rate\n{rate_rows}", edit names),
+    holidays: premiums.parse_holidays("date\n{date(@holiday)}"),
+    shifts: shifts.parse(
+      "person,department,start,end\n{rows.join("")}",
+      rules.calendar,
+      edit names,
+    ),
+  }
+
+  worked_out = payroll.work_out(inputs, Period { first: @first, last: @last })
+  var minutes = Map<Text, Int>()
+  for row in csv.rows(export.pay_lines(worked_out), ',')[1..] {
+    [person, department, category, rule, _, count, rate, pay, status] = row else panic("nine cells")
+    if @has_held_job_in_period(person) { expect status == "incomplete" }
+    if not @jobs.any(job => job.person == person and @is_held(job)) { expect status == "complete" }
+    if category == "held" { continue }
+
+    worked = count.to_int() else panic("a number")
+    cents = rate.replace(".", "").to_int() else panic("a number")
+    expect pay.replace(".", "").to_int() == cents * worked / 60
+    minutes.get_or_insert("{person} {department} {category} {rule} {cents}", 0) += worked
+  }
+
+  minutes
+}
+
+fn World.day_of(self, at: Int) -> Int { (at - @day_start) / 24 }
+fn World.week_of(self, day: Int) -> Int { (day + 7 - @week_start) / 7 }
+
+fn World.is_held(self, job: Job) -> Bool {
+  @jobs.count(
+    other => other.person == job.person and other.start < job.end and job.start < other.end
+  ) > 1
+}
+
+fn World.has_held_job_in_period(self, person: Str) -> Bool {
+  @jobs.any(job => job.person == person and @first <= @day_of(job.start) <= @last and @is_held(job))
+}
+
+// Returns the overtime rule for an hour on `day`, and its multiplier. The rule is "" if there's
+// none.
+fn World.overtime(self, earlier: [Hour], day: Int) -> (Text, Int) {
+  today = earlier.count(hour => hour.day == day)
+  this_week = earlier.count(hour => {
+    @week_of(hour.day) == @week_of(day) and hour.rule != "daily" and hour.rule != "consecutive"
+  })
+
+  var in_a_row = 0
+  while earlier.any(hour => hour.day == day - in_a_row - 1) {
+    if @streak_resets and @week_of(day - in_a_row - 1) != @week_of(day) { break }
+    in_a_row += 1
+  }
+
+  var due: List<(Text, Int)> = [("", 4)]
+  if in_a_row >= (@streak_days else 999) {
+    due.push(("consecutive", if today >= 8 { 8 } else { 6 }))
+  }
+
+  if today >= @daily_after {
+    due.push(("daily", if today >= 12 { 8 } else { 6 }))
+  }
+
+  if this_week >= (@weekly_after else 999) { due.push(("weekly", @weekly_quarters)) }
+  due.sorted_by(option => -option.1)[0]
+}
+
+// Tries every subset of the raises.
+fn World.cents_an_hour(self, base: Int, raises: [Raise]) -> Int {
+  var best = 0
+  for mask in 0..(1 << raises.size) {
+    var chosen = List<Raise>()
+    for at, raise in raises {
+      if ((mask >> at) & 1) == 1 { chosen.push(raise) }
+    }
+
+    if chosen.size > 1 and not @stacks.any(stack => chosen.all(raise => stack.has(raise.name))) {
+      continue
+    }
+
+    quarters = 4 + chosen.sum(raise => raise.quarters - 4)
+    best = max(best, (base + chosen.sum(raise => raise.per_hour)) * quarters * 25)
+  }
+
+  best
+}
+
+fn World.line_for(self, job: Job, hour: Hour, quarters: Int) -> Text {
+  var raises = List<Raise>()
+  if hour.rule != "" { raises.push(Raise { name: "overtime", quarters }) }
+  if hour.at % 24 >= 22 or hour.at % 24 < 6 { raises.push(Raise { name: "night", per_hour: 2 }) }
+  if hour.at / 24 == @holiday { raises.push(Raise { name: "holiday", quarters: 8 }) }
+  if hour.at / 24 % 7 is 2 | 3 { raises.push(Raise { name: "weekend", quarters: 5 }) }
+
+  var base = if hour.day >= @raise_day { 24 } else { 20 }
+  if job.department == "Bar" { base = 30 }
+  if job.person == "Bo" { base = 15 }
+
+  category = if hour.rule != "" {
+    "overtime"
+  } else if raises.is_empty() {
+    "regular"
+  } else {
+    "premium"
+  }
+
+  "{job.person} {job.department} {category} {hour.rule} {@cents_an_hour(base, raises)}"
+}
+
+fn World.expected(self) -> Map<Text, Int> {
+  var minutes = Map<Text, Int>()
+  for person in ["Ann", "Bo"] {
+    var earlier = List<Hour>()
+    for job in @jobs.sorted_by(job => job.start) {
+      if job.person != person or @is_held(job) { continue }
+      for at in job.start..job.end {
+        day = @day_of(at)
+        (rule, quarters) = @overtime(earlier, day)
+        hour = Hour { at, day, rule }
+        if @first <= day <= @last {
+          minutes.get_or_insert(@line_for(job, hour, quarters), 0) += 60
+        }
+
+        earlier.push(hour)
+      }
+    }
+  }
+
+  minutes
+}
+
+test "the pay lines match a plain model" (seed: u64) {
+  set_time_limit(120s)
+  var rng = random.new(seed)
+  world = random_world(edit rng)
+  expect world.actual() == world.expected()
+}
