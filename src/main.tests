@@ -1,5 +1,5 @@
 // These tests run the real main on a simulated machine.
-import server/scenarios { CommandResult, run_command, start_command, write_file }
+import server/scenarios { CommandResult, read_file, run_command, start_command, write_file }
 import ./samples { day_shifts }
 
 const files = "shifts.csv --rules rules.json --rates rates.csv"
@@ -172,5 +172,17 @@ test "a report that can't be written isn't a success" with scenarios {
     process = start_command(first_week)
     process.close_output()
     expect process.wait_for_exit(1m) == 3
+  })
+}
+
+const example = embed "../example/"
+
+// It has every part of every format, so it's also the sample that gets damaged in a thorough run.
+test "the example in README.md" with scenarios {
+  scenarios.run(main, autostart: false, () => {
+    for (name, bytes) in example { write_file(name, bytes) }
+    result = run_command("{files} --holidays holidays.csv --from 2026-12-28 --to 2027-01-03")
+    expect result.exit_code == 1
+    expect result.stdout == read_file("report.txt")
   })
 }
