@@ -20,6 +20,7 @@ pub type Weekday = monday | tuesday | wednesday | thursday | friday | saturday |
 // Returns the first day of the workweek that `day` is in.
 pub fn week_of(day: Day, week_starts: Weekday) -> Int {
   claim result <= day < result + 7
+  claim (result - 4).floor_mod(7) == Int(week_starts)  // Day 4 was a Monday.
 
   // Day 0 was a Thursday.
   day - (day + Int(Weekday.thursday) - Int(week_starts)).floor_mod(7)
