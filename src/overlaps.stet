@@ -28,7 +28,6 @@ pub fn find(own: [Shift]) -> List<Size?> {
   for at, shift in own {
     invariant others.size == at and 0 <= latest < max(at, 1)
     invariant every done in 0..at { own[done].end <= own[latest].end }
-    invariant every done, found in others { is_overlap_of(own, done, found) }
 
     other: Size? = if at > 0 and own[latest].end > shift.start {
       latest

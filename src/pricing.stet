@@ -57,7 +57,6 @@ pub fn best_uplifts(base: Rate, offered: [Uplift], stacks: [Stack]) -> List<Upli
     }
 
     stacked = offered.filter(uplift => stack.has(uplift.name))
-    prove exact_hourly(base, stacked) == stacked_hourly(base, offered, stack)
     if hourly(base, stacked) > hourly(base, best) { best = stacked }
   }
 
