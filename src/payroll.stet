@@ -64,6 +64,9 @@ pub fn Terms.paid_as(self) -> Text {
 }
 
 fn PayLine.new(person: Str, department: Str, terms: Terms, minutes: Size) -> PayLine {
+  claim result.minutes == minutes and result.terms.hourly == terms.hourly
+  claim result.pay == pricing.pay_for(minutes, terms.hourly)
+
   pay = pricing.pay_for(minutes, terms.hourly)
   overtime_extra = pay - pricing.pay_for(minutes, terms.without_overtime)
   PayLine { person, department, terms, minutes, pay, overtime_extra }
@@ -90,6 +93,12 @@ pub fn Payroll.incomplete_departments(self) -> Set<Text> {
 }
 
 fn terms_of(stretch: Stretch, base: Rate, rules: Rules) -> Terms {
+  claim pricing.may_stack(rules.stacks, result.paid)
+  claim result.hourly.units == pricing.exact_hourly(base, result.paid)
+  claim every premium in stretch.premiums {
+    result.hourly.units >= pricing.exact_hourly(base, [premium])
+  }
+
   claim result.hourly.units >= base.units * 10_000
   claim if stretch.overtime is some(due) {
     result.hourly.units >= base.units * due.multiplier.units

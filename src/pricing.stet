@@ -29,7 +29,7 @@ pub fn hourly(base: Rate, uplifts: [Uplift]) -> Hourly {
   Hourly.units(rate * multiplier)
 }
 
-spec fn may_stack(stacks: [Stack], uplifts: [Uplift]) -> Bool {
+pub spec fn may_stack(stacks: [Stack], uplifts: [Uplift]) -> Bool {
   uplifts.size <= 1 or any stack in stacks { uplifts.all(uplift => stack.has(uplift.name)) }
 }
 
@@ -40,6 +40,10 @@ spec fn stacked_hourly(base: Rate, offered: [Uplift], stack: [Text]) -> Int {
 // Chooses the uplifts that pay most, out of those that apply to a minute and may be paid together.
 pub fn best_uplifts(base: Rate, offered: [Uplift], stacks: [Stack]) -> List<Uplift> {
   claim every uplift in result { offered.has(uplift) }
+  claim every uplift in result {
+    result.count(each => each == uplift) <= offered.count(each => each == uplift)
+  }
+
   claim may_stack(stacks, result)
   claim every uplift in offered { exact_hourly(base, result) >= exact_hourly(base, [uplift]) }
   claim every stack in stacks {
