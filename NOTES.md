@@ -23,3 +23,31 @@ SPEC.md is a short brief, so these were decided without the owner.
 5. Each minute is paid the best rate that the rules allow, and premiums stack only where the rules
    say that they may.
 6. The totals by person and the totals by department add up to the same hours and the same cents.
+
+## Other rules
+- A workday has the date on which it starts. `--from`, `--to` and a rate's `from` are workdays, so a
+  shift that crosses the period's edge is paid partly in each period.
+- Premiums go by the calendar and the clock, and not by workdays. A window that crosses midnight
+  belongs to the date on which it opens. `from` and `to` default to midnight, and equal times make a
+  window of a whole day.
+- One worked minute makes a workday count toward a streak, even the tail of a night shift.
+- A minute that's past several thresholds takes the highest multiplier. A tie goes to
+  consecutive-day overtime, then daily, then weekly.
+- Pay is rounded once for each pay line, which is a person's time in one department on the same
+  terms. Half a cent rounds up. Totals are sums of those lines.
+- A holiday that isn't worked isn't paid.
+- Shifts that only touch don't overlap, and a repeated row does.
+- An overlap before the period is held too, if its days count toward the period's overtime. Other
+  overlaps outside the period are ignored.
+- A department is marked incomplete if an incomplete person worked or has a held shift in it.
+- Names that differ only in case or spacing are the same, and are shown as they were first spelled.
+- These refuse the whole run: a shift to be paid that has no rate, two rates for the same work, an
+  unknown column or rule, a time with seconds, and a time that the clocks skipped. A time that they
+  repeated needs its UTC offset, as in `01:30-08:00`. An offset has to be UTC or the zone's own.
+- A rate is 0 to 1,000,000 and a multiplier is 1 to 100, each with up to four places. Together the
+  premiums may add at most 100 times the rate, and 1,000,000 an hour. These keep the arithmetic exact.
+- A threshold is 0 to 168 hours, in steps of 0.05, and `after_days` is 1 to 366.
+- There's a warning on standard error for a shift of more than 24 hours, which is paid as written,
+  for time outside the period, and for a file with none of the earlier days that the period's overtime
+  depends on. Warnings don't change the exit code.
+- Time zones come from a copy of the IANA database in the program, so a change of law needs a rebuild.
