@@ -2,7 +2,7 @@
 import ./calendar { Period }
 import ./overtime { Overtime }
 import ./premiums { Holidays }
-import ./pricing { Hourly, Money, Rate, Uplift }
+import ./pricing { Hourly, Money, Rate, Stack, Uplift }
 import ./rates { Rates }
 import ./rulebook { Rules }
 import ./sheet { Invalid }
@@ -92,7 +92,28 @@ pub fn Payroll.incomplete_departments(self) -> Set<Text> {
   departments
 }
 
+// What may raise a stretch's pay, which is its overtime and its premiums.
+spec fn offered_for(stretch: Stretch) -> [Uplift] {
+  due = stretch.overtime else return stretch.premiums
+  [Uplift { name: "overtime", multiplier: due.multiplier }] + stretch.premiums
+}
+
+// Whether `terms` keep the stretch's overtime, and pay the best that it's offered and nothing else.
+spec fn is_price_of(stretch: Stretch, stacks: [Stack], terms: Terms) -> Bool {
+  terms.overtime == stretch.overtime
+    and pricing.is_best(terms.base, offered_for(stretch), stacks, terms.paid)
+    and terms.hourly.units == pricing.exact_hourly(terms.base, terms.paid)
+}
+
 fn terms_of(stretch: Stretch, base: Rate, rules: Rules) -> Terms {
+  claim result.base == base and is_price_of(stretch, rules.stacks, result)
+  claim result.without_overtime.units
+    == pricing.exact_hourly(base, pricing.best_uplifts(base, stretch.premiums, rules.stacks))
+
+  // Time that's reported as regular is paid the base rate, and premium time is paid more.
+  claim if result.category() is :regular { result.hourly.units == base.units * 10_000 }
+  claim if result.category() is :premium { result.hourly.units > base.units * 10_000 }
+
   claim pricing.may_stack(rules.stacks, result.paid)
   claim result.hourly.units == pricing.exact_hourly(base, result.paid)
   claim every premium in stretch.premiums {

@@ -37,25 +37,40 @@ spec fn stacked_hourly(base: Rate, offered: [Uplift], stack: [Text]) -> Int {
   exact_hourly(base, offered.filter(uplift => stack.has(uplift.name)))
 }
 
+// Whether `paid` is the choice from `offered` that pays most, of those that may be paid together.
+pub spec fn is_best(base: Rate, offered: [Uplift], stacks: [Stack], paid: [Uplift]) -> Bool {
+  pays = exact_hourly(base, paid)
+  (every uplift in paid { offered.has(uplift) })
+    and (every uplift in paid {
+      paid.count(each => each == uplift) <= offered.count(each => each == uplift)
+    })
+    and may_stack(stacks, paid)
+    and (every uplift in offered { pays >= exact_hourly(base, [uplift]) })
+    and (every stack in stacks { pays >= stacked_hourly(base, offered, stack) })
+    and pays >= base.units * one
+    and (paid.size == 0 or pays > base.units * one)  // Time is premium only if it's paid more.
+}
+
 // Chooses the uplifts that pay most, out of those that apply to a minute and may be paid together.
 pub fn best_uplifts(base: Rate, offered: [Uplift], stacks: [Stack]) -> List<Uplift> {
-  claim every uplift in result { offered.has(uplift) }
-  claim every uplift in result {
-    result.count(each => each == uplift) <= offered.count(each => each == uplift)
-  }
-
-  claim may_stack(stacks, result)
-  claim every uplift in offered { exact_hourly(base, result) >= exact_hourly(base, [uplift]) }
-  claim every stack in stacks {
-    exact_hourly(base, result) >= stacked_hourly(base, offered, stack)
-  }
+  claim is_best(base, offered, stacks, result)
 
   var best = List<Uplift>()
-  for uplift in offered {
+  for at, uplift in offered {
+    invariant best.size <= 1 and every paid in best { offered.has(paid) }
+    invariant exact_hourly(base, best) >= base.units * one
+    invariant best.size == 0 or exact_hourly(base, best) > base.units * one
+    invariant every paid in best {
+      best.count(each => each == paid) <= offered.count(each => each == paid)
+    }
+
+    invariant every done in offered[..at] { exact_hourly(base, best) >= exact_hourly(base, [done]) }
+
     if hourly(base, [uplift]) > hourly(base, best) { best = [uplift] }
   }
 
   for at, stack in stacks {
+    invariant is_best(base, offered, stacks[..at], best)
     invariant every done in stacks[..at] {
       exact_hourly(base, best) >= stacked_hourly(base, offered, done)
     }
@@ -65,6 +80,45 @@ pub fn best_uplifts(base: Rate, offered: [Uplift], stacks: [Stack]) -> List<Upli
   }
 
   best
+}
+
+// The harm, stated without the search: that some choice which the rules allow would have paid more.
+pub proof fn no_choice_pays_more(
+  base: Rate,
+  offered: [Uplift],
+  stacks: [Stack],
+  paid: [Uplift],
+  is_chosen: fn(Uplift) -> Bool,
+) {
+  spec chosen = offered.filter(is_chosen)
+
+  require is_best(base, offered, stacks, paid), may_stack(stacks, chosen)
+
+  claim exact_hourly(base, paid) >= exact_hourly(base, chosen)
+
+  filter_is(offered, is_chosen)
+  if chosen.size == 1 { prove identical(chosen, [chosen[0]]) }
+  if stacks.first_where(stack => chosen.all(uplift => stack.has(uplift.name))) is some(stack) {
+    more_pays_more(base, offered, is_chosen, uplift => stack.has(uplift.name))
+  }
+}
+
+proof fn more_pays_more(
+  base: Rate,
+  offered: [Uplift],
+  fewer: fn(Uplift) -> Bool,
+  more: fn(Uplift) -> Bool,
+) {
+  require every uplift in offered { more(uplift) or not fewer(uplift) }
+
+  claim exact_hourly(base, offered.filter(fewer)) <= exact_hourly(base, offered.filter(more))
+
+  prove 0
+    <= offered.filter(fewer).sum(uplift => uplift.per_hour.units)
+    <= offered.filter(more).sum(uplift => uplift.per_hour.units)
+  prove 0
+    <= offered.filter(fewer).sum(uplift => uplift.multiplier.units - one)
+    <= offered.filter(more).sum(uplift => uplift.multiplier.units - one)
 }
 
 // Shows cents, and any further places that aren't zero.
