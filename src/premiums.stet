@@ -41,7 +41,16 @@ fn Premium.opening_date(self, wall: Wall) -> Day? {
   if (wall - @from).floor_mod(minutes_per_day) < length { date } else { none }
 }
 
+// Occasions are listed from Monday on, and day 4 was a Monday.
+spec fn Premium.opens_on(self, date: Day, holidays: Holidays) -> Bool {
+  any occasion in @on {
+    if occasion is :holiday { holidays.has(date) } else { Int(occasion) == (date - 4).floor_mod(7) }
+  }
+}
+
 pub fn Premium.applies(self, wall: Wall, holidays: Holidays) -> Bool {
+  claim result == any date: Day { @opens_on(date, holidays) and @window_has(date, wall) }
+
   date = @opening_date(wall) else return false
   @on.any(occasion => occasion.falls_on(date, holidays))
 }

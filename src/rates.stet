@@ -15,7 +15,33 @@ fn Entry.applies(self, department: Str, day: Day) -> Bool {
 // A department's own rate beats a general one, and then a later rate beats an earlier one.
 fn Entry.rank(self) -> (Bool, Int) { (@department is not none, @from else Int.min_value()) }
 
+spec fn is_in_effect(entry: Entry, department: Str, day: Day) -> Bool {
+  (entry.department is none or entry.department == department)
+    and not (entry.from is some(from) and day < from)
+}
+
+spec fn beats(entry: Entry, other: Entry) -> Bool {
+  if (entry.department is none) != (other.department is none) { return other.department is none }
+  from = entry.from else return false
+  other_from = other.from else return true
+  from > other_from
+}
+
+// Whether `found` is one of this person's rates that's in effect for the work and that no other
+// beats, or rightly says that there's none.
+pub spec fn Rates.is_rate_for(self, person: Str, department: Str, day: Day, found: Rate?) -> Bool {
+  entries = @by_person.get(person) else return found is none
+  rate = found else return not entries.any(entry => is_in_effect(entry, department, day))
+  any entry in entries {
+    entry.rate == rate and is_in_effect(entry, department, day) and every other in entries {
+      not (is_in_effect(other, department, day) and beats(other, entry))
+    }
+  }
+}
+
 pub fn Rates.find(self, person: Str, department: Str, day: Day) -> Rate? {
+  claim @is_rate_for(person, department, day, result)
+
   entries = try @by_person.get(person)
   entries.filter(entry => entry.applies(department, day)).max_by(entry => entry.rank())?.rate
 }
