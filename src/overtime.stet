@@ -1,5 +1,7 @@
 // Decides which of one person's worked minutes are overtime, and under which rule.
-import ./calendar { Day, Weekday, week_of }
+import ./calendar { Day, Period, Weekday, week_of }
+
+part proofs/look_back
 
 pub type Factor = Decimal(4)
 pub type Multiplier = Factor where 1 <= it <= 100, "must be 1 to 100"
@@ -136,6 +138,14 @@ spec fn follows_rules(thresholds: Thresholds, earlier: [Minute], minute: Minute)
   )
 }
 
+// Whether one person's minutes are in order, and each got what the rules give it.
+pub spec fn is_classified(thresholds: Thresholds, minutes: [Minute]) -> Bool {
+  opaque
+  (every at in 0..minutes.size {
+    every before in 0..at { minutes[before].day <= minutes[at].day }
+  }) and every at, minute in minutes { follows_rules(thresholds, minutes[..at], minute) }
+}
+
 // `days` has the workday of each minute that one person worked, in the order that they were worked.
 pub fn classify(thresholds: Thresholds, days: [Day]) -> List<Minute> {
   require days.is_sorted()
@@ -143,6 +153,7 @@ pub fn classify(thresholds: Thresholds, days: [Day]) -> List<Minute> {
   claim result.size == days.size
   claim every at, minute in result { minute.day == days[at] }
   claim every at, minute in result { follows_rules(thresholds, result[..at], minute) }
+  claim is_classified(thresholds, result)
 
   week_starts = thresholds.week_starts
   var minutes = List<Minute>(), in_day = 0, in_week = 0
@@ -207,4 +218,29 @@ pub proof fn overtime_is_fair(thresholds: Thresholds, days: [Day], at: Int, due:
   claim if is_due(thresholds, minutes[..at], days[at], due) {
     minutes[at].overtime is some(paid) and paid.multiplier >= due.multiplier
   }
+}
+
+// The minutes from day `first` to day `last`.
+pub spec fn between(minutes: [Minute], first: Int, last: Int) -> [Minute] {
+  minutes.filter(minute => first <= minute.day <= last)
+}
+
+// A period's minutes get the same overtime from all of a person's work as they do from just the
+// work from `looks_back_to` until the period's end.
+pub proof fn looks_back_far_enough(
+  thresholds: Thresholds,
+  period: Period,
+  all: [Minute],
+  kept: [Minute],
+) {
+  spec counted = between(all, thresholds.looks_back_to(period.first), period.last)
+
+  require kept.map(minute => minute.day) == counted.map(minute => minute.day)
+  require is_classified(thresholds, all), is_classified(thresholds, kept)
+
+  claim between(kept, period.first, period.last) == between(all, period.first, period.last)
+
+  all_agree(thresholds, period, all, kept)
+  narrower(all, exact_from(thresholds, period.first), period)
+  narrower(kept, exact_from(thresholds, period.first), period)
 }
