@@ -15,6 +15,9 @@ pub type Wall = Int where -5_100_000_000 <= it <= 5_100_000_000
 
 pub type MinuteOfDay = Int where 0 <= it < minutes_per_day
 
+// How many minutes the local clock is ahead of UTC. No time zone has been as much as a day from it.
+type UtcOffset = Int where -minutes_per_day < it < minutes_per_day
+
 pub type Weekday = monday | tuesday | wednesday | thursday | friday | saturday | sunday
 
 // Returns the first day of the workweek that `day` is in.
@@ -48,11 +51,14 @@ pub table TimeProblem | message: Str {
 fn moment_of(instant: Instant) -> Moment { Moment.from_seconds(instant * 60) }
 
 pub fn Calendar.wall_at(self, instant: Instant) -> Wall {
-  instant + @zone.offset_at(moment_of(instant)).seconds.floor_div(60)
+  offset: UtcOffset = @zone.offset_at(moment_of(instant)).seconds.floor_div(60)
+  instant + offset
 }
 
 // A workday has the date on which it starts.
 pub fn Calendar.workday_at(self, instant: Instant) -> Day {
+  claim (result - 1) * minutes_per_day <= instant < (result + 3) * minutes_per_day
+
   var wall = @wall_at(instant)
 
   // Setting the clocks back doesn't return to a workday that has ended.
@@ -61,6 +67,23 @@ pub fn Calendar.workday_at(self, instant: Instant) -> Day {
   }
 
   (wall - @day_starts).floor_div(minutes_per_day)
+}
+
+// Whether the minute at `instant` belongs to one of the workdays from `first` to `last`.
+pub spec fn Calendar.falls_in(self, instant: Int, first: Int, last: Int) -> Bool {
+  claim if result {
+    (first - 1) * minutes_per_day <= instant < (last + 3) * minutes_per_day
+  }
+
+  valid = Instant.of(instant) else return false
+  if @workday_at(valid) returns day { return first <= day <= last }
+  false
+}
+
+// The instants from `start` up to `end` that could be on one of these workdays. A mistyped year
+// makes a shift of millions of minutes, which aren't all worth a visit.
+pub fn Period.near(self, start: Instant, end: Instant) -> (Int, Int) {
+  (max(start, (@first - 1) * minutes_per_day), min(end, (@last + 3) * minutes_per_day))
 }
 
 // Reads a local time such as 2027-01-04 22:30, which may end with an offset from UTC.

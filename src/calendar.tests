@@ -74,3 +74,27 @@ test "workdays never go backward, even where a whole day was skipped or repeated
   first = calendar.read_time(near)
   expect List.filled_by(4 * 1440, step => calendar.workday_at(first + step)).is_sorted()
 }
+
+// The proofs take both of these for granted, and a run panics if either fails.
+test "in every time zone, the clock stays within a day of UTC and workdays never go backward" {
+  set_time_limit(120s)
+  until = pacific().read_time("2040-01-01 00:00")
+  var changes = 0
+  for name in tzdata.names() {
+    var calendar = Calendar { zone: tzdata.load(name) else panic("it's listed"), day_starts: 0 }
+    var instant = pacific().read_time("1800-01-01 00:00")
+    while calendar.zone.next_change(moment_of(instant)) is some(change) and instant < until {
+      // The hardest case is a workday that began just before the clocks last changed.
+      calendar.day_starts = calendar.wall_at(instant - 1).floor_mod(minutes_per_day)
+      began = calendar.workday_at(instant - 1)
+      expect began <= calendar.workday_at(instant)
+
+      instant = change.seconds().ceil_div(60)
+      expect began <= calendar.workday_at(instant - 1) <= calendar.workday_at(instant)
+      expect (calendar.wall_at(instant) - instant).abs() < minutes_per_day
+      changes += 1
+    }
+  }
+
+  expect changes > 10_000
+}

@@ -2,7 +2,12 @@
 import ./shifts { Shift }
 
 // Whether two shifts share a minute. One that starts as another ends doesn't.
-spec fn overlap(a: Shift, b: Shift) -> Bool { max(a.start, b.start) < min(a.end, b.end) }
+pub spec fn overlap(a: Shift, b: Shift) -> Bool { max(a.start, b.start) < min(a.end, b.end) }
+
+// Whether `shift`, which is one of a person's `own`, overlaps any but itself. A repeated row does.
+pub spec fn is_overlapping(own: [Shift], shift: Shift) -> Bool {
+  own.count(other => overlap(shift, other)) > 1
+}
 
 // Whether `found` is another shift that overlaps the one at `at`, or rightly says that there's
 // none.
@@ -22,6 +27,9 @@ pub fn find(own: [Shift]) -> List<Size?> {
 
   claim result.size == own.size
   claim every at, found in result { is_overlap_of(own, at, found) }
+  claim every at, found in result { (found is not none) == is_overlapping(own, own[at]) } by {
+    counts_another(own, at, found)
+  }
 
   var others = List<Size?>()
   var latest = 0  // Of the shifts so far, this is the one that ends last.
@@ -43,4 +51,18 @@ pub fn find(own: [Shift]) -> List<Size?> {
   }
 
   others
+}
+
+proof fn counts_another(own: [Shift], at: Int, found: Size?) {
+  require is_overlap_of(own, at, found)
+
+  claim (found is not none) == is_overlapping(own, own[at])
+
+  spec others = own.without(at)
+  prove own.count(other => overlap(own[at], other))
+    == others.count(other => overlap(own[at], other)) + 1
+  count_range(others, other => overlap(own[at], other))
+  if found is some(other) {
+    prove identical(others[if other < at { other } else { other - 1 }], own[other])
+  }
 }

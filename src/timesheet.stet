@@ -1,6 +1,6 @@
 // Turns one person's shifts into stretches of time in which every minute is classified alike.
-import ./calendar { Calendar, Day, Instant, Period, minutes_per_day }
-import ./overlaps
+import ./calendar { Calendar, Day, Instant, Period }
+import ./overlaps { is_overlapping, overlap }
 import ./overtime { Overtime }
 import ./premiums { Holidays }
 import ./pricing { Uplift }
@@ -25,8 +25,31 @@ pub data Timesheet { stretches: List<Stretch>, held: List<Held> }
 // A minute of the shift at a position in the person's list.
 data Worked { shift: Size, instant: Instant, day: Day }
 
+// How many of the shift's minutes are on the workdays from `first` to `last`.
+pub spec fn minutes_in(shift: Shift, calendar: Calendar, first: Int, last: Int) -> Int {
+  range_list(shift.start, shift.end).count(instant => calendar.falls_in(instant, first, last))
+}
+
 pub fn touches(shift: Shift, calendar: Calendar, days: Period) -> Bool {
-  calendar.workday_at(shift.start) <= days.last and calendar.workday_at(shift.end - 1) >= days.first
+  claim result == (minutes_in(shift, calendar, days.first, days.last) > 0)
+
+  (start, end) = days.near(shift.start, shift.end)
+  for instant in start..end {
+    invariant every done in shift.start..min(instant, shift.end) {
+      not calendar.falls_in(done, days.first, days.last)
+    }
+
+    if days.has(calendar.workday_at(instant)) {
+      prove calendar.falls_in(
+        range_list(shift.start, shift.end)[instant - shift.start],
+        days.first,
+        days.last,
+      )
+      return true
+    }
+  }
+
+  false
 }
 
 // The period, and the days before it that matter to it.
@@ -35,14 +58,10 @@ pub fn counted_days(rules: Rules, period: Period) -> Period {
 }
 
 fn worked_minutes(payable: [Shift], calendar: Calendar, days: Period) -> List<Worked> {
-  // A mistyped year makes a shift of millions of minutes, so only those near `days` are visited. A
-  // clock is within a day of UTC, and a workday ends within two days of its date's start.
-  near_start = (days.first - 1) * minutes_per_day
-  near_end = (days.last + 3) * minutes_per_day
-
   var worked = List<Worked>()
   for at, shift in payable {
-    for instant in max(shift.start, near_start)..min(shift.end, near_end) {
+    (start, end) = days.near(shift.start, shift.end)
+    for instant in start..end {
       day = calendar.workday_at(instant)
       if days.has(day) { worked.push(Worked { shift: at, instant, day }) }
     }
@@ -90,20 +109,60 @@ fn stretches_of(
   stretches
 }
 
-pub fn build(own: [Shift], rules: Rules, holidays: Holidays, period: Period) -> Timesheet {
-  days = counted_days(rules, period)
-  sorted = own.sorted_by(shift => shift.start)
+// Whether `held` has every shift that overlaps another and has time on `days`, and no other.
+pub spec fn holds_overlaps(own: [Shift], calendar: Calendar, days: Period, held: [Held]) -> Bool {
+  (every shift in own {
+    if is_to_hold(own, calendar, days, shift) { held.any(each => each.shift == shift) }
+  })
+    and every each in held {
+      own.has(each.shift)
+        and is_to_hold(own, calendar, days, each.shift)
+        and own.any(other => other.line == each.overlaps_line and overlap(each.shift, other))
+    }
+}
+
+pub spec fn is_to_hold(own: [Shift], calendar: Calendar, days: Period, shift: Shift) -> Bool {
+  is_overlapping(own, shift) and minutes_in(shift, calendar, days.first, days.last) > 0
+}
+
+// Returns the shifts that overlap no other, and those that are held. `own` is in order of starts.
+fn hold_overlaps(own: [Shift], calendar: Calendar, days: Period) -> (List<Shift>, List<Held>) {
+  claim identical(result.0, own.filter(shift => not is_overlapping(own, shift)))
+  claim holds_overlaps(own, calendar, days, result.1)
+
   var payable = List<Shift>(), held = List<Held>()
-  for at, overlap in overlaps.find(sorted) {
-    shift = sorted[at]
-    if not touches(shift, rules.calendar, days) { continue }
-    if overlap is some(other) {
-      held.push(Held { shift, overlaps_line: sorted[other].line })
+  for at, found in overlaps.find(own) {
+    invariant identical(payable, own[..at].filter(done => not is_overlapping(own, done)))
+    invariant every done in own[..at] {
+      if is_to_hold(own, calendar, days, done) { held.any(each => each.shift == done) }
+    }
+
+    invariant every each in held {
+      own.has(each.shift)
+        and is_to_hold(own, calendar, days, each.shift)
+        and own.any(other => other.line == each.overlaps_line and overlap(each.shift, other))
+    }
+
+    shift = own[at]
+    if found is some(other) {
+      if touches(shift, calendar, days) {
+        held.push(Held { shift, overlaps_line: own[other].line })
+      }
     } else {
       payable.push(shift)
     }
   }
 
+  (payable, held)
+}
+
+pub fn build(own: [Shift], rules: Rules, holidays: Holidays, period: Period) -> Timesheet {
+  claim holds_overlaps(own, rules.calendar, counted_days(rules, period), result.held)
+
+  days = counted_days(rules, period)
+  sorted = own.sorted_by(shift => shift.start)
+  prove every shift: Shift { is_overlapping(sorted, shift) == is_overlapping(own, shift) }
+  (payable, held) = hold_overlaps(sorted, rules.calendar, days)
   worked = worked_minutes(payable, rules.calendar, days)
   Timesheet { stretches: stretches_of(payable, worked, rules, holidays), held }
 }
