@@ -7,6 +7,8 @@ import ./pricing { Uplift }
 import ./rulebook { Rules }
 import ./shifts { Shift }
 
+part specs/timesheet, proofs/timesheet
+
 // Consecutive minutes of one shift, with the same workday, overtime and premiums.
 pub data Stretch {
   shift: Shift,
@@ -24,11 +26,6 @@ pub data Timesheet { stretches: List<Stretch>, held: List<Held> }
 
 // A minute of the shift at a position in the person's list.
 data Worked { shift: Size, instant: Instant, day: Day }
-
-// How many of the shift's minutes are on the workdays from `first` to `last`.
-pub spec fn minutes_in(shift: Shift, calendar: Calendar, first: Int, last: Int) -> Int {
-  range_list(shift.start, shift.end).count(instant => calendar.falls_in(instant, first, last))
-}
 
 pub fn touches(shift: Shift, calendar: Calendar, days: Period) -> Bool {
   claim result == (minutes_in(shift, calendar, days.first, days.last) > 0)
@@ -57,15 +54,61 @@ pub fn counted_days(rules: Rules, period: Period) -> Period {
   Period { ..period, first: rules.thresholds.looks_back_to(period.first) }
 }
 
-fn worked_minutes(payable: [Shift], calendar: Calendar, days: Period) -> List<Worked> {
-  var worked = List<Worked>()
-  for at, shift in payable {
-    (start, end) = days.near(shift.start, shift.end)
-    for instant in start..end {
-      day = calendar.workday_at(instant)
-      if days.has(day) { worked.push(Worked { shift: at, instant, day }) }
+// Adds the minutes on `days` of the shift at `at`.
+fn add_minutes(
+  edit worked: List<Worked>,
+  payable: [Shift],
+  at: Size,
+  calendar: Calendar,
+  days: Period,
+) {
+  require at < payable.size
+  claim every scope: Scope {
+    if scope.is_within(days) {
+      count_worked(worked, payable, scope)
+        == count_worked(old worked, payable, scope) + scope.minutes_of(payable[at], calendar)
     }
   }
+
+  shift = payable[at]
+  (start, end) = days.near(shift.start, shift.end)
+  prove every scope: Scope {
+    if scope.is_within(days) {
+      minutes_in(shift, calendar, scope.days.first, scope.days.last)
+        == minutes_between(start, end, calendar, scope.days)
+    }
+  } by {
+    all_are_near(shift, calendar, days, scope.days)
+  }
+
+  for instant in start..end {
+    invariant every scope: Scope {
+      if scope.is_within(days) {
+        count_worked(worked, payable, scope)
+          == count_worked(old worked, payable, scope)
+            + if scope.has_department(shift.department) {
+              minutes_between(start, instant, calendar, scope.days)
+            } else {
+              0
+            }
+      }
+    }
+
+    day = calendar.workday_at(instant)
+    if days.has(day) { worked.push(Worked { shift: at, instant, day }) }
+  }
+}
+
+fn worked_minutes(payable: [Shift], calendar: Calendar, days: Period) -> List<Worked> {
+  claim every scope: Scope {
+    if scope.is_within(days) {
+      count_worked(result, payable, scope)
+        == payable.sum(shift => scope.minutes_of(shift, calendar))
+    }
+  }
+
+  var worked = List<Worked>()
+  for at in 0..payable.size { add_minutes(edit worked, payable, at, calendar, days) }
 
   worked
 }
@@ -77,10 +120,21 @@ fn stretches_of(
   holidays: Holidays,
 ) -> List<Stretch> {
   claim result.sum(stretch => stretch.minutes) == worked.size
+  claim every scope: Scope {
+    count_stretches(result, scope) == count_worked(worked, payable, scope)
+  }
 
   classified = overtime.classify(rules.thresholds, worked.map(minute => minute.day))
   var stretches = List<Stretch>()
   for at, minute in worked {
+    invariant at == 0
+      or (stretches.size > 0
+        and worked[at - 1].shift < payable.size
+        and identical(stretches[stretches.size - 1].shift, payable[worked[at - 1].shift]))
+    invariant every scope: Scope {
+      count_stretches(stretches, scope) == count_worked(worked[..at], payable, scope)
+    }
+
     Worked { shift, instant, day } = minute
     overtime = classified[at].overtime
     wall = rules.calendar.wall_at(instant)
@@ -107,22 +161,6 @@ fn stretches_of(
   }
 
   stretches
-}
-
-// Whether `held` has every shift that overlaps another and has time on `days`, and no other.
-pub spec fn holds_overlaps(own: [Shift], calendar: Calendar, days: Period, held: [Held]) -> Bool {
-  (every shift in own {
-    if is_to_hold(own, calendar, days, shift) { held.any(each => each.shift == shift) }
-  })
-    and every each in held {
-      own.has(each.shift)
-        and is_to_hold(own, calendar, days, each.shift)
-        and own.any(other => other.line == each.overlaps_line and overlap(each.shift, other))
-    }
-}
-
-pub spec fn is_to_hold(own: [Shift], calendar: Calendar, days: Period, shift: Shift) -> Bool {
-  is_overlapping(own, shift) and minutes_in(shift, calendar, days.first, days.last) > 0
 }
 
 // Returns the shifts that overlap no other, and those that are held. `own` is in order of starts.
@@ -158,11 +196,19 @@ fn hold_overlaps(own: [Shift], calendar: Calendar, days: Period) -> (List<Shift>
 
 pub fn build(own: [Shift], rules: Rules, holidays: Holidays, period: Period) -> Timesheet {
   claim holds_overlaps(own, rules.calendar, counted_days(rules, period), result.held)
+  claim counts_minutes(own, rules.calendar, counted_days(rules, period), result.stretches)
 
   days = counted_days(rules, period)
   sorted = own.sorted_by(shift => shift.start)
   prove every shift: Shift { is_overlapping(sorted, shift) == is_overlapping(own, shift) }
   (payable, held) = hold_overlaps(sorted, rules.calendar, days)
+  prove every scope: Scope {
+    payable.sum(shift => scope.minutes_of(shift, rules.calendar))
+      == payable_minutes(own, rules.calendar, scope)
+  } by {
+    order_is_ignored(own, sorted, rules.calendar, scope)
+  }
+
   worked = worked_minutes(payable, rules.calendar, days)
   Timesheet { stretches: stretches_of(payable, worked, rules, holidays), held }
 }

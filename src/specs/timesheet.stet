@@ -1,0 +1,70 @@
+// The terms in which a timesheet's claims are stated. None of this runs.
+part of timesheet
+
+// How many of the shift's minutes are on the workdays from `first` to `last`.
+pub spec fn minutes_in(shift: Shift, calendar: Calendar, first: Int, last: Int) -> Int {
+  range_list(shift.start, shift.end).count(instant => calendar.falls_in(instant, first, last))
+}
+
+pub spec fn is_to_hold(own: [Shift], calendar: Calendar, days: Period, shift: Shift) -> Bool {
+  is_overlapping(own, shift) and minutes_in(shift, calendar, days.first, days.last) > 0
+}
+
+// Whether `held` has every shift that overlaps another and has time on `days`, and no other.
+pub spec fn holds_overlaps(own: [Shift], calendar: Calendar, days: Period, held: [Held]) -> Bool {
+  (every shift in own {
+    if is_to_hold(own, calendar, days, shift) { held.any(each => each.shift == shift) }
+  })
+    and every each in held {
+      own.has(each.shift)
+        and is_to_hold(own, calendar, days, each.shift)
+        and own.any(other => other.line == each.overlaps_line and overlap(each.shift, other))
+    }
+}
+
+// A way to pick out some of a person's time: that on a range of workdays, in one department or all.
+pub data Scope { days: Period, department: Text? }
+
+pub spec fn Scope.has_department(self, department: Str) -> Bool {
+  @department is none or @department == department
+}
+
+pub spec fn Scope.has(self, shift: Shift, day: Day) -> Bool {
+  @days.first <= day <= @days.last and @has_department(shift.department)
+}
+
+pub spec fn Scope.is_within(self, days: Period) -> Bool {
+  days.first <= @days.first and @days.last <= days.last
+}
+
+pub spec fn Scope.minutes_of(self, shift: Shift, calendar: Calendar) -> Int {
+  if @has_department(shift.department) {
+    minutes_in(shift, calendar, @days.first, @days.last)
+  } else {
+    0
+  }
+}
+
+// The minutes in `scope` of a person's shifts, apart from those that overlap.
+pub spec fn payable_minutes(own: [Shift], calendar: Calendar, scope: Scope) -> Int {
+  own.sum(shift => if is_overlapping(own, shift) { 0 } else { scope.minutes_of(shift, calendar) })
+}
+
+pub spec fn count_stretches(stretches: [Stretch], scope: Scope) -> Int {
+  stretches.sum(stretch => if scope.has(stretch.shift, stretch.day) { stretch.minutes } else { 0 })
+}
+
+// Whether the stretches have just as many minutes as the shifts that overlap no other, on any of
+// `days` and in any department.
+pub spec fn counts_minutes(
+  own: [Shift],
+  calendar: Calendar,
+  days: Period,
+  stretches: [Stretch],
+) -> Bool {
+  every scope: Scope {
+    if scope.is_within(days) {
+      count_stretches(stretches, scope) == payable_minutes(own, calendar, scope)
+    }
+  }
+}
