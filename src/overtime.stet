@@ -141,9 +141,11 @@ spec fn follows_rules(thresholds: Thresholds, earlier: [Minute], minute: Minute)
 // Whether one person's minutes are in order, and each got what the rules give it.
 pub spec fn is_classified(thresholds: Thresholds, minutes: [Minute]) -> Bool {
   opaque
-  (every at in 0..minutes.size {
-    every before in 0..at { minutes[before].day <= minutes[at].day }
-  }) and every at, minute in minutes { follows_rules(thresholds, minutes[..at], minute) }
+  minutes.size <= Int.max_value()
+    and (every at in 0..minutes.size {
+      every before in 0..at { minutes[before].day <= minutes[at].day }
+    })
+    and every at, minute in minutes { follows_rules(thresholds, minutes[..at], minute) }
 }
 
 // `days` has the workday of each minute that one person worked, in the order that they were worked.

@@ -1,7 +1,7 @@
 // Turns one person's shifts into stretches of time in which every minute is classified alike.
 import ./calendar { Calendar, Day, Instant, Period }
 import ./overlaps { is_overlapping, overlap }
-import ./overtime { Overtime }
+import ./overtime { Minute, Overtime, between, is_classified }
 import ./premiums { Holidays }
 import ./pricing { Uplift }
 import ./rulebook { Rules }
@@ -63,6 +63,10 @@ fn add_minutes(
   days: Period,
 ) {
   require at < payable.size
+  claim if (old worked).all(minute => days.has(minute.day)) {
+    worked.all(minute => days.has(minute.day))
+  }
+
   claim every scope: Scope {
     if scope.is_within(days) {
       count_worked(worked, payable, scope)
@@ -100,6 +104,7 @@ fn add_minutes(
 }
 
 fn worked_minutes(payable: [Shift], calendar: Calendar, days: Period) -> List<Worked> {
+  claim every minute in result { days.has(minute.day) }
   claim every scope: Scope {
     if scope.is_within(days) {
       count_worked(result, payable, scope)
@@ -124,6 +129,9 @@ fn stretches_of(
     count_stretches(result, scope) == count_worked(worked, payable, scope)
   }
 
+  claim is_classified(rules.thresholds, each_minute(result))
+  claim every stretch in result { worked.any(minute => minute.day == stretch.day) }
+
   classified = overtime.classify(rules.thresholds, worked.map(minute => minute.day))
   var stretches = List<Stretch>()
   for at, minute in worked {
@@ -135,6 +143,9 @@ fn stretches_of(
       count_stretches(stretches, scope) == count_worked(worked[..at], payable, scope)
     }
 
+    invariant identical(each_minute(stretches), classified[..at])
+
+    spec before = stretches
     Worked { shift, instant, day } = minute
     overtime = classified[at].overtime
     wall = rules.calendar.wall_at(instant)
@@ -146,6 +157,7 @@ fn stretches_of(
       edit last = stretches[stretches.size - 1]
       if last.day == day and last.overtime == overtime and last.premiums == premiums {
         last.minutes += 1
+        proof stretch_grows(before, stretches, classified[at])
         continue
       }
     }
@@ -158,6 +170,8 @@ fn stretches_of(
       overtime,
       premiums,
     })
+
+    proof stretch_begins(before, stretches[before.size], classified[at])
   }
 
   stretches
@@ -197,6 +211,8 @@ fn hold_overlaps(own: [Shift], calendar: Calendar, days: Period) -> (List<Shift>
 pub fn build(own: [Shift], rules: Rules, holidays: Holidays, period: Period) -> Timesheet {
   claim holds_overlaps(own, rules.calendar, counted_days(rules, period), result.held)
   claim counts_minutes(own, rules.calendar, counted_days(rules, period), result.stretches)
+  claim is_classified(rules.thresholds, each_minute(result.stretches))
+  claim follows_history(own, rules, period, result.stretches)
 
   days = counted_days(rules, period)
   sorted = own.sorted_by(shift => shift.start)
@@ -210,5 +226,7 @@ pub fn build(own: [Shift], rules: Rules, holidays: Holidays, period: Period) -> 
   }
 
   worked = worked_minutes(payable, rules.calendar, days)
-  Timesheet { stretches: stretches_of(payable, worked, rules, holidays), held }
+  stretches = stretches_of(payable, worked, rules, holidays)
+  proof no_history_is_missed(own, rules, period, days, stretches)
+  Timesheet { stretches, held }
 }

@@ -40,3 +40,134 @@ proof fn order_is_ignored(own: [Shift], sorted: [Shift], calendar: Calendar, sco
     scope.minutes_of(shift, calendar)
   })
 }
+
+proof fn stretch_grows(before: [Stretch], after: [Stretch], minute: Minute) {
+  require before.size > 0, after.size == before.size
+
+  spec at = before.size - 1
+
+  require identical(after[..at], before[..at]), after[at].minutes == before[at].minutes + 1
+  require before[at].day == minute.day and before[at].overtime == minute.overtime
+  require after[at].day == minute.day and after[at].overtime == minute.overtime
+
+  claim identical(each_minute(after), each_minute(before) + [minute])
+
+  prove identical(after[at].each_minute(), before[at].each_minute() + [minute])
+  flat_map_join(before[..at], [before[at]], stretch => stretch.each_minute())
+  flat_map_join(after[..at], [after[at]], stretch => stretch.each_minute())
+}
+
+proof fn stretch_begins(before: [Stretch], stretch: Stretch, minute: Minute) {
+  require stretch.minutes == 1 and stretch.day == minute.day and stretch.overtime == minute.overtime
+
+  claim identical(each_minute(before + [stretch]), each_minute(before) + [minute])
+
+  prove identical(stretch.each_minute(), [minute])
+}
+
+proof fn day_count(stretches: [Stretch], day: Day) {
+  decreases stretches.size
+  claim each_minute(stretches).count(minute => minute.day == day)
+    == count_stretches(stretches, whole_day(day))
+
+  if stretches.last() is some(last) {
+    spec earlier = stretches[..stretches.size - 1]
+    day_count(earlier, day)
+    prove identical(each_minute(stretches), each_minute(earlier) + last.each_minute())
+    prove last.each_minute().count(minute => minute.day == day)
+      == if last.day == day { last.minutes } else { 0 }
+  }
+}
+
+// Two lists of minutes that are in order, with as many on each day, have the same days.
+proof fn same_days(a: [Minute], b: [Minute]) {
+  require every at in 1..a.size { a[at - 1].day <= a[at].day }
+  require every at in 1..b.size { b[at - 1].day <= b[at].day }
+  require every day: Day {
+    a.count(minute => minute.day == day) == b.count(minute => minute.day == day)
+  }
+
+  claim a.map(minute => minute.day) == b.map(minute => minute.day)
+
+  spec a_days = a.map(minute => minute.day)
+  spec b_days = b.map(minute => minute.day)
+  prove every day in a_days + b_days { a_days.count_of(day) == b_days.count_of(day) } by {
+    days_count(a, day)
+    days_count(b, day)
+  }
+
+  permutation_sorted(a_days, b_days, (early, late) => early < late)
+}
+
+proof fn days_count(minutes: [Minute], day: Day) {
+  claim minutes.map(minute => minute.day).count_of(day)
+    == minutes.count(minute => minute.day == day)
+}
+
+proof fn between_count(minutes: [Minute], days: Period, day: Day) {
+  claim between(minutes, days.first, days.last).count(minute => minute.day == day)
+    == if days.has(day) { minutes.count(minute => minute.day == day) } else { 0 }
+}
+
+proof fn between_is_in_order(minutes: [Minute], days: Period) {
+  require every at in 0..minutes.size {
+    every before in 0..at { minutes[before].day <= minutes[at].day }
+  }
+
+  spec kept = between(minutes, days.first, days.last)
+  claim every at in 1..kept.size { kept[at - 1].day <= kept[at].day }
+}
+
+proof fn has_counted_days(
+  own: [Shift],
+  rules: Rules,
+  days: Period,
+  stretches: [Stretch],
+  history: [Minute],
+) {
+  require is_history_of(own, rules, history),
+    is_classified(rules.thresholds, each_minute(stretches))
+  require counts_minutes(own, rules.calendar, days, stretches)
+  require every stretch in stretches { days.has(stretch.day) }
+
+  spec kept = each_minute(stretches)
+  spec counted = between(history, days.first, days.last)
+  claim kept.map(minute => minute.day) == counted.map(minute => minute.day)
+
+  prove every day: Day {
+    kept.count(minute => minute.day == day) == counted.count(minute => minute.day == day)
+  } by {
+    day_count(stretches, day)
+    between_count(history, days, day)
+    prove if days.has(day) { whole_day(day).is_within(days) }
+    prove if not days.has(day) { count_stretches(stretches, whole_day(day)) == 0 }
+  }
+
+  between_is_in_order(history, days)
+  same_days(kept, counted)
+}
+
+proof fn no_history_is_missed(
+  own: [Shift],
+  rules: Rules,
+  period: Period,
+  days: Period,
+  stretches: [Stretch],
+) {
+  require days.first == rules.thresholds.looks_back_to(period.first), days.last == period.last
+  require is_classified(rules.thresholds, each_minute(stretches))
+  require counts_minutes(own, rules.calendar, days, stretches)
+  require every stretch in stretches { days.has(stretch.day) }
+
+  claim follows_history(own, rules, period, stretches)
+
+  prove every history: List<Minute> {
+    if is_history_of(own, rules, history) {
+      between(each_minute(stretches), period.first, period.last)
+        == between(history, period.first, period.last)
+    }
+  } by {
+    has_counted_days(own, rules, days, stretches, history)
+    overtime.looks_back_far_enough(rules.thresholds, period, history, each_minute(stretches))
+  }
+}

@@ -68,3 +68,40 @@ pub spec fn counts_minutes(
     }
   }
 }
+
+pub spec fn Stretch.each_minute(self) -> [Minute] {
+  range_list(0, @minutes).map(_ => Minute { day: @day, overtime: @overtime })
+}
+
+// The stretches, taken apart into minutes again.
+pub spec fn each_minute(stretches: [Stretch]) -> [Minute] {
+  stretches.flat_map(stretch => stretch.each_minute())
+}
+
+// Whether `history` is all of a person's payable work, however early or late, with its overtime.
+pub spec fn is_history_of(own: [Shift], rules: Rules, history: [Minute]) -> Bool {
+  is_classified(rules.thresholds, history) and every day: Day {
+    history.count(minute => minute.day == day)
+      == payable_minutes(own, rules.calendar, whole_day(day))
+  }
+}
+
+pub spec fn whole_day(day: Day) -> Scope {
+  Scope { days: Period { first: day, last: day }, department: none }
+}
+
+// Whether the period's minutes have the overtime that they'd get from the person's whole history.
+pub spec fn follows_history(
+  own: [Shift],
+  rules: Rules,
+  period: Period,
+  stretches: [Stretch],
+) -> Bool {
+  opaque
+  every history: List<Minute> {
+    if is_history_of(own, rules, history) {
+      between(each_minute(stretches), period.first, period.last)
+        == between(history, period.first, period.last)
+    }
+  }
+}
