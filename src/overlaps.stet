@@ -11,7 +11,7 @@ pub spec fn is_overlapping(own: [Shift], shift: Shift) -> Bool {
 
 // Whether `found` is another shift that overlaps the one at `at`, or rightly says that there's
 // none.
-spec fn is_overlap_of(own: [Shift], at: Int, found: Size?) -> Bool {
+pub spec fn is_overlap_of(own: [Shift], at: Int, found: Size?) -> Bool {
   if not (0 <= at < own.size) { return false }
   if found is some(other) {
     return other < own.size and other != at and overlap(own[at], own[other])
@@ -53,7 +53,7 @@ pub fn find(own: [Shift]) -> List<Size?> {
   others
 }
 
-proof fn counts_another(own: [Shift], at: Int, found: Size?) {
+pub proof fn counts_another(own: [Shift], at: Int, found: Size?) {
   require is_overlap_of(own, at, found)
 
   claim (found is not none) == is_overlapping(own, own[at])

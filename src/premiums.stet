@@ -48,8 +48,12 @@ spec fn Premium.opens_on(self, date: Day, holidays: Holidays) -> Bool {
   }
 }
 
+pub spec fn Premium.is_open(self, wall: Int, holidays: Holidays) -> Bool {
+  any date: Day { @opens_on(date, holidays) and @window_has(date, wall) }
+}
+
 pub fn Premium.applies(self, wall: Wall, holidays: Holidays) -> Bool {
-  claim result == any date: Day { @opens_on(date, holidays) and @window_has(date, wall) }
+  claim result == @is_open(wall, holidays)
 
   date = @opening_date(wall) else return false
   @on.any(occasion => occasion.falls_on(date, holidays))

@@ -63,6 +63,10 @@ fn add_minutes(
   days: Period,
 ) {
   require at < payable.size
+  proved require are_as_worked(worked, payable, calendar)
+  proved require are_before(worked, payable[at].start)
+
+  claim are_as_worked(worked, payable, calendar) and are_before(worked, payable[at].end)
   claim if (old worked).all(minute => days.has(minute.day)) {
     worked.all(minute => days.has(minute.day))
   }
@@ -86,6 +90,8 @@ fn add_minutes(
   }
 
   for instant in start..end {
+    invariant are_as_worked(worked, payable, calendar)
+      and are_before(worked, min(instant, shift.end))
     invariant every scope: Scope {
       if scope.is_within(days) {
         count_worked(worked, payable, scope)
@@ -104,6 +110,9 @@ fn add_minutes(
 }
 
 fn worked_minutes(payable: [Shift], calendar: Calendar, days: Period) -> List<Worked> {
+  proved require are_apart(payable)
+
+  claim are_as_worked(result, payable, calendar)
   claim every minute in result { days.has(minute.day) }
   claim every scope: Scope {
     if scope.is_within(days) {
@@ -113,9 +122,23 @@ fn worked_minutes(payable: [Shift], calendar: Calendar, days: Period) -> List<Wo
   }
 
   var worked = List<Worked>()
-  for at in 0..payable.size { add_minutes(edit worked, payable, at, calendar, days) }
+  for at in 0..payable.size {
+    invariant are_as_worked(worked, payable, calendar)
+    invariant if at == 0 { worked.size == 0 } else { are_before(worked, payable[at - 1].end) }
+
+    add_minutes(edit worked, payable, at, calendar, days)
+  }
 
   worked
+}
+
+fn premiums_at(rules: Rules, holidays: Holidays, instant: Instant) -> List<Uplift> {
+  claim are_premiums_at(rules, holidays, instant, result)
+
+  wall = rules.calendar.wall_at(instant)
+  rules.premiums.filter_map(premium => {
+    if premium.applies(wall, holidays) { premium.uplift } else { none }
+  })
 }
 
 fn stretches_of(
@@ -124,6 +147,13 @@ fn stretches_of(
   rules: Rules,
   holidays: Holidays,
 ) -> List<Stretch> {
+  proved require are_as_worked(worked, payable, rules.calendar)
+
+  claim are_in_order(result)
+  claim every stretch in result {
+    payable.has(stretch.shift) and stretch.is_as_worked(rules, holidays)
+  }
+
   claim result.sum(stretch => stretch.minutes) == worked.size
   claim every scope: Scope {
     count_stretches(result, scope) == count_worked(worked, payable, scope)
@@ -143,17 +173,26 @@ fn stretches_of(
       count_stretches(stretches, scope) == count_worked(worked[..at], payable, scope)
     }
 
+    invariant if at == 0 {
+      stretches.size == 0
+    } else {
+      stretches[stretches.size - 1].start + stretches[stretches.size - 1].minutes
+        == worked[at - 1].instant + 1
+    }
+
+    invariant are_in_order(stretches)
+    invariant every stretch in stretches {
+      payable.has(stretch.shift) and stretch.is_as_worked(rules, holidays)
+    }
+
     invariant identical(each_minute(stretches), classified[..at])
 
     spec before = stretches
     Worked { shift, instant, day } = minute
     overtime = classified[at].overtime
-    wall = rules.calendar.wall_at(instant)
-    premiums = rules.premiums.filter_map(premium => {
-      if premium.applies(wall, holidays) { premium.uplift } else { none }
-    })
+    premiums = premiums_at(rules, holidays, instant)
 
-    if at > 0 and worked[at - 1].shift == shift {
+    if at > 0 and worked[at - 1].shift == shift and worked[at - 1].instant + 1 == instant {
       edit last = stretches[stretches.size - 1]
       if last.day == day and last.overtime == overtime and last.premiums == premiums {
         last.minutes += 1
@@ -212,6 +251,13 @@ pub fn build(own: [Shift], rules: Rules, holidays: Holidays, period: Period) -> 
   claim holds_overlaps(own, rules.calendar, counted_days(rules, period), result.held)
   claim counts_minutes(own, rules.calendar, counted_days(rules, period), result.stretches)
   claim is_classified(rules.thresholds, each_minute(result.stretches))
+  claim are_in_order(result.stretches)
+  claim every stretch in result.stretches {
+    own.has(stretch.shift)
+      and not is_overlapping(own, stretch.shift)
+      and stretch.is_as_worked(rules, holidays)
+  }
+
   claim follows_history(own, rules, period, result.stretches)
 
   days = counted_days(rules, period)
@@ -225,6 +271,7 @@ pub fn build(own: [Shift], rules: Rules, holidays: Holidays, period: Period) -> 
     order_is_ignored(own, sorted, rules.calendar, scope)
   }
 
+  proof payable_are_apart(sorted, sorted.size)
   worked = worked_minutes(payable, rules.calendar, days)
   stretches = stretches_of(payable, worked, rules, holidays)
   proof no_history_is_missed(own, rules, period, days, stretches)

@@ -171,3 +171,43 @@ proof fn no_history_is_missed(
     overtime.looks_back_far_enough(rules.thresholds, period, history, each_minute(stretches))
   }
 }
+
+spec fn are_apart(payable: [Shift]) -> Bool {
+  every at in 1..payable.size { payable[at - 1].end <= payable[at].start }
+}
+
+// Whether each is a minute of its shift and is on its workday, and they're in order of time.
+spec fn are_as_worked(worked: [Worked], payable: [Shift], calendar: Calendar) -> Bool {
+  (every minute in worked {
+    minute.shift < payable.size
+      and payable[minute.shift].start <= minute.instant < payable[minute.shift].end
+      and calendar.falls_in(minute.instant, minute.day, minute.day)
+  }) and every at in 1..worked.size { worked[at - 1].instant < worked[at].instant }
+}
+
+spec fn are_before(worked: [Worked], instant: Int) -> Bool {
+  worked.size == 0 or worked[worked.size - 1].instant < instant
+}
+
+proof fn payable_are_apart(own: [Shift], count: Int) {
+  decreases count
+  require 0 <= count <= own.size,
+    every at in 0..own.size {
+      every before in 0..at { own[before].start <= own[at].start }
+    }
+
+  spec payable = own[..count].filter(shift => not is_overlapping(own, shift))
+  claim are_apart(payable)
+  claim payable.size == 0
+    or every at in count..own.size { payable[payable.size - 1].end <= own[at].start }
+
+  if count == 0 { return }
+  payable_are_apart(own, count - 1)
+  spec latest = own[count - 1]
+  prove identical(own[..count], own[..count - 1] + [latest])
+  prove every at in count..own.size {
+    if overlap(latest, own[at]) { is_overlapping(own, latest) }
+  } by {
+    overlaps.counts_another(own, count - 1, at)
+  }
+}

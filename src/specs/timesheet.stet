@@ -105,3 +105,37 @@ pub spec fn follows_history(
     }
   }
 }
+
+// Whether `uplifts` are those of just the premiums whose windows are open at `instant`.
+pub spec fn are_premiums_at(
+  rules: Rules,
+  holidays: Holidays,
+  instant: Int,
+  uplifts: [Uplift],
+) -> Bool {
+  opaque
+  valid = Instant.of(instant) else return false
+  if rules.calendar.wall_at(valid) returns wall {
+    return uplifts == rules.premiums
+      .filter(premium => premium.is_open(wall, holidays))
+      .map(premium => premium.uplift)
+  }
+
+  false
+}
+
+// Whether the stretch is inside its shift, and each of its minutes has its workday and premiums.
+pub spec fn Stretch.is_as_worked(self, rules: Rules, holidays: Holidays) -> Bool {
+  @shift.start <= @start < @start + @minutes <= @shift.end
+    and every instant in @start..@start + @minutes {
+      rules.calendar.falls_in(instant, @day, @day)
+        and are_premiums_at(rules, holidays, instant, @premiums)
+    }
+}
+
+// Whether the stretches follow one another in time, so that no minute is in two of them.
+pub spec fn are_in_order(stretches: [Stretch]) -> Bool {
+  every at in 1..stretches.size {
+    stretches[at - 1].start + stretches[at - 1].minutes <= stretches[at].start
+  }
+}
