@@ -9,6 +9,8 @@ import ./sheet { Invalid }
 import ./shifts { Shift }
 import ./timesheet { Stretch, Timesheet }
 
+part specs/payroll
+
 pub data Inputs { rules: Rules, rates: Rates, holidays: Holidays, shifts: List<Shift> }
 
 pub type Category = regular | overtime | premium
@@ -39,7 +41,14 @@ pub data Person {
   priced: List<(Stretch, Terms)>,  // the stretches that are in the period
 }
 
-pub data Payroll { period: Period, people: List<Person>, lines: List<PayLine> }
+pub type Payroll {
+  pub readonly period: Period,
+  pub readonly people: List<Person>,
+  pub readonly lines: List<PayLine>,
+}
+  // Each priced minute is in the pay lines once, under its own person, department and terms.
+  claim every selection: Selection { selection.in_lines(@lines) == selection.in_people(@people) }
+  claim every line in @lines { line.is_rounded() }
 
 pub fn Terms.category(self) -> Category {
   if @overtime is not none { :overtime } else if @paid.is_empty() { :regular } else { :premium }
@@ -64,8 +73,10 @@ pub fn Terms.paid_as(self) -> Text {
 }
 
 fn PayLine.new(person: Str, department: Str, terms: Terms, minutes: Size) -> PayLine {
-  claim result.minutes == minutes and result.terms.hourly == terms.hourly
-  claim result.pay == pricing.pay_for(minutes, terms.hourly)
+  claim result.person == person and result.department == department
+  claim result.minutes == minutes and result.terms == terms
+  claim result.pay == pricing.pay_for(minutes, terms.hourly) and result.is_rounded()
+  claim result.overtime_extra == result.pay - pricing.pay_for(minutes, terms.without_overtime)
 
   pay = pricing.pay_for(minutes, terms.hourly)
   overtime_extra = pay - pricing.pay_for(minutes, terms.without_overtime)
@@ -90,19 +101,6 @@ pub fn Payroll.incomplete_departments(self) -> Set<Text> {
   }
 
   departments
-}
-
-// What may raise a stretch's pay, which is its overtime and its premiums.
-spec fn offered_for(stretch: Stretch) -> [Uplift] {
-  due = stretch.overtime else return stretch.premiums
-  [Uplift { name: "overtime", multiplier: due.multiplier }] + stretch.premiums
-}
-
-// Whether `terms` keep the stretch's overtime, and pay the best that it's offered and nothing else.
-spec fn is_price_of(stretch: Stretch, stacks: [Stack], terms: Terms) -> Bool {
-  terms.overtime == stretch.overtime
-    and pricing.is_best(terms.base, offered_for(stretch), stacks, terms.paid)
-    and terms.hourly.units == pricing.exact_hourly(terms.base, terms.paid)
 }
 
 fn terms_of(stretch: Stretch, base: Rate, rules: Rules) -> Terms {
@@ -143,9 +141,23 @@ fn terms_of(stretch: Stretch, base: Rate, rules: Rules) -> Terms {
 }
 
 fn pay_lines(person: Person) -> List<PayLine> {
+  claim every selection: Selection {
+    selection.in_lines(result) == selection.in_priced(person.name, person.priced)
+  }
+
+  claim every line in result { line.is_rounded() }
+
+  // Time on the same terms isn't split between lines, so it's rounded once.
+  claim result.all_distinct(line => (line.department, line.terms))
+
   var minutes_by_kind = Map<(Text, Terms), Size>()
   for (stretch, terms) in person.priced {
     minutes_by_kind.get_or_insert((stretch.shift.department, terms), 0) += stretch.minutes
+  }
+
+  prove every selection: Selection {
+    selection.in_kinds(person.name, minutes_by_kind.entry_list())
+      == selection.in_priced(person.name, person.priced)
   }
 
   var lines = List<PayLine>()
@@ -154,6 +166,18 @@ fn pay_lines(person: Person) -> List<PayLine> {
   }
 
   lines.sorted_by(line => (line.department[..], Int(line.terms.category()), line.terms.hourly))
+}
+
+spec fn Selection.in_kinds(self, person: Str, kinds: [MapEntry<(Text, Terms), Size>]) -> Int {
+  kinds.sum(kind => if @has(person, kind.key.0, kind.key.1) { kind.value } else { 0 })
+}
+
+fn Payroll.new(period: Period, take people: List<Person>) -> Payroll {
+  claim result.period == period and identical(result.people, people)
+
+  var lines = List<PayLine>()
+  for person in people { lines.append(pay_lines(person)) }
+  Payroll { period, people, lines }
 }
 
 // It fails if a minute that has to be paid has no rate. The problems are about the shifts file.
@@ -184,5 +208,5 @@ pub fn work_out(inputs: Inputs, period: Period) -> Payroll {
   }
 
   people.sort_by(person => person.name.lower_ascii())
-  Payroll { period, people, lines: people.flat_map(person => pay_lines(person)) }
+  Payroll(period, people)
 }
