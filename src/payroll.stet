@@ -7,9 +7,9 @@ import ./rates { Rates }
 import ./rulebook { Rules }
 import ./sheet { Invalid }
 import ./shifts { Shift }
-import ./timesheet { Stretch, Timesheet }
+import ./timesheet { Scope, Stretch, Timesheet }
 
-part specs/payroll
+part specs/payroll, proofs/payroll
 
 pub data Inputs { rules: Rules, rates: Rates, holidays: Holidays, shifts: List<Shift> }
 
@@ -168,10 +168,6 @@ fn pay_lines(person: Person) -> List<PayLine> {
   lines.sorted_by(line => (line.department[..], Int(line.terms.category()), line.terms.hourly))
 }
 
-spec fn Selection.in_kinds(self, person: Str, kinds: [MapEntry<(Text, Terms), Size>]) -> Int {
-  kinds.sum(kind => if @has(person, kind.key.0, kind.key.1) { kind.value } else { 0 })
-}
-
 fn Payroll.new(period: Period, take people: List<Person>) -> Payroll {
   claim result.period == period and identical(result.people, people)
 
@@ -180,23 +176,79 @@ fn Payroll.new(period: Period, take people: List<Person>) -> Payroll {
   Payroll { period, people, lines }
 }
 
+// A shift that has no rate for some of its time goes in `unpriced`, by its line.
+fn price(
+  name: Str,
+  stretches: [Stretch],
+  inputs: Inputs,
+  period: Period,
+  edit unpriced: Map<Int, Shift>,
+) -> List<(Stretch, Terms)> {
+  claim if unpriced.is_empty() {
+    (old unpriced).is_empty() and is_priced(inputs, period, name, stretches, result)
+  }
+
+  var priced = List<(Stretch, Terms)>()
+  for at, stretch in stretches {
+    invariant if unpriced.is_empty() {
+      (old unpriced).is_empty() and is_priced(inputs, period, name, stretches[..at], priced)
+    }
+
+    if not period.has(stretch.day) { continue }
+    if inputs.rates.find(name, stretch.shift.department, stretch.day) is some(base) {
+      priced.push((stretch, terms_of(stretch, base, inputs.rules)))
+    } else {
+      unpriced[stretch.shift.line] = stretch.shift
+    }
+  }
+
+  priced
+}
+
 // It fails if a minute that has to be paid has no rate. The problems are about the shifts file.
 pub fn work_out(inputs: Inputs, period: Period) -> Payroll {
+  claim if succeeds {
+    result.period == period and every person in result.people { person.is_right(inputs, period) }
+  }
+
+  // Every minute that I worked in the period is in my pay lines once, unless its shift overlaps.
+  claim if succeeds {
+    every name: Text, department: Text? {
+      Selection { person: name, department }.in_lines(result.lines)
+        == inputs.minutes_due(period, name, department)
+    }
+  }
+
   var people = List<Person>(), unpriced = Map<Int, Shift>()
-  for name, own in inputs.shifts.group_by(shift => shift.person) {
-    built = timesheet.build(own, inputs.rules, inputs.holidays, period)
-    var priced = List<(Stretch, Terms)>()
-    for stretch in built.stretches {
-      if not period.has(stretch.day) { continue }
-      if inputs.rates.find(name, stretch.shift.department, stretch.day) is some(base) {
-        priced.push((stretch, terms_of(stretch, base, inputs.rules)))
-      } else {
-        unpriced[stretch.shift.line] = stretch.shift
+  by_person = inputs.shifts.group_by(shift => shift.person)
+  for name, own in by_person {
+    invariant if unpriced.is_empty() {
+      every person in people { person.is_right(inputs, period) }
+    }
+
+    invariant if unpriced.is_empty() {
+      every who: Text, department: Text? {
+        Selection { person: who, department }.in_people(people)
+          == if _rest.has(who) { 0 } else { inputs.minutes_due(period, who, department) }
       }
     }
 
-    if priced.is_empty() and built.held.is_empty() { continue }
-    people.push(Person { name, timesheet: built, priced })
+    prove identical(own, inputs.shifts_of(name))
+    built = timesheet.build(own, inputs.rules, inputs.holidays, period)
+    priced = price(name, built.stretches, inputs, period, edit unpriced)
+    person = Person { name, timesheet: built, priced }
+    prove if unpriced.is_empty() { person.is_right(inputs, period) }
+    prove every department: Text? {
+      if unpriced.is_empty() {
+        Selection { person: name, department }.in_priced(name, person.priced)
+          == inputs.minutes_due(period, name, department)
+      }
+    } by {
+      priced_minutes(inputs, period, person, department)
+    }
+
+    if person.priced.is_empty() and person.is_complete() { continue }
+    people.push(person)
   }
 
   if not unpriced.is_empty() {

@@ -51,6 +51,8 @@ pub fn touches(shift: Shift, calendar: Calendar, days: Period) -> Bool {
 
 // The period, and the days before it that matter to it.
 pub fn counted_days(rules: Rules, period: Period) -> Period {
+  claim result.first <= period.first and result.last == period.last
+
   Period { ..period, first: rules.thresholds.looks_back_to(period.first) }
 }
 
@@ -248,6 +250,7 @@ fn hold_overlaps(own: [Shift], calendar: Calendar, days: Period) -> (List<Shift>
 }
 
 pub fn build(own: [Shift], rules: Rules, holidays: Holidays, period: Period) -> Timesheet {
+  claim result.is_right(own, rules, holidays, period)
   claim holds_overlaps(own, rules.calendar, counted_days(rules, period), result.held)
   claim counts_minutes(own, rules.calendar, counted_days(rules, period), result.stretches)
   claim is_classified(rules.thresholds, each_minute(result.stretches))

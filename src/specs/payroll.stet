@@ -49,3 +49,38 @@ spec fn is_price_of(stretch: Stretch, stacks: [Stack], terms: Terms) -> Bool {
     and pricing.is_best(terms.base, offered_for(stretch), stacks, terms.paid)
     and terms.hourly.units == pricing.exact_hourly(terms.base, terms.paid)
 }
+
+pub spec fn Inputs.shifts_of(self, name: Str) -> [Shift] {
+  @shifts.filter(shift => shift.person == name)
+}
+
+// Whether `priced` is the stretches that are in the period, each at its own rate and terms.
+spec fn is_priced(
+  inputs: Inputs,
+  period: Period,
+  name: Str,
+  stretches: [Stretch],
+  priced: [(Stretch, Terms)],
+) -> Bool {
+  identical(
+    priced.map(((stretch, _)) => stretch),
+    stretches.filter(stretch => period.has(stretch.day)),
+  )
+    and every (stretch, terms) in priced {
+      inputs.rates.is_rate_for(name, stretch.shift.department, stretch.day, terms.base)
+        and is_price_of(stretch, inputs.rules.stacks, terms)
+    }
+}
+
+pub spec fn Person.is_right(self, inputs: Inputs, period: Period) -> Bool {
+  opaque
+  @timesheet.is_right(inputs.shifts_of(@name), inputs.rules, inputs.holidays, period)
+    and is_priced(inputs, period, @name, @timesheet.stretches, @priced)
+}
+
+// The minutes that a person worked in the period, in one department or all, in shifts that overlap
+// no other.
+pub spec fn Inputs.minutes_due(self, period: Period, name: Str, department: Text?) -> Int {
+  opaque
+  timesheet.payable_minutes(@shifts_of(name), @rules.calendar, Scope { days: period, department })
+}

@@ -139,3 +139,28 @@ pub spec fn are_in_order(stretches: [Stretch]) -> Bool {
     stretches[at - 1].start + stretches[at - 1].minutes <= stretches[at].start
   }
 }
+
+// All that `build` claims. `days` are the period and the earlier days that count toward it.
+pub spec fn Timesheet.is_right(
+  self,
+  own: [Shift],
+  rules: Rules,
+  holidays: Holidays,
+  period: Period,
+) -> Bool {
+  opaque
+  if counted_days(rules, period) returns days {
+    return holds_overlaps(own, rules.calendar, days, @held)
+      and counts_minutes(own, rules.calendar, days, @stretches)
+      and is_classified(rules.thresholds, each_minute(@stretches))
+      and follows_history(own, rules, period, @stretches)
+      and are_in_order(@stretches)
+      and every stretch in @stretches {
+        own.has(stretch.shift)
+          and not is_overlapping(own, stretch.shift)
+          and stretch.is_as_worked(rules, holidays)
+      }
+  }
+
+  false
+}
