@@ -1,5 +1,6 @@
 // Works out a pay period: what each person is paid for each stretch of their time.
 import ./calendar { Period }
+import ./overlaps { is_overlapping, overlap }
 import ./overtime { Overtime }
 import ./premiums { Holidays }
 import ./pricing { Hourly, Money, Rate, Stack, Uplift }
@@ -85,14 +86,29 @@ fn PayLine.new(person: Str, department: Str, terms: Terms, minutes: Size) -> Pay
 
 pub fn Person.is_complete(self) -> Bool { @timesheet.held.is_empty() }
 
-pub fn Payroll.is_complete(self) -> Bool { @people.all(person => person.is_complete()) }
+pub fn Payroll.is_complete(self) -> Bool {
+  claim result == not any name: Text { is_incomplete(@people, name) }
+
+  prove every person in @people {
+    if not person.is_complete() { is_incomplete(@people, person.name) }
+  }
+
+  @people.all(person => person.is_complete())
+}
 
 pub fn Payroll.incomplete_people(self) -> Set<Text> {
+  claim every name: Text { result.has(name) == is_incomplete(@people, name) }
+
   Set.of(@people.filter_map(person => if person.is_complete() { none } else { person.name }))
 }
 
 // Mending a held shift can move overtime to any other department in which its person worked.
 pub fn Payroll.incomplete_departments(self) -> Set<Text> {
+  claim every department: Text {
+    result.has(department)
+      == any person in @people { person.timesheet.held.size > 0 and person.is_in(department) }
+  }
+
   var departments = Set<Text>()
   for person in @people {
     if person.is_complete() { continue }
@@ -219,6 +235,13 @@ pub fn work_out(inputs: Inputs, period: Period) -> Payroll {
     }
   }
 
+  // I'm marked incomplete exactly when an overlap of mine could change this period's pay.
+  claim if succeeds {
+    every name: Text {
+      is_incomplete(result.people, name) == inputs.has_overlap(period, name)
+    }
+  }
+
   var people = List<Person>(), unpriced = Map<Int, Shift>()
   by_person = inputs.shifts.group_by(shift => shift.person)
   for name, own in by_person {
@@ -233,8 +256,13 @@ pub fn work_out(inputs: Inputs, period: Period) -> Payroll {
       }
     }
 
+    invariant every who: Text {
+      is_incomplete(people, who) == (not _rest.has(who) and inputs.has_overlap(period, who))
+    }
+
     prove identical(own, inputs.shifts_of(name))
     built = timesheet.build(own, inputs.rules, inputs.holidays, period)
+    proof held_if_overlapping(inputs, period, name, built)
     priced = price(name, built.stretches, inputs, period, edit unpriced)
     person = Person { name, timesheet: built, priced }
     prove if unpriced.is_empty() { person.is_right(inputs, period) }
@@ -261,4 +289,46 @@ pub fn work_out(inputs: Inputs, period: Period) -> Payroll {
 
   people.sort_by(person => person.name.lower_ascii())
   Payroll(period, people)
+}
+
+// The harm, stated without the days that count: an overlap in the period that nobody is told of.
+pub proof fn no_overlap_is_missed(
+  inputs: Inputs,
+  period: Period,
+  one: Size,
+  other: Size,
+  instant: Int,
+) {
+  require one < inputs.shifts.size, other < inputs.shifts.size, one != other
+
+  spec a = inputs.shifts[one]
+  spec b = inputs.shifts[other]
+
+  require a.person == b.person, a.start < b.end, b.start < a.end
+  require a.start <= instant < a.end,
+    inputs.rules.calendar.falls_in(instant, period.first, period.last)
+
+  claim if work_out(inputs, period) returns payroll {
+    is_incomplete(payroll.people, a.person) and every person in payroll.people {
+      every (stretch, _) in person.priced { stretch.shift != a and stretch.shift != b }
+    }
+  }
+
+  two_overlap(inputs, one, other)
+  two_overlap(inputs, other, one)
+  spec first = inputs.rules.thresholds.looks_back_to(period.first)
+  prove inputs.rules.calendar.falls_in(
+    range_list(a.start, a.end)[instant - a.start],
+    first,
+    period.last,
+  )
+  prove timesheet.minutes_in(a, inputs.rules.calendar, first, period.last) > 0
+  prove inputs.has_overlap(period, a.person)
+  if work_out(inputs, period) returns payroll {
+    prove every person in payroll.people {
+      every (stretch, _) in person.priced { stretch.shift != a and stretch.shift != b }
+    } by {
+      overlaps_are_unpaid(inputs, period, person)
+    }
+  }
 }

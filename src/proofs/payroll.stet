@@ -30,3 +30,39 @@ proof fn priced_minutes(inputs: Inputs, period: Period, person: Person, departme
 spec fn Selection.in_kinds(self, person: Str, kinds: [MapEntry<(Text, Terms), Size>]) -> Int {
   kinds.sum(kind => if @has(person, kind.key.0, kind.key.1) { kind.value } else { 0 })
 }
+
+proof fn held_if_overlapping(inputs: Inputs, period: Period, name: Str, built: Timesheet) {
+  require built.is_right(inputs.shifts_of(name), inputs.rules, inputs.holidays, period)
+
+  claim (built.held.size > 0) == inputs.has_overlap(period, name)
+
+  if built.held.first() is some(held) { prove inputs.shifts_of(name).has(held.shift) }
+}
+
+proof fn two_overlap(inputs: Inputs, one: Size, other: Size) {
+  require one < inputs.shifts.size, other < inputs.shifts.size, one != other
+
+  spec shift = inputs.shifts[one]
+
+  require inputs.shifts[other].person == shift.person, overlap(shift, inputs.shifts[other])
+
+  claim inputs.shifts_of(shift.person).has(shift)
+    and is_overlapping(inputs.shifts_of(shift.person), shift)
+
+  spec rest = inputs.shifts.without(one)
+  prove identical(rest[if other < one { other } else { other - 1 }], inputs.shifts[other])
+  prove rest.count(each => each.person == shift.person and overlap(shift, each)) > 0
+  prove inputs.shifts.count(each => each.person == shift.person and overlap(shift, each)) > 1
+}
+
+proof fn overlaps_are_unpaid(inputs: Inputs, period: Period, person: Person) {
+  require person.is_right(inputs, period)
+
+  claim every (stretch, _) in person.priced {
+    not is_overlapping(inputs.shifts_of(stretch.shift.person), stretch.shift)
+  }
+
+  prove every at, (stretch, _) in person.priced { person.timesheet.stretches.has(stretch) } by {
+    prove identical(person.priced.map(((each, _)) => each)[at], stretch)
+  }
+}

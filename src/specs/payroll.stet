@@ -84,3 +84,25 @@ pub spec fn Inputs.minutes_due(self, period: Period, name: Str, department: Text
   opaque
   timesheet.payable_minutes(@shifts_of(name), @rules.calendar, Scope { days: period, department })
 }
+
+pub spec fn is_incomplete(people: [Person], name: Str) -> Bool {
+  any person in people { person.name == name and person.timesheet.held.size > 0 }
+}
+
+// Whether one of a person's shifts overlaps another, and has time on a day that counts toward the
+// period.
+pub spec fn Inputs.has_overlap(self, period: Period, name: Str) -> Bool {
+  opaque
+  own = @shifts_of(name)
+  first = @rules.thresholds.looks_back_to(period.first)
+  any shift in own {
+    is_overlapping(own, shift)
+      and timesheet.minutes_in(shift, @rules.calendar, first, period.last) > 0
+  }
+}
+
+// Whether the person has paid time or a held shift in this department.
+pub spec fn Person.is_in(self, department: Str) -> Bool {
+  (any held in @timesheet.held { held.shift.department == department })
+    or any (stretch, _) in @priced { stretch.shift.department == department }
+}
