@@ -1,5 +1,5 @@
 // Works out a pay period: what each person is paid for each stretch of their time.
-import ./calendar { Period }
+import ./calendar { Day, Period }
 import ./overlaps { is_overlapping, overlap }
 import ./overtime { Overtime }
 import ./premiums { Holidays }
@@ -204,6 +204,10 @@ fn price(
     (old unpriced).is_empty() and is_priced(inputs, period, name, stretches, result)
   }
 
+  claim unpriced.is_empty()
+    or not (old unpriced).is_empty()
+    or stretches.any(stretch => has_no_rate(inputs, period, name, stretch))
+
   var priced = List<(Stretch, Terms)>()
   for at, stretch in stretches {
     invariant if unpriced.is_empty() {
@@ -223,6 +227,7 @@ fn price(
 
 // It fails if a minute that has to be paid has no rate. The problems are about the shifts file.
 pub fn work_out(inputs: Inputs, period: Period) -> Payroll {
+  claim if fails { inputs.lacks_rate(period) }
   claim if succeeds {
     result.period == period and every person in result.people { person.is_right(inputs, period) }
   }
@@ -245,6 +250,7 @@ pub fn work_out(inputs: Inputs, period: Period) -> Payroll {
   var people = List<Person>(), unpriced = Map<Int, Shift>()
   by_person = inputs.shifts.group_by(shift => shift.person)
   for name, own in by_person {
+    invariant unpriced.is_empty() or inputs.lacks_rate(period)
     invariant if unpriced.is_empty() {
       every person in people { person.is_right(inputs, period) }
     }
@@ -263,6 +269,7 @@ pub fn work_out(inputs: Inputs, period: Period) -> Payroll {
     prove identical(own, inputs.shifts_of(name))
     built = timesheet.build(own, inputs.rules, inputs.holidays, period)
     proof held_if_overlapping(inputs, period, name, built)
+    proof rate_is_lacking(inputs, period, name, built)
     priced = price(name, built.stretches, inputs, period, edit unpriced)
     person = Person { name, timesheet: built, priced }
     prove if unpriced.is_empty() { person.is_right(inputs, period) }

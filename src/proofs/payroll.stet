@@ -66,3 +66,28 @@ proof fn overlaps_are_unpaid(inputs: Inputs, period: Period, person: Person) {
     prove identical(person.priced.map(((each, _)) => each)[at], stretch)
   }
 }
+
+proof fn rate_is_lacking(inputs: Inputs, period: Period, name: Str, built: Timesheet) {
+  require built.is_right(inputs.shifts_of(name), inputs.rules, inputs.holidays, period)
+
+  claim if built.stretches.any(stretch => has_no_rate(inputs, period, name, stretch)) {
+    inputs.lacks_rate(period)
+  }
+
+  if built.stretches.first_where(stretch => has_no_rate(inputs, period, name, stretch))
+      is some(stretch) {
+    spec shift = stretch.shift
+    prove inputs.shifts.has(shift) and shift.person == name
+    prove inputs.rules.calendar.falls_in(
+      range_list(shift.start, shift.end)[stretch.start - shift.start],
+      stretch.day,
+      stretch.day,
+    )
+    prove timesheet.minutes_in(shift, inputs.rules.calendar, stretch.day, stretch.day) > 0
+  }
+}
+
+spec fn has_no_rate(inputs: Inputs, period: Period, name: Str, stretch: Stretch) -> Bool {
+  period.has(stretch.day)
+    and inputs.rates.is_rate_for(name, stretch.shift.department, stretch.day, none)
+}

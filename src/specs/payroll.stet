@@ -106,3 +106,15 @@ pub spec fn Person.is_in(self, department: Str) -> Bool {
   (any held in @timesheet.held { held.shift.department == department })
     or any (stretch, _) in @priced { stretch.shift.department == department }
 }
+
+// Whether some time that has to be paid has no rate.
+spec fn Inputs.lacks_rate(self, period: Period) -> Bool {
+  opaque
+  any shift in @shifts {
+    not is_overlapping(@shifts_of(shift.person), shift) and any day: Day {
+      period.has(day)
+        and timesheet.minutes_in(shift, @rules.calendar, day, day) > 0
+        and @rates.is_rate_for(shift.person, shift.department, day, none)
+    }
+  }
+}
