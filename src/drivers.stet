@@ -4,9 +4,11 @@
 // be the one that took them there. So it's also shared out by the hours that led up to it.
 import ./calendar { Day, week_of }
 import ./overtime { Rule, Thresholds }
-import ./payroll { Payroll, Person }
+import ./payroll { PayLine, Payroll, Person, Selection }
 import ./pricing { Money }
 import ./timesheet { Stretch }
+
+part specs/drivers
 
 type WholeMinutes = Decimal(0)
 
@@ -45,28 +47,54 @@ fn lead_up(
   minutes
 }
 
-fn share_out(edit drivers: Map<Text, Driver>, person: Person, thresholds: Thresholds) {
-  var to_share = Map<(Rule, Day), Int>()
-  for (stretch, _) in person.priced {
-    due = stretch.overtime else continue
-    to_share.get_or_insert((due.rule, stretch.day), 0) += stretch.minutes
+// Returns the minutes of a person's overtime under each rule on each day.
+fn overtime_by_day(person: Person) -> Map<(Rule, Day), Int> {
+  claim result.values().sum() == any_overtime.in_priced(person.name, person.priced)
+
+  var minutes = Map<(Rule, Day), Int>()
+  for (stretch, terms) in person.priced {
+    due = terms.overtime else continue
+    minutes.get_or_insert((due.rule, stretch.day), 0) += stretch.minutes
   }
 
-  by_day = person.timesheet.stretches.group_by(stretch => stretch.day)
-  for (rule, day), minutes in to_share {
-    weights = lead_up(by_day, thresholds, rule, day)
-    shares = WholeMinutes.units(minutes).split_by_weights(weights.values())
-      else panic("the overtime itself has weight")
-    for at, department in weights.keys() {
-      drivers.get_or_insert(department, Driver {}).driven += shares[at].units
-    }
+  minutes
+}
+
+fn add_shares(edit drivers: Map<Text, Driver>, minutes: Int, weights: Map<Text, Int>) {
+  claim has_shared(old drivers, drivers, minutes)
+
+  shares = WholeMinutes.units(minutes).split_by_weights(weights.values())
+    else panic("the overtime itself has weight")
+  for at, department in weights.keys() {
+    invariant has_shared(old drivers, drivers, shares[..at].sum(share => share.units))
+
+    drivers.get_or_insert(department, Driver {}).driven += shares[at].units
   }
 }
 
-// The department that drove the most comes first.
-pub fn ranked(payroll: Payroll, thresholds: Thresholds) -> List<(Text, Driver)> {
+fn share_out(edit drivers: Map<Text, Driver>, person: Person, thresholds: Thresholds) {
+  claim has_shared(old drivers, drivers, any_overtime.in_priced(person.name, person.priced))
+
+  by_day = person.timesheet.stretches.group_by(stretch => stretch.day)
+  to_share = overtime_by_day(person).entry_list()
+  for at, entry in to_share {
+    invariant has_shared(old drivers, drivers, to_share[..at].sum(done => done.value))
+
+    (rule, day) = entry.key
+    add_shares(edit drivers, entry.value, lead_up(by_day, thresholds, rule, day))
+  }
+}
+
+// Charges overtime to the department where it was worked.
+fn charge(lines: [PayLine]) -> Map<Text, Driver> {
+  claim every department: Text {
+    is_charged_to(department, lines, result.get(department) else Driver {})
+  }
+
+  claim all_worked(result) == any_overtime.in_lines(lines) and all_driven(result) == 0
+
   var drivers = Map<Text, Driver>()
-  for line in payroll.lines {
+  for line in lines {
     due = line.terms.overtime else continue
     edit driver = drivers.get_or_insert(line.department, Driver {})
     driver.extra_cost += line.overtime_extra
@@ -77,7 +105,25 @@ pub fn ranked(payroll: Payroll, thresholds: Thresholds) -> List<(Text, Driver)> 
     }
   }
 
-  for person in payroll.people { share_out(edit drivers, person, thresholds) }
+  drivers
+}
+
+// The department that drove the most comes first.
+pub fn ranked(payroll: Payroll, thresholds: Thresholds) -> List<(Text, Driver)> {
+  claim every (department, driver) in result { is_charged_to(department, payroll.lines, driver) }
+
+  // The shares add up to the overtime that was worked, and so do the three rules' columns.
+  claim result.sum(((_, driver)) => driver.driven) == any_overtime.in_lines(payroll.lines)
+  claim result.sum(((_, driver)) => driver.daily + driver.weekly + driver.consecutive)
+    == any_overtime.in_lines(payroll.lines)
+
+  var drivers = charge(payroll.lines)
+  spec charged = drivers
+  for at, person in payroll.people {
+    invariant has_shared(charged, drivers, any_overtime.in_people(payroll.people[..at]))
+
+    share_out(edit drivers, person, thresholds)
+  }
 
   drivers
     .map((name, driver) => (name, driver))
