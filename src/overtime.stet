@@ -212,13 +212,20 @@ spec fn has_passed(tiers: [Tier], multiplier: Multiplier, minutes: Int) -> Bool 
 
 // The two harms, stated without `decide`: overtime that wasn't earned, and overtime that was earned
 // and not given.
-pub proof fn overtime_is_fair(thresholds: Thresholds, days: [Day], at: Int, due: Overtime) {
-  require days.is_sorted(), 0 <= at < days.size
+pub proof fn overtime_is_fair(thresholds: Thresholds, minutes: [Minute], at: Int, due: Overtime) {
+  require is_classified(thresholds, minutes), 0 <= at < minutes.size
 
-  spec minutes = classify(thresholds, days)
-  claim if minutes[at].overtime is some(paid) { is_due(thresholds, minutes[..at], days[at], paid) }
-  claim if is_due(thresholds, minutes[..at], days[at], due) {
+  spec day = minutes[at].day
+  claim if minutes[at].overtime is some(paid) { is_due(thresholds, minutes[..at], day, paid) }
+  claim if is_due(thresholds, minutes[..at], day, due) {
     minutes[at].overtime is some(paid) and paid.multiplier >= due.multiplier
+  }
+
+  // A tie decides whether the minute counts toward the week.
+  claim if is_due(thresholds, minutes[..at], day, due)
+      and minutes[at].overtime is some(paid)
+      and paid.multiplier == due.multiplier {
+    paid.rule == due.rule or paid.rule is :consecutive or due.rule is :weekly
   }
 }
 
