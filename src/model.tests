@@ -11,12 +11,20 @@ import ./rulebook
 import ./sheet { Names }
 import ./shifts
 
-// Times are whole hours since Thursday 1 January 1970 in UTC, and multipliers are in quarters.
+// Each month begins on a Thursday. The clocks move by `jump` hours, `changes_at` hours into it.
+table Place | zone: Str             | month: Str | behind_utc: Int | changes_at: Int | jump: Int {
+  steady    | "UTC"                 | "1970-01"  | 0               | 0               | 0
+  spring    | "America/Los_Angeles" | "2018-03"  | 8               | 10 * 24 + 2     | 1
+  autumn    | "America/Sao_Paulo"   | "2018-02"  | 2               | 17 * 24         | -1
+}
+
+// Times are whole hours that have passed since the month began, and multipliers are in quarters.
 data Job { person: Text, department: Text, start: Int, end: Int }
 data Hour { at: Int, day: Int, rule: Text }
 data Raise { name: Text, quarters: Int = 4, per_hour: Int = 0 }
 
 data World {
+  place: Place,
   week_start: Int,  // 0 is Thursday
   day_start: Int,
   daily_after: Int,
@@ -57,6 +65,7 @@ fn random_world(edit rng: Rng) -> World {
   names: List<Text> = ["overtime", "night", "holiday", "weekend"]
   first = 2 + rng.below(16)
   World {
+    place: Place.all[rng.below(Place.all.size)],
     week_start: rng.below(7),
     day_start: rng.below(2) * rng.below(24),
     daily_after: 4 + rng.below(6),
@@ -73,8 +82,18 @@ fn random_world(edit rng: Rng) -> World {
   }
 }
 
-fn date(day: Int) -> Text { "1970-01-{(day + 1).zero_pad(2)}" }
-fn clock(hour: Int) -> Text { "{date(hour / 24)} {(hour % 24).zero_pad(2)}:00" }
+fn World.date(self, day: Int) -> Text { "{@place.month}-{(day + 1).zero_pad(2)}" }
+
+fn World.wall(self, at: Int) -> Int {
+  if at < @place.changes_at { at } else { at + @place.jump }
+}
+
+fn World.clock(self, at: Int) -> Text {
+  wall = @wall(at)
+  time = "{@date(wall / 24)} {(wall % 24).zero_pad(2)}:00"
+  is_repeated = wall == @wall(at - 1) or wall == @wall(at + 1)
+  if is_repeated { "{time}-{(@place.behind_utc + at - wall).zero_pad(2)}:00" } else { time }
+}
 
 fn tier(hours: Int, quarters: Int) -> Text {
   "\{\"after_hours\": {hours}, \"multiplier\": {F64(quarters) / 4.0}}"
@@ -84,7 +103,7 @@ fn World.rules_json(self) -> Text {
   weekdays = ["thursday", "friday", "saturday", "sunday", "monday", "tuesday", "wednesday"]
   stacks = @stacks.map(stack => "[{stack.map(name => "\"{name}\"").join(",")}]")
   var fields: List<Text> = [
-    `"time_zone": "UTC"`,
+    "\"time_zone\": \"{@place.zone}\"",
     "\"week_starts\": \"{weekdays[@week_start]}\"",
     "\"day_starts\": \"{@day_start.zero_pad(2)}:00\"",
     "\"daily\": [{tier(@daily_after, 6)}, {tier(12, 8)}]",
@@ -110,12 +129,12 @@ fn World.rules_json(self) -> Text {
 fn World.actual(self) -> Map<Text, Int> {
   var names = Names.new()
   rules = rulebook.parse(@rules_json())
-  rate_rows = "Ann,,,20\nAnn,Bar,,30\nAnn,,{date(@raise_day)},24\nBo,,,15\n"
-  rows = @jobs.map(job => "{job.person},{job.department},{clock(job.start)},{clock(job.end)}\n")
+  rate_rows = "Ann,,,20\nAnn,Bar,,30\nAnn,,{@date(@raise_day)},24\nBo,,,15\n"
+  rows = @jobs.map(job => "{job.person},{job.department},{@clock(job.start)},{@clock(job.end)}\n")
   inputs = Inputs {
     rules,
     rates: rates.parse("person,department,from,rate\n{rate_rows}", edit names),
-    holidays: premiums.parse_holidays("date\n{date(@holiday)}"),
+    holidays: premiums.parse_holidays("date\n{@date(@holiday)}"),
     shifts: shifts.parse(
       "person,department,start,end\n{rows.join("")}",
       rules.calendar,
@@ -123,7 +142,12 @@ fn World.actual(self) -> Map<Text, Int> {
     ),
   }
 
-  worked_out = payroll.work_out(inputs, Period { first: @first, last: @last })
+  period = Period {
+    first: sheet.read_day("from", @date(@first)),
+    last: sheet.read_day("to", @date(@last)),
+  }
+
+  worked_out = payroll.work_out(inputs, period)
   var minutes = Map<Text, Int>()
   for row in csv.rows(export.pay_lines(worked_out), ',')[1..] {
     [person, department, category, rule, _, count, rate, pay, status] = row else panic("nine cells")
@@ -140,7 +164,7 @@ fn World.actual(self) -> Map<Text, Int> {
   minutes
 }
 
-fn World.day_of(self, at: Int) -> Int { (at - @day_start) / 24 }
+fn World.day_of(self, at: Int) -> Int { (@wall(at) - @day_start) / 24 }
 fn World.week_of(self, day: Int) -> Int { (day + 7 - @week_start) / 7 }
 
 fn World.is_held(self, job: Job) -> Bool {
@@ -201,11 +225,12 @@ fn World.cents_an_hour(self, base: Int, raises: [Raise]) -> Int {
 }
 
 fn World.line_for(self, job: Job, hour: Hour, quarters: Int) -> Text {
+  wall = @wall(hour.at)
   var raises = List<Raise>()
   if hour.rule != "" { raises.push(Raise { name: "overtime", quarters }) }
-  if hour.at % 24 >= 22 or hour.at % 24 < 6 { raises.push(Raise { name: "night", per_hour: 2 }) }
-  if hour.at / 24 == @holiday { raises.push(Raise { name: "holiday", quarters: 8 }) }
-  if hour.at / 24 % 7 is 2 | 3 { raises.push(Raise { name: "weekend", quarters: 5 }) }
+  if wall % 24 >= 22 or wall % 24 < 6 { raises.push(Raise { name: "night", per_hour: 2 }) }
+  if wall / 24 == @holiday { raises.push(Raise { name: "holiday", quarters: 8 }) }
+  if wall / 24 % 7 is 2 | 3 { raises.push(Raise { name: "weekend", quarters: 5 }) }
 
   var base = if hour.day >= @raise_day { 24 } else { 20 }
   if job.department == "Bar" { base = 30 }
