@@ -4,9 +4,10 @@ import csv
 import random { Rng }
 import ./calendar { Period }
 import ./export
-import ./payroll { Inputs }
+import ./payroll { Inputs, Payroll }
 import ./premiums
 import ./rates
+import ./report
 import ./rulebook
 import ./sheet { Names }
 import ./shifts
@@ -20,7 +21,17 @@ table Place | zone: Str             | month: Str | behind_utc: Int | changes_at:
 
 // Times are whole hours that have passed since the month began, and multipliers are in quarters.
 data Job { person: Text, department: Text, start: Int, end: Int }
-data Hour { at: Int, day: Int, rule: Text }
+
+data Hour {
+  person: Text,
+  department: Text,
+  day: Int,
+  rule: Text,
+  category: Text,
+  cents: Int,
+  extra_cents: Int,  // what its being overtime adds
+}
+
 data Raise { name: Text, quarters: Int = 4, per_hour: Int = 0 }
 
 data World {
@@ -125,8 +136,7 @@ fn World.rules_json(self) -> Text {
   "\{{fields.join(",")}}"
 }
 
-// Returns the minutes that the program's CSV has for each kind of line.
-fn World.actual(self) -> Map<Text, Int> {
+fn World.work_out(self) -> Payroll {
   var names = Names.new()
   rules = rulebook.parse(@rules_json())
   rate_rows = "Ann,,,20\nAnn,Bar,,30\nAnn,,{@date(@raise_day)},24\nBo,,,15\n"
@@ -147,12 +157,17 @@ fn World.actual(self) -> Map<Text, Int> {
     last: sheet.read_day("to", @date(@last)),
   }
 
-  worked_out = payroll.work_out(inputs, period)
+  payroll.work_out(inputs, period)
+}
+
+// Returns the minutes that the program's CSV has for each kind of line.
+fn World.actual_lines(self, worked_out: Payroll) -> Map<Text, Int> {
   var minutes = Map<Text, Int>()
   for row in csv.rows(export.pay_lines(worked_out), ',')[1..] {
     [person, department, category, rule, _, count, rate, pay, status] = row else panic("nine cells")
     if @has_held_job_in_period(person) { expect status == "incomplete" }
     if not @jobs.any(job => job.person == person and @is_held(job)) { expect status == "complete" }
+    expect (status == "incomplete") == @is_incomplete(person)
     if category == "held" { continue }
 
     worked = count.to_int() else panic("a number")
@@ -175,6 +190,23 @@ fn World.is_held(self, job: Job) -> Bool {
 
 fn World.has_held_job_in_period(self, person: Str) -> Bool {
   @jobs.any(job => job.person == person and @first <= @day_of(job.start) <= @last and @is_held(job))
+}
+
+// Whether the job is held, and has an hour in the period or on a day that counts toward it.
+fn World.is_for_review(self, job: Job) -> Bool {
+  var week_began = @first
+  while @week_of(week_began - 1) == @week_of(@first) { week_began -= 1 }
+
+  var from = if @weekly_after is none { @first } else { week_began }
+  if @streak_days is some(days) {
+    from = if @streak_resets { week_began } else { from - days }
+  }
+
+  @is_held(job) and @day_of(job.end - 1) >= from and @day_of(job.start) <= @last
+}
+
+fn World.is_incomplete(self, person: Str) -> Bool {
+  @jobs.any(job => job.person == person and @is_for_review(job))
 }
 
 // Returns the overtime rule for an hour on `day`, and its multiplier. The rule is "" if there's
@@ -224,54 +256,153 @@ fn World.cents_an_hour(self, base: Int, raises: [Raise]) -> Int {
   best
 }
 
-fn World.line_for(self, job: Job, hour: Hour, quarters: Int) -> Text {
-  wall = @wall(hour.at)
+fn World.hour(self, job: Job, at: Int, earlier: [Hour]) -> Hour {
+  day = @day_of(at)
+  wall = @wall(at)
   var raises = List<Raise>()
-  if hour.rule != "" { raises.push(Raise { name: "overtime", quarters }) }
   if wall % 24 >= 22 or wall % 24 < 6 { raises.push(Raise { name: "night", per_hour: 2 }) }
   if wall / 24 == @holiday { raises.push(Raise { name: "holiday", quarters: 8 }) }
   if wall / 24 % 7 is 2 | 3 { raises.push(Raise { name: "weekend", quarters: 5 }) }
 
-  var base = if hour.day >= @raise_day { 24 } else { 20 }
+  var base = if day >= @raise_day { 24 } else { 20 }
   if job.department == "Bar" { base = 30 }
   if job.person == "Bo" { base = 15 }
 
-  category = if hour.rule != "" {
-    "overtime"
-  } else if raises.is_empty() {
-    "regular"
-  } else {
-    "premium"
+  otherwise = @cents_an_hour(base, raises)
+  (rule, quarters) = @overtime(earlier, day)
+  if rule != "" { raises.push(Raise { name: "overtime", quarters }) }
+  category = if rule != "" { "overtime" } else if raises.is_empty() { "regular" } else { "premium" }
+  cents = @cents_an_hour(base, raises)
+  Hour {
+    person: job.person,
+    department: job.department,
+    day,
+    rule,
+    category,
+    cents,
+    extra_cents: cents - otherwise,
   }
-
-  "{job.person} {job.department} {category} {hour.rule} {@cents_an_hour(base, raises)}"
 }
 
-fn World.expected(self) -> Map<Text, Int> {
-  var minutes = Map<Text, Int>()
+// Every hour that isn't held, in the period or not. Each person's are in order.
+fn World.history(self) -> List<Hour> {
+  var hours = List<Hour>()
   for person in ["Ann", "Bo"] {
     var earlier = List<Hour>()
     for job in @jobs.sorted_by(job => job.start) {
       if job.person != person or @is_held(job) { continue }
-      for at in job.start..job.end {
-        day = @day_of(at)
-        (rule, quarters) = @overtime(earlier, day)
-        hour = Hour { at, day, rule }
-        if @first <= day <= @last {
-          minutes.get_or_insert(@line_for(job, hour, quarters), 0) += 60
-        }
-
-        earlier.push(hour)
-      }
+      for at in job.start..job.end { earlier.push(@hour(job, at, earlier)) }
     }
+
+    hours.append(earlier)
+  }
+
+  hours
+}
+
+fn World.paid(self, history: [Hour]) -> List<Hour> {
+  history.filter(hour => @first <= hour.day <= @last)
+}
+
+fn expected_lines(paid: [Hour]) -> Map<Text, Int> {
+  var minutes = Map<Text, Int>()
+  for hour in paid {
+    minutes.get_or_insert(
+      "{hour.person} {hour.department} {hour.category} {hour.rule} {hour.cents}",
+      0,
+    ) += 60
   }
 
   minutes
 }
 
-test "the pay lines match a plain model" (seed: u64) {
+// Returns the minutes of overtime that each department drove.
+fn World.driven(self, history: [Hour]) -> Map<Text, Int> {
+  var driven = Map<Text, Int>()
+  for (person, rule, day), overtime in @paid(history)
+      .group_by(hour => (hour.person, hour.rule, hour.day)) {
+    if rule == "" { continue }
+    lead_up = history.filter(hour => {
+      hour.person == person and hour.day <= day and match rule[..] {
+        "daily" => hour.day == day
+        "weekly" => @week_of(hour.day) == @week_of(day) and hour.rule[..] is "" | "weekly"
+        else => hour.day >= day - (@streak_days else panic("there's a streak"))
+      }
+    })
+
+    // There are two departments. The one that came first gets its share to the nearest minute.
+    minutes = overtime.size * 60
+    weight = lead_up.count(hour => hour.department == lead_up[0].department)
+    share = (2 * minutes * weight + lead_up.size) / (2 * lead_up.size)
+    driven.get_or_insert(lead_up[0].department, 0) += share
+    if lead_up.first_where(hour => hour.department != lead_up[0].department) is some(other) {
+      driven.get_or_insert(other.department, 0) += minutes - share
+    }
+  }
+
+  driven
+}
+
+fn World.is_marked(self, name: Str, paid: [Hour]) -> Bool {
+  @jobs.any(job => @is_for_review(job) and is_in(name, job.person, job.department))
+    or paid.any(hour => hour.department == name and @is_incomplete(hour.person))
+}
+
+fn is_in(row: Str, person: Str, department: Str) -> Bool {
+  row == "Total" or row == person or row == department
+}
+
+fn as_time(minutes: Int) -> Text { "{minutes / 60}:{(minutes % 60).zero_pad(2)}" }
+fn as_money(cents: Int) -> Text { "{(cents / 100).with_commas()}.{(cents % 100).zero_pad(2)}" }
+
+// The rows of the summary's three tables, with one space between cells.
+fn World.expected_rows(self, history: [Hour]) -> List<Text> {
+  paid = @paid(history)
+  var rows = List<Text>()
+  for name in ["Ann", "Bo", "Total", "Bar", "Shop", "Total"] {
+    own = paid.filter(hour => is_in(name, hour.person, hour.department))
+    mark = if @is_marked(name, paid) { " INCOMPLETE" } else { "" }
+    if own.is_empty() and mark == "" and name != "Total" { continue }
+    columns = ["regular", "overtime", "premium"].map(
+      category => "{own.count(hour => hour.category == category)}:00"
+    )
+    rows.push(
+      "{name} {columns.join(" ")} {own.size}:00 {as_money(own.sum(hour => hour.cents))}{mark}"
+    )
+  }
+
+  all_minutes = paid.count(hour => hour.rule != "") * 60
+  if all_minutes == 0 { return rows }
+  var driven = @driven(history).entry_list().map(entry => (entry.key, entry.value))
+  driven.sort_by(((name, minutes)) => (-minutes, name))
+  driven.push(("Total", all_minutes))
+  for (name, minutes) in driven {
+    own = paid.filter(hour => is_in(name, hour.person, hour.department))
+    columns =
+      ["daily", "weekly", "consecutive"].map(rule => "{own.count(hour => hour.rule == rule)}:00")
+    extra = as_money(own.sum(hour => hour.extra_cents))
+    percent = (200 * minutes + all_minutes) / (2 * all_minutes)
+    mark = if @is_marked(name, paid) { " INCOMPLETE" } else { "" }
+    rows.push("{name} {columns.join(" ")} {extra} {as_time(minutes)} {percent}%{mark}")
+  }
+
+  rows
+}
+
+fn table_rows(summary: Str) -> List<Text> {
+  summary.lines()
+    .filter(line => line.cut(' ').0 is "Ann" | "Bo" | "Bar" | "Shop" | "Total")
+    .map(line => line.words().list().join(" "))
+}
+
+test "the pay lines and the printed summary match a plain model" (seed: u64) {
   set_time_limit(120s)
   var rng = random.new(seed)
   world = random_world(edit rng)
-  expect world.actual() == world.expected()
+  history = world.history()
+  worked_out = world.work_out()
+  expect world.actual_lines(worked_out) == expected_lines(world.paid(history))
+
+  summary = report.summary(worked_out, rulebook.parse(world.rules_json()))
+  expect table_rows(summary) == world.expected_rows(history)
 }
