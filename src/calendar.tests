@@ -36,7 +36,7 @@ test "a time that's unclear is refused" {
   expect calendar.read_time(
     each("", "2027-01-04", "2027-01-04 09", "2027-02-30 09:00", "09:00")
   ) fails :malformed
-  expect calendar.read_time("2027-01-04 09:00:30") fails :has_seconds
+  expect calendar.read_time(each("2027-01-04 09:00:30", "2027-01-04 09:00:00.5")) fails :has_seconds
   expect calendar.read_time("2027-03-14 02:30") fails :skipped
   expect calendar.read_time("2027-11-07 01:30") fails :repeated
   expect calendar.read_time("2027-01-04 09:00-17:00") fails :wrong_offset

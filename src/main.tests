@@ -124,6 +124,38 @@ test "the CSV marks an incomplete person, and runs no formula" with scenarios {
   })
 }
 
+test "the CSV has the odd minutes, and their pay to the nearest cent" with scenarios {
+  expected = """
+    person,department,category,overtime_rule,paid_as,minutes,hourly_rate,pay,status
+    Bo,Bar,regular,,,480,15.01,120.08,complete
+    Bo,Bar,overtime,daily,overtime x1.5,37,22.515,13.88,complete
+
+    """
+  with_shifts(day_shifts("Bo,Bar", [4], "08:59", "17:36"), () => {
+    expect run_command("{first_week} --format csv") == CommandResult { stdout: expected }
+  })
+}
+
+test "overlaps exit with 1 in every format, however many people have them" with scenarios {
+  rows = day_shifts("Ann,Shop", [4, 4]) + day_shifts("Bo,Bar", each([5, 6], [5, 5]))
+  with_shifts(rows, () => {
+    expect run_command("{first_week} --format {each("summary", "detail", "csv")}").exit_code == 1
+  })
+}
+
+test "a name is the same however each file spells it" with scenarios {
+  rows = day_shifts("ANN,bar", [4]) + day_shifts("ann,BAR", [4], "17:00", "18:00")
+  expected = """
+    person,department,category,overtime_rule,paid_as,minutes,hourly_rate,pay,status
+    Ann,Bar,regular,,,480,30.00,240.00,complete
+    Ann,Bar,overtime,daily,overtime x1.5,60,45.00,45.00,complete
+
+    """
+  with_shifts(rows, () => {
+    expect run_command("{first_week} --format csv") == CommandResult { stdout: expected }
+  })
+}
+
 test "a warning goes to standard error, and doesn't fail the run" with scenarios {
   with_shifts(day_shifts("Ann,Shop", [4, 11]), () => {
     result = run_command(first_week)
@@ -164,6 +196,13 @@ test "the period can't end before it starts" with scenarios {
   with_shifts("", () => {
     result = run_command("{files} --from 2027-01-10 --to 2027-01-04")
     expect result.exit_code == 2 and result.stderr.contains("--from is after --to")
+  })
+}
+
+test "a second rates file is refused, and doesn't replace the first" with scenarios {
+  with_shifts("", () => {
+    result = run_command("{first_week} --rates rates.csv")
+    expect result.exit_code == 2 and result.stdout == "" and result.stderr.contains("--rates")
   })
 }
 

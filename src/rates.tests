@@ -27,7 +27,9 @@ test "a rate has to be a plain number in range" {
 }
 
 test "two rates for the same work are refused" {
-  expect parse_rows("Ann,Bar,,20\nANN,bar,,21") fails sheet.Invalid {
+  from = each("", "2027-01-04")
+  (department, again) = each(("Bar", "bar"), ("", ""))
+  expect parse_rows("Ann,{department},{from},20\nANN,{again},{from},21") fails sheet.Invalid {
     problems: ["line 3: Ann already has a rate with this department and date"],
   }
 }

@@ -58,6 +58,28 @@ test problems_with {
   `"daily": [,]`                                        => `line 1: must be JSON, but has a syntax error at byte 56`
 }
 
+test "the hours of a threshold, and the days of a streak, go up to their limits and no further" {
+  (hours, are_hours_valid) = each(("-0.05", false), ("0", true), ("168", true), ("168.05", false))
+  (days, are_days_valid) = each((0, false), (1, true), (366, true), (367, false))
+  tiers = "[\{\"after_hours\": {hours}, \"multiplier\": 100}]"
+  streak = "\{\"after_days\": {days}, \"resets_each_week\": false, \"tiers\": {tiers}}"
+  expect (problems_with("\"consecutive\": {streak}") == "none")
+    == (are_hours_valid and are_days_valid)
+}
+
+test "together the premiums go up to their limits and no further" {
+  (second, is_valid) = each(
+    (`"multiplier": 2`, true),
+    (`"multiplier": 2.0001`, false),
+    (`"per_hour": 1`, true),
+    (`"per_hour": 1.0001`, false),
+  )
+  first = `{"name": "a", "multiplier": 100, "per_hour": 999999}`
+  too_much = "together the premiums may add at most 100 times the rate, and 1000000 an hour"
+  expect problems_with("\"premiums\": [{first}, \{\"name\": \"b\", {second}}]")
+    == if is_valid { "none" } else { too_much }
+}
+
 test "the time zone has to exist" {
   expect parse(`{"time_zone": "Mars", "week_starts": "monday"}`) fails Invalid {
     problems: [`"Mars" isn't a time zone such as America/Chicago`],
