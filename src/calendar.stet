@@ -61,9 +61,11 @@ pub fn Calendar.workday_at(self, instant: Instant) -> Day {
 
   var wall = @wall_at(instant)
 
-  // Setting the clocks back doesn't return to a workday that has ended.
+  // Setting the clocks back doesn't return to a workday that has ended. They can't go back by two
+  // days, so an older change needs no look.
   if @zone.previous_change(moment_of(instant) + 1s) is some(change) {
-    wall = max(wall, @wall_at(change.seconds().ceil_div(60) - 1))
+    before = change.seconds().ceil_div(60) - 1
+    if instant - before < 2 * minutes_per_day { wall = max(wall, @wall_at(before)) }
   }
 
   (wall - @day_starts).floor_div(minutes_per_day)
