@@ -11,7 +11,7 @@ pub spec fn is_overlapping(own: [Shift], shift: Shift) -> Bool {
 
 // Whether `found` is another shift that overlaps the one at `at`, or rightly says that there's
 // none.
-pub spec fn is_overlap_of(own: [Shift], at: Int, found: Size?) -> Bool {
+spec fn is_overlap_of(own: [Shift], at: Int, found: Size?) -> Bool {
   if not (0 <= at < own.size) { return false }
   if found is some(other) {
     return other < own.size and other != at and overlap(own[at], own[other])
@@ -45,7 +45,6 @@ pub fn find(own: [Shift]) -> List<Size?> {
       none
     }
 
-    prove is_overlap_of(own, at, other)
     others.push(other)
     if shift.end > own[latest].end { latest = at }
   }
@@ -53,16 +52,8 @@ pub fn find(own: [Shift]) -> List<Size?> {
   others
 }
 
-pub proof fn counts_another(own: [Shift], at: Int, found: Size?) {
+proof fn counts_another(own: [Shift], at: Int, found: Size?) {
   require is_overlap_of(own, at, found)
 
   claim (found is not none) == is_overlapping(own, own[at])
-
-  spec others = own.without(at)
-  prove own.count(other => overlap(own[at], other))
-    == others.count(other => overlap(own[at], other)) + 1
-  count_range(others, other => overlap(own[at], other))
-  if found is some(other) {
-    prove identical(others[if other < at { other } else { other - 1 }], own[other])
-  }
 }

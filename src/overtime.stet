@@ -251,5 +251,4 @@ pub proof fn looks_back_far_enough(
 
   all_agree(thresholds, period, all, kept)
   narrower(all, exact_from(thresholds, period.first), period)
-  narrower(kept, exact_from(thresholds, period.first), period)
 }

@@ -322,7 +322,6 @@ pub proof fn no_overlap_is_missed(
   }
 
   two_overlap(inputs, one, other)
-  two_overlap(inputs, other, one)
   spec first = inputs.rules.thresholds.looks_back_to(period.first)
   prove inputs.rules.calendar.falls_in(
     range_list(a.start, a.end)[instant - a.start],
@@ -330,7 +329,6 @@ pub proof fn no_overlap_is_missed(
     period.last,
   )
   prove timesheet.minutes_in(a, inputs.rules.calendar, first, period.last) > 0
-  prove inputs.has_overlap(period, a.person)
   if work_out(inputs, period) returns payroll {
     prove every person in payroll.people {
       every (stretch, _) in person.priced { stretch.shift != a and stretch.shift != b }

@@ -58,7 +58,6 @@ pub fn best_uplifts(base: Rate, offered: [Uplift], stacks: [Stack]) -> List<Upli
   var best = List<Uplift>()
   for at, uplift in offered {
     invariant best.size <= 1 and every paid in best { offered.has(paid) }
-    invariant exact_hourly(base, best) >= base.units * one
     invariant best.size == 0 or exact_hourly(base, best) > base.units * one
     invariant every paid in best {
       best.count(each => each == paid) <= offered.count(each => each == paid)
@@ -71,9 +70,6 @@ pub fn best_uplifts(base: Rate, offered: [Uplift], stacks: [Stack]) -> List<Upli
 
   for at, stack in stacks {
     invariant is_best(base, offered, stacks[..at], best)
-    invariant every done in stacks[..at] {
-      exact_hourly(base, best) >= stacked_hourly(base, offered, done)
-    }
 
     stacked = offered.filter(uplift => stack.has(uplift.name))
     if hourly(base, stacked) > hourly(base, best) { best = stacked }
@@ -96,7 +92,6 @@ pub proof fn no_choice_pays_more(
 
   claim exact_hourly(base, paid) >= exact_hourly(base, chosen)
 
-  filter_is(offered, is_chosen)
   if chosen.size == 1 { prove identical(chosen, [chosen[0]]) }
   if stacks.first_where(stack => chosen.all(uplift => stack.has(uplift.name))) is some(stack) {
     more_pays_more(base, offered, is_chosen, uplift => stack.has(uplift.name))

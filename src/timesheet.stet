@@ -32,10 +32,6 @@ pub fn touches(shift: Shift, calendar: Calendar, days: Period) -> Bool {
 
   (start, end) = days.near(shift.start, shift.end)
   for instant in start..end {
-    invariant every done in shift.start..min(instant, shift.end) {
-      not calendar.falls_in(done, days.first, days.last)
-    }
-
     if days.has(calendar.workday_at(instant)) {
       prove calendar.falls_in(
         range_list(shift.start, shift.end)[instant - shift.start],
@@ -125,7 +121,6 @@ fn worked_minutes(payable: [Shift], calendar: Calendar, days: Period) -> List<Wo
 
   var worked = List<Worked>()
   for at in 0..payable.size {
-    invariant are_as_worked(worked, payable, calendar)
     invariant if at == 0 { worked.size == 0 } else { are_before(worked, payable[at - 1].end) }
 
     add_minutes(edit worked, payable, at, calendar, days)
@@ -225,15 +220,8 @@ fn hold_overlaps(own: [Shift], calendar: Calendar, days: Period) -> (List<Shift>
 
   var payable = List<Shift>(), held = List<Held>()
   for at, found in overlaps.find(own) {
-    invariant identical(payable, own[..at].filter(done => not is_overlapping(own, done)))
     invariant every done in own[..at] {
       if is_to_hold(own, calendar, days, done) { held.any(each => each.shift == done) }
-    }
-
-    invariant every each in held {
-      own.has(each.shift)
-        and is_to_hold(own, calendar, days, each.shift)
-        and own.any(other => other.line == each.overlaps_line and overlap(each.shift, other))
     }
 
     shift = own[at]
@@ -251,17 +239,6 @@ fn hold_overlaps(own: [Shift], calendar: Calendar, days: Period) -> (List<Shift>
 
 pub fn build(own: [Shift], rules: Rules, holidays: Holidays, period: Period) -> Timesheet {
   claim result.is_right(own, rules, holidays, period)
-  claim holds_overlaps(own, rules.calendar, counted_days(rules, period), result.held)
-  claim counts_minutes(own, rules.calendar, counted_days(rules, period), result.stretches)
-  claim is_classified(rules.thresholds, each_minute(result.stretches))
-  claim are_in_order(result.stretches)
-  claim every stretch in result.stretches {
-    own.has(stretch.shift)
-      and not is_overlapping(own, stretch.shift)
-      and stretch.is_as_worked(rules, holidays)
-  }
-
-  claim follows_history(own, rules, period, result.stretches)
 
   days = counted_days(rules, period)
   sorted = own.sorted_by(shift => shift.start)

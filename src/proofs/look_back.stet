@@ -17,7 +17,6 @@ proof fn same_day_count(all: [Minute], kept: [Minute], first: Int, last: Int, da
 
   claim worked_in_day(kept, day) == worked_in_day(all, day)
 
-  prove worked_in_day(kept, day) == kept.map(minute => minute.day).count(each => each == day)
   prove worked_in_day(all, day)
     == between(all, first, last).map(minute => minute.day).count(each => each == day)
 }
@@ -67,20 +66,12 @@ proof fn next_agrees(
   spec week = week_of(day, week_starts)
   later_week(period.first, day, week_starts)
   same_day_count(all, kept, back, period.last, day)
-  prove every earlier in back..day {
-    worked_in_day(kept, earlier) == worked_in_day(all, earlier)
-  } by {
-    same_day_count(all, kept, back, period.last, earlier)
-  }
+  prove every earlier in back..day { worked_in_day(kept, earlier) == worked_in_day(all, earlier) }
 
-  prove ends_streak(thresholds, all, day) == ends_streak(thresholds, kept, day)
-  if thresholds.weekly.size > 0 {
-    week_is_between(all, week_starts, week, exact, period.last)
-    week_is_between(kept, week_starts, week, exact, period.last)
-    prove counted_in_week(all, week_starts, week) == counted_in_week(kept, week_starts, week)
-  }
+  if thresholds.weekly.size > 0 { week_is_between(kept, week_starts, week, exact, period.last) }
 }
 
+// By induction on the last minute, which is either left out of `kept` or is its last too.
 proof fn all_agree(thresholds: Thresholds, period: Period, all: [Minute], kept: [Minute]) {
   decreases all.size
 
@@ -95,34 +86,18 @@ proof fn all_agree(thresholds: Thresholds, period: Period, all: [Minute], kept: 
   if all.size == 0 { return }
   spec earlier = all[..all.size - 1]
   spec latest = all[all.size - 1]
-  drop_last(thresholds, all)
-  prove back <= exact
   if not (back <= latest.day <= period.last) {
-    prove identical(between(all, back, period.last), between(earlier, back, period.last))
     all_agree(thresholds, period, earlier, kept)
     return
   }
 
-  prove identical(between(all, back, period.last), between(earlier, back, period.last) + [latest])
-  prove kept.size == between(earlier, back, period.last).size + 1
   spec earlier_kept = kept[..kept.size - 1]
-  drop_last(thresholds, kept)
   prove kept[kept.size - 1].day == latest.day
   prove has_days_of(earlier_kept, earlier, back, period.last)
   all_agree(thresholds, period, earlier, earlier_kept)
   if latest.day >= exact {
     next_agrees(thresholds, period, earlier, earlier_kept, latest, kept[kept.size - 1])
   }
-}
-
-proof fn drop_last(thresholds: Thresholds, minutes: [Minute]) {
-  require minutes.size > 0, is_classified(thresholds, minutes)
-
-  spec earlier = minutes[..minutes.size - 1]
-  spec latest = minutes[minutes.size - 1]
-  claim identical(minutes, earlier + [latest])
-  claim is_classified(thresholds, earlier) and follows_rules(thresholds, earlier, latest)
-  claim every minute in earlier { minute.day <= latest.day }
 }
 
 proof fn narrower(minutes: [Minute], from: Int, period: Period) {

@@ -35,8 +35,6 @@ proof fn held_if_overlapping(inputs: Inputs, period: Period, name: Str, built: T
   require built.is_right(inputs.shifts_of(name), inputs.rules, inputs.holidays, period)
 
   claim (built.held.size > 0) == inputs.has_overlap(period, name)
-
-  if built.held.first() is some(held) { prove inputs.shifts_of(name).has(held.shift) }
 }
 
 proof fn two_overlap(inputs: Inputs, one: Size, other: Size) {
@@ -48,11 +46,6 @@ proof fn two_overlap(inputs: Inputs, one: Size, other: Size) {
 
   claim inputs.shifts_of(shift.person).has(shift)
     and is_overlapping(inputs.shifts_of(shift.person), shift)
-
-  spec rest = inputs.shifts.without(one)
-  prove identical(rest[if other < one { other } else { other - 1 }], inputs.shifts[other])
-  prove rest.count(each => each.person == shift.person and overlap(shift, each)) > 0
-  prove inputs.shifts.count(each => each.person == shift.person and overlap(shift, each)) > 1
 }
 
 proof fn overlaps_are_unpaid(inputs: Inputs, period: Period, person: Person) {
@@ -77,7 +70,6 @@ proof fn rate_is_lacking(inputs: Inputs, period: Period, name: Str, built: Times
   if built.stretches.first_where(stretch => has_no_rate(inputs, period, name, stretch))
       is some(stretch) {
     spec shift = stretch.shift
-    prove inputs.shifts.has(shift) and shift.person == name
     prove inputs.rules.calendar.falls_in(
       range_list(shift.start, shift.end)[stretch.start - shift.start],
       stretch.day,

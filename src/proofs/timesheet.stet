@@ -29,11 +29,6 @@ proof fn order_is_ignored(own: [Shift], sorted: [Shift], calendar: Calendar, sco
 
   prove every shift in sorted { is_overlapping(sorted, shift) == is_overlapping(own, shift) }
 
-  filter_sum(
-    sorted,
-    shift => not is_overlapping(sorted, shift),
-    shift => scope.minutes_of(shift, calendar),
-  )
   permutation_sum(sorted, own, shift => if is_overlapping(own, shift) {
     0
   } else {
@@ -52,7 +47,6 @@ proof fn stretch_grows(before: [Stretch], after: [Stretch], minute: Minute) {
 
   claim identical(each_minute(after), each_minute(before) + [minute])
 
-  prove identical(after[at].each_minute(), before[at].each_minute() + [minute])
   flat_map_join(before[..at], [before[at]], stretch => stretch.each_minute())
   flat_map_join(after[..at], [after[at]], stretch => stretch.each_minute())
 }
@@ -61,8 +55,6 @@ proof fn stretch_begins(before: [Stretch], stretch: Stretch, minute: Minute) {
   require stretch.minutes == 1 and stretch.day == minute.day and stretch.overtime == minute.overtime
 
   claim identical(each_minute(before + [stretch]), each_minute(before) + [minute])
-
-  prove identical(stretch.each_minute(), [minute])
 }
 
 proof fn day_count(stretches: [Stretch], day: Day) {
@@ -73,9 +65,6 @@ proof fn day_count(stretches: [Stretch], day: Day) {
   if stretches.last() is some(last) {
     spec earlier = stretches[..stretches.size - 1]
     day_count(earlier, day)
-    prove identical(each_minute(stretches), each_minute(earlier) + last.each_minute())
-    prove last.each_minute().count(minute => minute.day == day)
-      == if last.day == day { last.minutes } else { 0 }
   }
 }
 
@@ -91,31 +80,8 @@ proof fn same_days(a: [Minute], b: [Minute]) {
 
   spec a_days = a.map(minute => minute.day)
   spec b_days = b.map(minute => minute.day)
-  prove every day in a_days + b_days { a_days.count_of(day) == b_days.count_of(day) } by {
-    days_count(a, day)
-    days_count(b, day)
-  }
 
   permutation_sorted(a_days, b_days, (early, late) => early < late)
-}
-
-proof fn days_count(minutes: [Minute], day: Day) {
-  claim minutes.map(minute => minute.day).count_of(day)
-    == minutes.count(minute => minute.day == day)
-}
-
-proof fn between_count(minutes: [Minute], days: Period, day: Day) {
-  claim between(minutes, days.first, days.last).count(minute => minute.day == day)
-    == if days.has(day) { minutes.count(minute => minute.day == day) } else { 0 }
-}
-
-proof fn between_is_in_order(minutes: [Minute], days: Period) {
-  require every at in 0..minutes.size {
-    every before in 0..at { minutes[before].day <= minutes[at].day }
-  }
-
-  spec kept = between(minutes, days.first, days.last)
-  claim every at in 1..kept.size { kept[at - 1].day <= kept[at].day }
 }
 
 proof fn has_counted_days(
@@ -138,12 +104,8 @@ proof fn has_counted_days(
     kept.count(minute => minute.day == day) == counted.count(minute => minute.day == day)
   } by {
     day_count(stretches, day)
-    between_count(history, days, day)
-    prove if days.has(day) { whole_day(day).is_within(days) }
-    prove if not days.has(day) { count_stretches(stretches, whole_day(day)) == 0 }
   }
 
-  between_is_in_order(history, days)
   same_days(kept, counted)
 }
 
@@ -189,6 +151,7 @@ spec fn are_before(worked: [Worked], instant: Int) -> Bool {
   worked.size == 0 or worked[worked.size - 1].instant < instant
 }
 
+// Among the first `count` shifts, each that overlaps no other ends before the later ones start.
 proof fn payable_are_apart(own: [Shift], count: Int) {
   decreases count
   require 0 <= count <= own.size,
@@ -203,11 +166,4 @@ proof fn payable_are_apart(own: [Shift], count: Int) {
 
   if count == 0 { return }
   payable_are_apart(own, count - 1)
-  spec latest = own[count - 1]
-  prove identical(own[..count], own[..count - 1] + [latest])
-  prove every at in count..own.size {
-    if overlap(latest, own[at]) { is_overlapping(own, latest) }
-  } by {
-    overlaps.counts_another(own, count - 1, at)
-  }
 }
