@@ -55,18 +55,49 @@ which that person worked during the day, week or streak that led up to them.
 [NOTES.md](NOTES.md) has the finer rules, and the choices to check against your own agreements.
 
 ## What's proved
-- Given the workday of each minute that a person worked, a minute is overtime exactly when it's past
-  a daily, weekly or consecutive-day threshold, under one rule and at the highest multiplier due.
-  Minutes of daily or consecutive-day overtime never count toward the weekly threshold.
-- Among one person's shifts, every one that shares a minute with another is found, and no others.
-- The choice among the premiums that apply takes none twice, combines them only if one stack lists
-  them all, and pays no less than any single premium or whole stack would. An hourly rate is never
-  below the base rate, or for overtime, below the base rate times its multiplier.
-- A pay line's amount is its minutes times its hourly rate, to the nearest cent.
-- The totals by person, by department and overall each add up to the pay lines' minutes and cents.
+The proofs start from the shifts, rates, holidays and rules once they've been read, and take each
+minute's workday and clock time as given. They end at the pay lines and totals, before those are
+printed. They cover the runs that don't crash.
+
+- **Every minute is counted once.** For each person and department, the pay lines have exactly the
+  minutes that were worked in the period, in shifts that overlap no other. The stretches of time
+  behind them lie inside those shifts, and no two of a person's share a minute.
+- **An overlap is never paid.** It's held if it has time in the period, or on an earlier day that
+  counts toward the period's overtime, and no other shift is held. A person is incomplete exactly
+  when they have a held shift, and a department exactly when such a person has paid or held time in it.
+- **Overtime.** A minute is overtime exactly when it's past a daily, weekly or consecutive-day
+  threshold, under one rule and at the highest multiplier due. Minutes of daily or consecutive-day
+  overtime never count toward the weekly threshold. The period's overtime is what all of the person's
+  payable shifts in the file would give, though only the recent days are looked at. Each minute keeps
+  that overtime in its pay line.
+- **The rate.** A minute's base rate is the one in effect for its person, department and workday.
+  Once the files are read, a period is refused only if a minute to be paid has none. A minute is
+  offered its own overtime and just the premiums whose windows are open. It's paid nothing else and
+  nothing twice, they're combined only if one stack lists them all, and no choice that the rules allow
+  would pay more. Regular time is paid the base rate, premium time more, and overtime at least the
+  base rate times its multiplier.
+- **Rounding.** A person's time in one department on the same terms makes one pay line, whose amount
+  is its minutes times its hourly rate, to the nearest cent.
+- **Totals.** Each person's and each department's row has just their own pay lines, with each line's
+  minutes in its own category's column. The totals by person, by department and overall each add up to
+  the pay lines' minutes and cents.
+- **Overtime by department.** Each department's daily, weekly and consecutive-day minutes are those of
+  its pay lines. The shares under "Drove" add up to the overtime that was worked.
+
+The terms that these claims use are in [src/specs/](src/specs), and their longer steps in
+[src/proofs/](src/proofs).
 
 ## What's only tested
-Reading the files, time zones and workdays, choosing a base rate, when a premium applies, holding the
-overlaps that were found and marking totals incomplete, gathering minutes into pay lines, the shares
-under "Drove", and printing. The path from the files to the pay lines is also compared with a plain
-model, on random rules and shifts. That a person's minutes are in order is checked on every run.
+- Reading the files, which includes their limits and matching names that are spelled differently.
+- Time zones, and so which workday and clock time a minute has.
+- How "Drove" is divided among the departments, and "Extra cost".
+- Printing the reports and the CSV, with their `INCOMPLETE` marks and the overtime table's total row.
+- Warnings and exit codes.
+
+The path from the files to the CSV and the summary's totals, marks and shares is also compared with a
+plain model. That uses random rules and shifts of whole hours, across clock changes in both directions.
+
+## What's checked on every run
+A run stops, with no report, if a person's workdays go backward, if a clock is a day or more from UTC,
+or if a sum is too large to hold. The first two are also tested at each clock change from 1800 to 2040,
+in every time zone.
