@@ -240,7 +240,7 @@ pub fn work_out(inputs: Inputs, period: Period) -> Payroll {
     }
   }
 
-  // I'm marked incomplete exactly when an overlap of mine could change this period's pay.
+  // I'm marked incomplete exactly when I have an overlap on a day that counts toward the period.
   claim if succeeds {
     every name: Text {
       is_incomplete(result.people, name) == inputs.has_overlap(period, name)

@@ -47,6 +47,7 @@ pub fn touches(shift: Shift, calendar: Calendar, days: Period) -> Bool {
 
 // The period, and the days before it that matter to it.
 pub fn counted_days(rules: Rules, period: Period) -> Period {
+  claim result.first == rules.thresholds.looks_back_to(period.first)
   claim result.first <= period.first and result.last == period.last
 
   Period { ..period, first: rules.thresholds.looks_back_to(period.first) }

@@ -66,9 +66,22 @@ proof fn next_agrees(
   spec week = week_of(day, week_starts)
   later_week(period.first, day, week_starts)
   same_day_count(all, kept, back, period.last, day)
-  prove every earlier in back..day { worked_in_day(kept, earlier) == worked_in_day(all, earlier) }
 
-  if thresholds.weekly.size > 0 { week_is_between(kept, week_starts, week, exact, period.last) }
+  // Each day of a streak was kept, so both see the same streak.
+  prove every earlier in back..day {
+    worked_in_day(kept, earlier) == worked_in_day(all, earlier)
+  } by {
+    same_day_count(all, kept, back, period.last, earlier)
+  }
+
+  prove ends_streak(thresholds, all, day) == ends_streak(thresholds, kept, day)
+
+  // The week's minutes so far agree, so as many count toward its threshold.
+  if thresholds.weekly.size > 0 {
+    week_is_between(all, week_starts, week, exact, period.last)
+    week_is_between(kept, week_starts, week, exact, period.last)
+    prove counted_in_week(all, week_starts, week) == counted_in_week(kept, week_starts, week)
+  }
 }
 
 // By induction on the last minute, which is either left out of `kept` or is its last too.
