@@ -37,6 +37,23 @@ test "pay is rounded once, however many shifts there are" {
     == ["Bo Shop regular 120m 30.02"]
 }
 
+test "a premium that isn't paid doesn't split a pay line" {
+  var rules = samples.rules()
+  rules.stacks = []
+  inputs = samples.inputs(day_shifts("Bo,Shop", [4], "13:00", "23:00"), rules)
+  expect describe(work_out(inputs, january(4, 10)))
+    == ["Bo Shop regular 480m 120.08", "Bo Shop overtime 120m 45.03"]
+}
+
+test "an overtime tier that isn't paid doesn't split a pay line" {
+  var rules = samples.rules()
+  rules.stacks = []
+  rules.premiums[0].uplift = Uplift { name: "night", multiplier: 2.5 }
+  inputs = samples.inputs("Bo,Shop,2027-01-04 11:00,2027-01-05 00:00", rules)
+  expect describe(work_out(inputs, january(4, 10)))
+    == ["Bo Shop regular 480m 120.08", "Bo Shop overtime 180m 67.55", "Bo Shop overtime 120m 75.05"]
+}
+
 test "an overlap makes only that person incomplete, and two people may work at once" {
   payroll = first_week(day_shifts("Bo,Shop", [4, 4]) + day_shifts("Ann,Shop", [4]))
   expect payroll.people.map(person => (person.name, person.is_complete()))
