@@ -162,13 +162,17 @@ fn World.work_out(self) -> Payroll {
 
 // Returns the minutes that the program's CSV has for each kind of line.
 fn World.actual_lines(self, worked_out: Payroll) -> Map<Text, Int> {
-  var minutes = Map<Text, Int>()
+  var minutes = Map<Text, Int>(), seen = Set<Text>()
   for row in csv.rows(export.pay_lines(worked_out), ',')[1..] {
-    [person, department, category, rule, _, count, rate, pay, status] = row else panic("nine cells")
+    [person, department, category, rule, paid_as, count, rate, pay, status] =
+      row else panic("nine cells")
     if @has_held_job_in_period(person) { expect status == "incomplete" }
     if not @jobs.any(job => job.person == person and @is_held(job)) { expect status == "complete" }
     expect (status == "incomplete") == @is_incomplete(person)
     if category == "held" { continue }
+
+    is_new = seen.add("{person} {department} {category} {rule} {paid_as} {rate}")
+    expect is_new
 
     worked = count.to_int() else panic("a number")
     cents = rate.replace(".", "").to_int() else panic("a number")

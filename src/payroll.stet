@@ -1,7 +1,7 @@
 // Works out a pay period: what each person is paid for each stretch of their time.
 import ./calendar { Day, Period }
 import ./overlaps { is_overlapping, overlap }
-import ./overtime { Overtime }
+import ./overtime { Overtime, Rule }
 import ./premiums { Holidays }
 import ./pricing { Hourly, Money, Rate, Stack, Uplift }
 import ./rates { Rates }
@@ -163,8 +163,8 @@ fn pay_lines(person: Person) -> List<PayLine> {
 
   claim every line in result { line.is_rounded() }
 
-  // Time on the same terms isn't split between lines, so it's rounded once.
-  claim result.all_distinct(line => (line.department, line.terms))
+  // Time that's paid alike isn't split between lines, so it's rounded once.
+  claim result.all_distinct(line => line.as_shown())
 
   var minutes_by_kind = Map<(Text, Terms), Size>()
   for (stretch, terms) in person.priced {

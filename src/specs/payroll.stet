@@ -37,6 +37,12 @@ pub spec fn PayLine.is_rounded(self) -> Bool {
   -30_000_000 < @pay.units * 60_000_000 - @terms.hourly.units * @minutes <= 30_000_000
 }
 
+// What tells one of a person's lines from another on a payslip. It's spelled out, so that a new
+// field of Terms can't split a line unnoticed.
+spec fn PayLine.as_shown(self) -> (Text, Rate, Rule?, List<Uplift>, Hourly) {
+  (@department, @terms.base, @terms.overtime?.rule, @terms.paid, @terms.hourly)
+}
+
 // What may raise a stretch's pay, which is its overtime and its premiums.
 spec fn offered_for(stretch: Stretch) -> [Uplift] {
   due = stretch.overtime else return stretch.premiums
