@@ -53,8 +53,8 @@ fn overtime_by_day(person: Person) -> Map<(Rule, Day), Int> {
 
   var minutes = Map<(Rule, Day), Int>()
   for (stretch, terms) in person.priced {
-    due = terms.overtime else continue
-    minutes.get_or_insert((due.rule, stretch.day), 0) += stretch.minutes
+    rule = terms.overtime else continue
+    minutes.get_or_insert((rule, stretch.day), 0) += stretch.minutes
   }
 
   minutes
@@ -95,10 +95,10 @@ fn charge(lines: [PayLine]) -> Map<Text, Driver> {
 
   var drivers = Map<Text, Driver>()
   for line in lines {
-    due = line.terms.overtime else continue
+    rule = line.terms.overtime else continue
     edit driver = drivers.get_or_insert(line.department, Driver {})
     driver.extra_cost += line.overtime_extra
-    match due.rule {
+    match rule {
       :daily => driver.daily += line.minutes
       :weekly => driver.weekly += line.minutes
       :consecutive => driver.consecutive += line.minutes

@@ -24,7 +24,7 @@ pub fn pay_lines(payroll: Payroll) -> Text {
     person: line.person,
     department: line.department,
     category: line.terms.category().name,
-    overtime_rule: line.terms.overtime?.rule.name else "",
+    overtime_rule: line.terms.overtime?.name else "",
     paid_as: line.terms.paid_as(),
     minutes: line.minutes,
     hourly_rate: pricing.rate_text(line.terms.hourly),

@@ -1,7 +1,7 @@
 // Works out a pay period: what each person is paid for each stretch of their time.
 import ./calendar { Day, Period }
 import ./overlaps { is_overlapping, overlap }
-import ./overtime { Overtime, Rule }
+import ./overtime { Rule }
 import ./premiums { Holidays }
 import ./pricing { Hourly, Money, Rate, Stack, Uplift }
 import ./rates { Rates }
@@ -16,14 +16,8 @@ pub data Inputs { rules: Rules, rates: Rates, holidays: Holidays, shifts: List<S
 
 pub type Category = regular | overtime | premium
 
-// How a minute is paid.
-pub data Terms {
-  base: Rate,
-  overtime: Overtime?,
-  paid: List<Uplift>,
-  hourly: Hourly,
-  without_overtime: Hourly,  // what the same minute would be paid if it weren't overtime
-}
+// How a minute is paid. A difference here makes another pay line, so it has nothing that's unpaid.
+pub data Terms { base: Rate, overtime: Rule?, paid: List<Uplift>, hourly: Hourly }
 
 // All of the time that a person worked in one department on the same terms. Pay is rounded here and
 // nowhere else, so it doesn't depend on how the time was cut into shifts.
@@ -73,15 +67,20 @@ pub fn Terms.paid_as(self) -> Text {
     .join(" & ")
 }
 
-fn PayLine.new(person: Str, department: Str, terms: Terms, minutes: Size) -> PayLine {
+fn PayLine.new(
+  person: Str,
+  department: Str,
+  terms: Terms,
+  minutes: Size,
+  without_overtime: Money,
+) -> PayLine {
   claim result.person == person and result.department == department
   claim result.minutes == minutes and result.terms == terms
   claim result.pay == pricing.pay_for(minutes, terms.hourly) and result.is_rounded()
-  claim result.overtime_extra == result.pay - pricing.pay_for(minutes, terms.without_overtime)
+  claim result.overtime_extra == result.pay - without_overtime
 
   pay = pricing.pay_for(minutes, terms.hourly)
-  overtime_extra = pay - pricing.pay_for(minutes, terms.without_overtime)
-  PayLine { person, department, terms, minutes, pay, overtime_extra }
+  PayLine { person, department, terms, minutes, pay, overtime_extra: pay - without_overtime }
 }
 
 pub fn Person.is_complete(self) -> Bool { @timesheet.held.is_empty() }
@@ -121,8 +120,6 @@ pub fn Payroll.incomplete_departments(self) -> Set<Text> {
 
 fn terms_of(stretch: Stretch, base: Rate, rules: Rules) -> Terms {
   claim result.base == base and is_price_of(stretch, rules.stacks, result)
-  claim result.without_overtime.units
-    == pricing.exact_hourly(base, pricing.best_uplifts(base, stretch.premiums, rules.stacks))
 
   // Time that's reported as regular is paid the base rate, and premium time is paid more.
   claim if result.category() is :regular { result.hourly.units == base.units * 10_000 }
@@ -146,17 +143,18 @@ fn terms_of(stretch: Stretch, base: Rate, rules: Rules) -> Terms {
 
   offered.extend(stretch.premiums)
   paid = pricing.best_uplifts(base, offered, rules.stacks)
-  otherwise = pricing.best_uplifts(base, stretch.premiums, rules.stacks)
-  Terms {
-    base,
-    overtime: stretch.overtime,
-    paid,
-    hourly: pricing.hourly(base, paid),
-    without_overtime: pricing.hourly(base, otherwise),
-  }
+  Terms { base, overtime: stretch.overtime?.rule, paid, hourly: pricing.hourly(base, paid) }
 }
 
-fn pay_lines(person: Person) -> List<PayLine> {
+// What this time would be paid if none of it were overtime.
+fn pay_without_overtime(priced: [(Stretch, Terms)], stacks: [Stack]) -> Money {
+  pricing.pay_for_all(priced.map(((stretch, terms)) => {
+    paid = pricing.best_uplifts(terms.base, stretch.premiums, stacks)
+    (stretch.minutes, pricing.hourly(terms.base, paid))
+  }))
+}
+
+fn pay_lines(person: Person, stacks: [Stack]) -> List<PayLine> {
   claim every selection: Selection {
     selection.in_lines(result) == selection.in_priced(person.name, person.priced)
   }
@@ -176,19 +174,23 @@ fn pay_lines(person: Person) -> List<PayLine> {
       == selection.in_priced(person.name, person.priced)
   }
 
+  priced_by_kind = person.priced.group_by(((stretch, terms)) => (stretch.shift.department, terms))
   var lines = List<PayLine>()
   for (department, terms), minutes in minutes_by_kind {
-    lines.push(PayLine(person.name, department, terms, minutes))
+    priced = priced_by_kind.get((department, terms)) else panic("both have the same kinds")
+    lines.push(
+      PayLine(person.name, department, terms, minutes, pay_without_overtime(priced, stacks))
+    )
   }
 
   lines.sorted_by(line => (line.department[..], Int(line.terms.category()), line.terms.hourly))
 }
 
-fn Payroll.new(period: Period, take people: List<Person>) -> Payroll {
+fn Payroll.new(period: Period, take people: List<Person>, stacks: [Stack]) -> Payroll {
   claim result.period == period and identical(result.people, people)
 
   var lines = List<PayLine>()
-  for person in people { lines.append(pay_lines(person)) }
+  for person in people { lines.append(pay_lines(person, stacks)) }
   Payroll { period, people, lines }
 }
 
@@ -295,7 +297,7 @@ pub fn work_out(inputs: Inputs, period: Period) -> Payroll {
   }
 
   people.sort_by(person => person.name.lower_ascii())
-  Payroll(period, people)
+  Payroll(period, people, inputs.rules.stacks)
 }
 
 // The harm, stated without the days that count: an overlap in the period that nobody is told of.

@@ -41,8 +41,11 @@ test "a premium that isn't paid doesn't split a pay line" {
   var rules = samples.rules()
   rules.stacks = []
   inputs = samples.inputs(day_shifts("Bo,Shop", [4], "13:00", "23:00"), rules)
-  expect describe(work_out(inputs, january(4, 10)))
-    == ["Bo Shop regular 480m 120.08", "Bo Shop overtime 120m 45.03"]
+  payroll = work_out(inputs, january(4, 10))
+  expect describe(payroll) == ["Bo Shop regular 480m 120.08", "Bo Shop overtime 120m 45.03"]
+
+  // Otherwise one hour would have been paid 15.01, and the other 17.01.
+  expect payroll.lines[1].overtime_extra == 13.01
 }
 
 test "an overtime tier that isn't paid doesn't split a pay line" {

@@ -133,5 +133,19 @@ pub fn pay_for(minutes: Size, rate: Hourly) -> Money {
   // A cent is a million of Hourly's units, and an hour is 60 minutes.
   claim -30_000_000 < result.units * 60_000_000 - rate.units * minutes <= 30_000_000
 
-  Money.units(Int((i128(rate.units) * minutes + 30_000_000) / 60_000_000))
+  nearest_cent(i128(rate.units) * minutes)
 }
+
+// The same for minutes at several rates, which are rounded together.
+pub fn pay_for_all(times: [(Size, Hourly)]) -> Money {
+  require every (_, rate) in times { rate >= 0 }
+
+  claim -30_000_000
+    < result.units * 60_000_000 - times.sum(((minutes, rate)) => i128(rate.units) * minutes)
+    <= 30_000_000
+
+  nearest_cent(times.sum(((minutes, rate)) => i128(rate.units) * minutes))
+}
+
+// Takes minutes times Hourly's units.
+fn nearest_cent(exact: i128) -> Money { Money.units(Int((exact + 30_000_000) / 60_000_000)) }

@@ -107,8 +107,8 @@ pub fn summary(payroll: Payroll, rules: Rules) -> Text {
 }
 
 fn terms_cells(terms: Terms) -> List<Text> {
-  category = if terms.overtime is some(due) {
-    "{due.rule.title} overtime"
+  category = if terms.overtime is some(rule) {
+    "{rule.title} overtime"
   } else {
     terms.category().name
   }

@@ -12,15 +12,11 @@ spec fn all_worked(drivers: Map<Text, Driver>) -> Int {
 }
 
 spec fn minutes_under(rule: Rule, lines: [PayLine], department: Str) -> Int {
-  lines.sum(
-    line => if line.department == department
-        and line.terms.overtime is some(due)
-        and due.rule == rule {
-      line.minutes
-    } else {
-      0
-    }
-  )
+  lines.sum(line => if line.department == department and line.terms.overtime == rule {
+    line.minutes
+  } else {
+    0
+  })
 }
 
 // Whether `driver` has the overtime that was worked in this department, and what it cost.

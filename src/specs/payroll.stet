@@ -40,7 +40,7 @@ pub spec fn PayLine.is_rounded(self) -> Bool {
 // What tells one of a person's lines from another on a payslip. It's spelled out, so that a new
 // field of Terms can't split a line unnoticed.
 spec fn PayLine.as_shown(self) -> (Text, Rate, Rule?, List<Uplift>, Hourly) {
-  (@department, @terms.base, @terms.overtime?.rule, @terms.paid, @terms.hourly)
+  (@department, @terms.base, @terms.overtime, @terms.paid, @terms.hourly)
 }
 
 // What may raise a stretch's pay, which is its overtime and its premiums.
@@ -49,9 +49,9 @@ spec fn offered_for(stretch: Stretch) -> [Uplift] {
   [Uplift { name: "overtime", multiplier: due.multiplier }] + stretch.premiums
 }
 
-// Whether `terms` keep the stretch's overtime, and pay the best that it's offered and nothing else.
+// Whether `terms` have the stretch's overtime rule, and pay just the best that it's offered.
 spec fn is_price_of(stretch: Stretch, stacks: [Stack], terms: Terms) -> Bool {
-  terms.overtime == stretch.overtime
+  terms.overtime == stretch.overtime?.rule
     and pricing.is_best(terms.base, offered_for(stretch), stacks, terms.paid)
     and terms.hourly.units == pricing.exact_hourly(terms.base, terms.paid)
 }
