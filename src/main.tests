@@ -180,6 +180,21 @@ test "bad input is reported by file and line, and there's no report" with scenar
   })
 }
 
+test "ditto marks don't hide a shift" with scenarios {
+  shifts_csv = `
+    person,department,start,end,note
+    Ann,Shop,2027-01-04 09:00,2027-01-04 17:00,covering for Bo
+    Ann,Shop,2027-01-05 09:00,2027-01-05 17:00,"
+    Ann,Shop,2027-01-06 09:00,2027-01-06 17:00,"
+    `
+  with_shifts("", () => {
+    write_file("shifts.csv", shifts_csv)
+    expect run_command(first_week) == refused(
+      "overtime: shifts.csv: line 3: a quote mark seems to have joined two rows, so remove it or put the cell on one line\n"
+    )
+  })
+}
+
 test "a holiday premium needs the holidays" with scenarios {
   with_shifts(day_shifts("Ann,Shop", [4]), () => {
     premium = `"on": ["holiday"]`
