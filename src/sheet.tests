@@ -30,6 +30,30 @@ test "a row that breaks the CSV ends the list of problems" {
     == "line 2: name is blank; line 3: a row has a different number of cells than the header"
 }
 
+test "wherever quote marks stray, each row is read or the file is refused" {
+  marked = each(0..512)  // It has a bit for each of the nine cells.
+  var mark: Str = each(`"`, `"late`), text = "name,size,note\n"
+  later_mark = each(`"`, `5"`)
+  for at in 0..9 {
+    if ((marked >> at) & 1) == 1 {
+      text.add(mark)
+      mark = later_mark
+    } else {
+      text.add("x")
+    }
+
+    text.add(if at % 3 == 2 { "\n" } else { "," })
+  }
+
+  var lines = List<Int>()
+  each_row(text, ["name"], ["size"], row => lines.push(row.line())) catch _ {
+    expect marked != 0
+    return
+  }
+
+  expect lines == [2, 3, 4]
+}
+
 test "a name keeps its first spelling" {
   var names = Names.new()
   expect names.spelling("Zoë  Lee") == "Zoë Lee"
