@@ -44,6 +44,9 @@ SPEC.md is a short brief, so these were decided without the owner.
 - These refuse the whole run: a shift to be paid that has no rate, two rates for the same work, an
   unknown column or rule, a time with seconds, and a time that the clocks skipped. A time that they
   repeated needs its UTC offset, as in `01:30-08:00`. An offset has to be UTC or the zone's own.
+- A row is refused if its cells hold a line break and as many commas as a whole row has, since two
+  stray quote marks, such as ditto marks, would hide a row that way. A real note like that has to go
+  on one line.
 - A rate is 0 to 1,000,000 and a multiplier is 1 to 100, each with up to four places. Together the
   premiums may add at most 100 times the rate, and 1,000,000 an hour. These keep the arithmetic exact.
 - A threshold is 0 to 168 hours, in steps of 0.05, and `after_days` is 1 to 366.

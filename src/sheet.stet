@@ -48,6 +48,15 @@ fn header_problems(names: [Text], required: [Str], optional: [Str]) -> List<Text
   problems
 }
 
+// Two stray quote marks, such as ditto marks, make one cell of all that's between them. That's
+// valid CSV, but the cells then hold a line break, and the commas of the row that was lost.
+fn joins_rows(cells: [Text]) -> Bool {
+  cells.any(cell => cell.has('\n')) and cells.sum(cell => cell.count(",")) >= cells.size - 1
+}
+
+const joined_rows =
+  "a quote mark seems to have joined two rows, so remove it or put the cell on one line"
+
 // Every file may also have a "note" column, which is ignored.
 pub fn each_row(text: Str, required: [Str], optional: [Str], handle: fn(Row) fails BadRow) {
   var problems = List<Text>()
@@ -59,6 +68,11 @@ pub fn each_row(text: Str, required: [Str], optional: [Str], handle: fn(Row) fai
 
     while reader.next() {
       if reader.row.all(cell => cell.is_blank()) { continue }
+      if joins_rows(reader.row) {
+        problems.push("line {reader.line}: {joined_rows}")
+        continue
+      }
+
       handle(Row { reader }) catch bad { problems.push("line {reader.line}: {bad.reason}") }
     }
   } catch csv.ParseError(e) {

@@ -54,6 +54,10 @@ test "wherever quote marks stray, each row is read or the file is refused" {
   expect lines == [2, 3, 4]
 }
 
+test "a note may have several lines, or many commas" {
+  expect rows_of("name,size,note\nAnn,1,\"late,\nagain\"\nBo,2,\"a, b, c\"") == "2:Ann/1 4:Bo/2"
+}
+
 test "a name keeps its first spelling" {
   var names = Names.new()
   expect names.spelling("Zoë  Lee") == "Zoë Lee"
