@@ -156,6 +156,15 @@ test "a name is the same however each file spells it" with scenarios {
   })
 }
 
+test "a department keeps its rate, whatever kind of space is in its name" with scenarios {
+  gap = each("\u{202f}", "\u{2003}", "\u{3000}", " \u{200b}", " \u{feff} ", "\u{200e} ")
+  with_shifts(day_shifts("Ann,Front{gap}desk", [4]), () => {
+    write_file("rates.csv", "person,department,rate\nAnn,,20\nAnn,Front desk,30\n")
+    expect run_command("{first_week} --format csv").stdout.lines()[1]
+      == "Ann,Front desk,regular,,,480,30.00,240.00,complete"
+  })
+}
+
 test "a warning goes to standard error, and doesn't fail the run" with scenarios {
   with_shifts(day_shifts("Ann,Shop", [4, 11]), () => {
     result = run_command(first_week)
