@@ -40,7 +40,8 @@ SPEC.md is a short brief, so these were decided without the owner.
 - An overlap before the period is held too, if its days count toward the period's overtime. Other
   overlaps outside the period are ignored.
 - A department is marked incomplete if an incomplete person worked or has a held shift in it.
-- Names that differ only in case or spacing are the same, and are shown as they were first spelled.
+- Names that differ only in case, spacing or invisible characters are the same, and are shown as they
+  were first spelled. The Turkish ı and İ don't match I and i.
 - These refuse the whole run: a shift to be paid that has no rate, two rates for the same work, an
   unknown column or rule, a time with seconds, and a time that the clocks skipped. A time that they
   repeated needs its UTC offset, as in `01:30-08:00`. An offset has to be UTC or the zone's own.

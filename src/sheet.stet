@@ -88,7 +88,9 @@ pub type Names { spellings: Map<Text, Text> }
 
 pub fn Names.new() -> Names { Names { spellings: Map() } }
 
+fn single_spaced(name: Str) -> Text { unicode.words(name).join(" ") }
+
 pub fn Names.spelling(edit self, name: Str) -> Text {
-  tidy = name.replace("\u{a0}", " ").words().list().join(" ")
-  @spellings.get_or_insert(unicode.name_key(tidy), tidy)
+  visible = unicode.split_where(name, char => unicode.is_default_ignorable(char)).join("")
+  @spellings.get_or_insert(unicode.name_key(single_spaced(visible)), single_spaced(name))
 }
