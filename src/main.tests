@@ -82,6 +82,16 @@ test "an overlap marks its person, their departments and the total" with scenari
   })
 }
 
+test "an overlap marks a department that only drove overtime from before the period"
+    with scenarios {
+  rows = day_shifts("Ann,Shop", [4, 5, 6, 7, 8]) + day_shifts("Ann,Bar", [9, 10, 10])
+  with_shifts(rows, () => {
+    summary = run_command("{files} --from 2027-01-09 --to 2027-01-10").stdout
+    expect summary.lines().filter(line => line.starts_with("Shop"))
+      == ["Shop    0:00    0:00         0:00        0.00   6:40    83%  INCOMPLETE"]
+  })
+}
+
 test "the detail shows each pay line and each stretch, after the summary" with scenarios {
   expected = """
 
