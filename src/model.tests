@@ -410,3 +410,37 @@ test "the pay lines and the printed summary match a plain model" (seed: u64) {
   summary = report.summary(worked_out, rulebook.parse(world.rules_json()))
   expect table_rows(summary) == world.expected_rows(history)
 }
+
+// Ends each job where the next one that overlaps it starts.
+fn World.mended(self) -> World {
+  sorted = @jobs.sorted_by(job => (job.person[..], job.start))
+  var jobs = List<Job>()
+  for at, job in sorted {
+    var end = job.end
+    if sorted.get(at + 1) is some(next) and next.person == job.person { end = min(end, next.start) }
+    if job.start < end { jobs.push(Job { ..job, end }) }
+  }
+
+  World { ..self, jobs }
+}
+
+// A percentage is left out, since it's of the total, which has its own mark.
+fn World.figures(self) -> List<Text> {
+  summary = report.summary(@work_out(), rulebook.parse(@rules_json()))
+  table_rows(summary).map(row => row.words().filter(cell => not cell.ends_with("%")).join(" "))
+}
+
+test "a row that isn't marked stays the same once the overlaps are mended" (seed: u64) {
+  set_time_limit(120s)
+  var rng = random.new(seed)
+  var world = random_world(edit rng)
+
+  // In a long period, an incomplete person has worked everywhere, and every department is marked.
+  world.last = world.first + rng.below(2)
+  if world.jobs.first_where(job => world.day_of(job.start) == world.first) is some(job) {
+    world.jobs.push(job)
+  }
+
+  mended = world.mended().figures()
+  for row in world.figures() { expect row.ends_with("INCOMPLETE") or mended.has(row) }
+}
