@@ -39,7 +39,8 @@ SPEC.md is a short brief, so these were decided without the owner.
 - Shifts that only touch don't overlap, and a repeated row does.
 - An overlap before the period is held too, if its days count toward the period's overtime. Other
   overlaps outside the period are ignored.
-- A department is marked incomplete if an incomplete person worked or has a held shift in it.
+- A department is marked incomplete if an incomplete person worked or has a held shift in it. In the
+  overtime table, that includes work on the earlier days that count toward the period.
 - Names that differ only in case, spacing or invisible characters are the same, and are shown as they
   were first spelled. The Turkish ı and İ don't match I and i.
 - These refuse the whole run: a shift to be paid that has no rate, two rates for the same work, an

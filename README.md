@@ -65,6 +65,7 @@ printed. They cover the runs that don't crash.
 - **An overlap is never paid.** It's held if it has time in the period, or on an earlier day that
   counts toward the period's overtime, and no other shift is held. A person is incomplete exactly
   when they have a held shift, and a department exactly when such a person has paid or held time in it.
+  For the overtime table, their time on those earlier days marks a department too.
 - **Overtime.** A minute is overtime exactly when it's past a daily, weekly or consecutive-day
   threshold, under one rule and at the highest multiplier due. Minutes of daily or consecutive-day
   overtime never count toward the weekly threshold. The period's overtime is what all of the person's

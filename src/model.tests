@@ -196,8 +196,8 @@ fn World.has_held_job_in_period(self, person: Str) -> Bool {
   @jobs.any(job => job.person == person and @first <= @day_of(job.start) <= @last and @is_held(job))
 }
 
-// Whether the job is held, and has an hour in the period or on a day that counts toward it.
-fn World.is_for_review(self, job: Job) -> Bool {
+// The first day that counts toward the period.
+fn World.counts_from(self) -> Int {
   var week_began = @first
   while @week_of(week_began - 1) == @week_of(@first) { week_began -= 1 }
 
@@ -206,7 +206,12 @@ fn World.is_for_review(self, job: Job) -> Bool {
     from = if @streak_resets { week_began } else { from - days }
   }
 
-  @is_held(job) and @day_of(job.end - 1) >= from and @day_of(job.start) <= @last
+  from
+}
+
+// Whether the job is held, and has an hour in the period or on a day that counts toward it.
+fn World.is_for_review(self, job: Job) -> Bool {
+  @is_held(job) and @day_of(job.end - 1) >= @counts_from() and @day_of(job.start) <= @last
 }
 
 fn World.is_incomplete(self, person: Str) -> Bool {
@@ -347,9 +352,9 @@ fn World.driven(self, history: [Hour]) -> Map<Text, Int> {
   driven
 }
 
-fn World.is_marked(self, name: Str, paid: [Hour]) -> Bool {
+fn World.is_marked(self, name: Str, hours: [Hour]) -> Bool {
   @jobs.any(job => @is_for_review(job) and is_in(name, job.person, job.department))
-    or paid.any(hour => hour.department == name and @is_incomplete(hour.person))
+    or hours.any(hour => hour.department == name and @is_incomplete(hour.person))
 }
 
 fn is_in(row: Str, person: Str, department: Str) -> Bool {
@@ -380,13 +385,14 @@ fn World.expected_rows(self, history: [Hour]) -> List<Text> {
   var driven = @driven(history).entry_list().map(entry => (entry.key, entry.value))
   driven.sort_by(((name, minutes)) => (-minutes, name))
   driven.push(("Total", all_minutes))
+  counted = history.filter(hour => @counts_from() <= hour.day <= @last)
   for (name, minutes) in driven {
     own = paid.filter(hour => is_in(name, hour.person, hour.department))
     columns =
       ["daily", "weekly", "consecutive"].map(rule => "{own.count(hour => hour.rule == rule)}:00")
     extra = as_money(own.sum(hour => hour.extra_cents))
     percent = (200 * minutes + all_minutes) / (2 * all_minutes)
-    mark = if @is_marked(name, paid) { " INCOMPLETE" } else { "" }
+    mark = if @is_marked(name, counted) { " INCOMPLETE" } else { "" }
     rows.push("{name} {columns.join(" ")} {extra} {as_time(minutes)} {percent}%{mark}")
   }
 

@@ -118,6 +118,24 @@ pub fn Payroll.incomplete_departments(self) -> Set<Text> {
   departments
 }
 
+// It can also change what a department drove, which goes by work from before the period too.
+pub fn Payroll.incomplete_drivers(self) -> Set<Text> {
+  claim every department: Text {
+    result.has(department) == any person in @people {
+      person.timesheet.held.size > 0 and person.has_counted_time_in(department)
+    }
+  }
+
+  var departments = Set<Text>()
+  for person in @people {
+    if person.is_complete() { continue }
+    departments.extend(person.timesheet.held.map(held => held.shift.department))
+    departments.extend(person.timesheet.stretches.map(stretch => stretch.shift.department))
+  }
+
+  departments
+}
+
 fn terms_of(stretch: Stretch, base: Rate, rules: Rules) -> Terms {
   claim result.base == base and is_price_of(stretch, rules.stacks, result)
 

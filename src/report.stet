@@ -65,7 +65,7 @@ fn overtime_section(payroll: Payroll, thresholds: Thresholds) -> Text {
   if ranked.is_empty() { return "\nNone of these hours are overtime.\n" }
 
   total = drivers.total(ranked)
-  incomplete = payroll.incomplete_departments()
+  incomplete = payroll.incomplete_drivers()
   var rows: List<List<Text>> = [
     ["", "Daily", "Weekly", "Consecutive", "Extra cost", "Drove", "Share"],
   ]

@@ -113,6 +113,12 @@ pub spec fn Person.is_in(self, department: Str) -> Bool {
     or any (stretch, _) in @priced { stretch.shift.department == department }
 }
 
+// The same, with their time on the earlier days that count toward the period.
+pub spec fn Person.has_counted_time_in(self, department: Str) -> Bool {
+  (any held in @timesheet.held { held.shift.department == department })
+    or any stretch in @timesheet.stretches { stretch.shift.department == department }
+}
+
 // Whether some time that has to be paid has no rate.
 spec fn Inputs.lacks_rate(self, period: Period) -> Bool {
   opaque
