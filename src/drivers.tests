@@ -34,6 +34,17 @@ test "consecutive-day overtime is shared by the streak's hours, and no minute is
   expect total(drivers) == Driver { consecutive: 60, extra_cost: 30, driven: 60 }
 }
 
+test "work that began after some overtime had ended didn't drive it" {
+  var rules = samples.rules()
+  tiers: List<Tier> = [Tier { after_hours: 0, multiplier: 1.25 }]
+  rules.thresholds.consecutive = Streak { after_days: 1, resets_each_week: true, tiers }
+  rows = day_shifts("Ann,Shop", [4, 5]) + day_shifts("Ann,Bar", [5], "17:00", "21:00")
+  drivers = ranked(payroll.work_out(samples.inputs(rows, rules), january(4, 10)), rules.thresholds)
+
+  // The Shop has all 8 consecutive-day hours, and two thirds of the 4 daily hours that followed.
+  expect drivers.map(((name, driver)) => "{name} {driver.driven}") == ["Shop 640", "Bar 80"]
+}
+
 test "with no overtime, nobody drove any" {
   expect drivers_of(day_shifts("Ann,Shop", [4]), january(4, 10)).is_empty()
 }
