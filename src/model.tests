@@ -42,6 +42,7 @@ data World {
   weekly_after: Int?,
   weekly_quarters: Int,
   streak_days: Int?,
+  streak_quarters: Int,
   streak_resets: Bool,
   stacks: List<List<Text>>,
   holiday: Int,
@@ -83,6 +84,7 @@ fn random_world(edit rng: Rng) -> World {
     weekly_after: if rng.below(4) > 0 { 10 + rng.below(31) } else { none },
     weekly_quarters: 5 + rng.below(3),
     streak_days: if rng.below(4) > 0 { 1 + rng.below(7) } else { none },
+    streak_quarters: 5 + rng.below(2),
     streak_resets: rng.below(2) == 0,
     stacks: List.filled_by(rng.below(3), _ => names.filter(_ => rng.below(3) > 0)),
     holiday: first + rng.below(4),
@@ -130,7 +132,8 @@ fn World.rules_json(self) -> Text {
   if @weekly_after is some(hours) { fields.push("\"weekly\": [{tier(hours, @weekly_quarters)}]") }
   if @streak_days is some(days) {
     streak = "\"after_days\": {days}, \"resets_each_week\": {@streak_resets}"
-    fields.push("\"consecutive\": \{{streak}, \"tiers\": [{tier(0, 6)}, {tier(8, 8)}]}")
+    tiers = "[{tier(0, @streak_quarters)}, {tier(8, @streak_quarters + 2)}]"
+    fields.push("\"consecutive\": \{{streak}, \"tiers\": {tiers}}")
   }
 
   "\{{fields.join(",")}}"
@@ -234,7 +237,7 @@ fn World.overtime(self, earlier: [Hour], day: Int) -> (Text, Int) {
 
   var due: List<(Text, Int)> = [("", 4)]
   if in_a_row >= (@streak_days else 999) {
-    due.push(("consecutive", if today >= 8 { 8 } else { 6 }))
+    due.push(("consecutive", if today >= 8 { @streak_quarters + 2 } else { @streak_quarters }))
   }
 
   if today >= @daily_after {
@@ -331,8 +334,11 @@ fn World.driven(self, history: [Hour]) -> Map<Text, Int> {
   for (person, rule, day), overtime in @paid(history)
       .group_by(hour => (hour.person, hour.rule, hour.day)) {
     if rule == "" { continue }
-    lead_up = history.filter(hour => {
-      hour.person == person and hour.day <= day and match rule[..] {
+
+    // Nothing that came after the overtime led up to it.
+    last = history.find_last_where(hour => overtime.has(hour)) else panic("it's from the history")
+    lead_up = history[..last + 1].filter(hour => {
+      hour.person == person and match rule[..] {
         "daily" => hour.day == day
         "weekly" => @week_of(hour.day) == @week_of(day) and hour.rule[..] is "" | "weekly"
         else => hour.day >= day - (@streak_days else panic("there's a streak"))
