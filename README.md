@@ -50,7 +50,8 @@ Amounts per hour join the base rate, and multipliers add: a rate of 20 with 2 an
 
 Overtime is charged to the department where it's worked, and "Extra cost" is what those hours cost
 over what they'd have been paid otherwise. "Drove" shares the same hours among the departments in
-which that person worked during the day, week or streak that led up to them.
+which that person worked during the day, week or streak that led up to them. A day's overtime under
+one rule is shared as a whole, by the work up to its last minute.
 
 [NOTES.md](NOTES.md) has the finer rules, and the choices to check against your own agreements.
 

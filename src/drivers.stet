@@ -23,7 +23,7 @@ pub data Driver {
 
 pub fn Driver.worked(self) -> Int { @daily + @weekly + @consecutive }
 
-// The minutes in each department that counted toward `rule`, by the end of `day`.
+// The minutes in each department that counted toward `rule`, until its overtime on `day` ended.
 fn lead_up(
   by_day: Map<Day, List<Stretch>>,
   thresholds: Thresholds,
@@ -36,9 +36,14 @@ fn lead_up(
     :consecutive => day - (thresholds.consecutive else panic("its rule was applied")).after_days
   }
 
+  today = by_day.get(day) else panic("the day has overtime")
+  last =
+    today.last_where(stretch => stretch.overtime?.rule == rule) else panic("its rule was applied")
+
   var minutes = Map<Text, Int>()
   for earlier in first..=day {
     for stretch in by_day.get(earlier) else continue {
+      if stretch.start > last.start { break }
       if rule is :weekly and not overtime.counts_toward_week(stretch.overtime) { continue }
       minutes.get_or_insert(stretch.shift.department, 0) += stretch.minutes
     }
