@@ -42,6 +42,10 @@ test "a time that's unclear is refused" {
   expect calendar.read_time("2027-01-04 09:00-17:00") fails :wrong_offset
 }
 
+test "a range that ends at midnight isn't a time in UTC" {
+  expect pacific().read_time("2027-01-04 16:00-00:00") fails :wrong_offset
+}
+
 test "a time is shown as it was written, even in the first and last years" {
   text = each("2027-01-04 22:30", "0000-01-02 00:00", "9999-12-30 23:59")
   expect pacific().show_time(pacific().read_time(text)) == text
