@@ -46,6 +46,15 @@ test "a range that ends at midnight isn't a time in UTC" {
   expect pacific().read_time("2027-01-04 16:00-00:00") fails :wrong_offset
 }
 
+test "a range of hours is never read as a time other than its start" {
+  name = each("America/Los_Angeles", "Europe/London", "Asia/Kolkata")
+  calendar = Calendar { zone: tzdata.load(name) else panic("it's a real zone"), day_starts: 0 }
+  start = each("2027-01-04 16:00", "2027-07-05 16:00")
+  range = "{start}{each("-", " -")}{each(0..=24).zero_pad(2)}{each("", "00", ":00", ":30")}"
+  instant = calendar.read_time(range) catch _ { return }
+  expect instant == calendar.read_time(start)
+}
+
 test "a time is shown as it was written, even in the first and last years" {
   text = each("2027-01-04 22:30", "0000-01-02 00:00", "9999-12-30 23:59")
   expect pacific().show_time(pacific().read_time(text)) == text
