@@ -45,7 +45,8 @@ SPEC.md is a short brief, so these were decided without the owner.
   were first spelled. The Turkish ı and İ don't match I and i.
 - These refuse the whole run: a shift to be paid that has no rate, two rates for the same work, an
   unknown column or rule, a time with seconds, and a time that the clocks skipped. A time that they
-  repeated needs its UTC offset, as in `01:30-08:00`. An offset has to be UTC or the zone's own.
+  repeated needs its UTC offset, as in `01:30-08:00`. An offset has to be `Z`, `+00:00` or the zone's
+  own, so that a range such as `16:00-00:00` isn't taken for a time in UTC.
 - A row is refused if its cells hold a line break and as many commas as a whole row has, since two
   stray quote marks, such as ditto marks, would hide a row that way. A real note like that has to go
   on one line.

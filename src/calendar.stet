@@ -45,7 +45,7 @@ pub table TimeProblem | message: Str {
   has_seconds         | "isn't a whole minute"
   skipped             | "never happened, since the clocks went forward"
   repeated            | "happened twice, since the clocks went back, so add its UTC offset, as in 01:30-08:00"
-  wrong_offset        | "has an offset that's neither UTC nor the time zone's at that time"
+  wrong_offset        | "has an offset that's neither Z, +00:00 nor the time zone's at that time"
 }
 
 fn moment_of(instant: Instant) -> Moment { Moment.from_seconds(instant * 60) }
@@ -102,8 +102,9 @@ pub fn Calendar.read_time(self, text: Str) -> Instant {
     :skipped(_, _) => fail TimeProblem.skipped
   }
 
-  // Otherwise 09:00-17:00 would pass for a time with an offset.
-  if parsed.offset is some(offset) and offset != 0 and offset != @zone.offset_at(moment).seconds {
+  // Otherwise 09:00-17:00 would pass for a time with an offset, and 16:00-00:00 for one in UTC.
+  is_utc = parsed.offset == 0 and not text[13..].contains("-00")
+  if parsed.offset is some(offset) and not is_utc and offset != @zone.offset_at(moment).seconds {
     fail TimeProblem.wrong_offset
   }
 

@@ -28,7 +28,8 @@ test "time worked is real time, when the clocks change too" {
   expect minutes_between("2027-03-13 22:00", "2027-03-14 06:00") == 7 * 60
   expect minutes_between("2027-11-06 22:00", "2027-11-07 06:00") == 9 * 60
   expect minutes_between("2027-11-07 01:30-07:00", "2027-11-07 01:30-08:00") == 60
-  expect minutes_between("2027-01-04 09:00", "2027-01-04T17:00Z") == 0
+  expect minutes_between("2027-01-04 09:00", each("2027-01-04T17:00Z", "2027-01-04 17:00+00:00"))
+    == 0
 }
 
 test "a time that's unclear is refused" {
