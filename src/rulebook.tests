@@ -58,6 +58,11 @@ test problems_with {
   `"daily": [,]`                                        => `line 1: must be JSON, but has a syntax error at byte 56`
 }
 
+test "a misspelled name inside a rule has its line number once" {
+  expect problems_with(`"premiums": [{"name": "a", "per_hour": 1, "form": "22:00"}]`)
+    == `"premiums[0]": line 1: form isn't allowed here. Did you mean from?`
+}
+
 test "the hours of a threshold, and the days of a streak, go up to their limits and no further" {
   (hours, are_hours_valid) = each(("-0.05", false), ("0", true), ("168", true), ("168.05", false))
   (days, are_days_valid) = each((0, false), (1, true), (366, true), (367, false))
