@@ -83,7 +83,7 @@ fn Rules.problems(self) -> List<Text> {
 // Adds the line number, which the library only gives for an unknown name.
 fn describe(error: json.Error, text: Str) -> Text {
   message = "{error}"
-  if message.starts_with("line ") { return message }
+  if "{error.reason}".starts_with("line ") { return message }
   offset = error.offset else return message
   "line {text.bytes.first_items(offset).count(byte => byte == '\n') + 1}: {message}"
 }
