@@ -4,7 +4,8 @@
 SPEC.md is a short brief, so these were decided without the owner.
 
 1. **Which rate does overtime multiply when a person has two?** The rate of the work being done in
-   that minute. Some laws ask for a weighted average of the week's rates, which isn't offered.
+   that minute. Some laws ask for a weighted average of the week's rates, which isn't offered. After
+   40 hours at 30, 8 hours at 15 are paid 180, where the average would give 230.
 2. **How do stacked premiums combine?** They add and don't compound: 1.5 times with 1.5 times is 2
    times, not 2.25. An amount per hour joins the base rate before any multiplier.
 3. **What is a minute that's both overtime and in a premium?** It's overtime, even where the two
@@ -13,7 +14,18 @@ SPEC.md is a short brief, so these were decided without the owner.
 5. **Do consecutive-day overtime minutes count toward weekly overtime?** No. They're treated as
    daily overtime is.
 6. **How much of an overlap is held?** Both shifts, whole. They aren't paid, and they count toward
-   no threshold until they're mended.
+   no threshold until they're mended. The other way is to hold just the minutes that they share.
+7. **Does unbroken work start afresh in a new workday?** Yes. With workdays from midnight, 16:00 to
+   08:00 has no daily overtime after 8 hours, and six night shifts make a streak of seven days. The
+   other way is to give a whole shift to the workday on which it starts.
+8. **Should these likely slips get a warning, or be refused?** Each is taken as written, with nothing
+   to point it out, and can lower someone's pay.
+   - A misspelled person on a shift before the period. It needs no rate, and its hours don't count
+     toward the right person's overtime.
+   - A misspelled department, in the shifts or the rates. The person's general rate is used.
+   - Last year's holidays file. No holiday is paid.
+   - A rule that can never apply, such as `after_days` of 7 with `resets_each_week`. The seventh day
+     needs 6.
 
 ## What must always hold
 1. Every minute that I worked is counted once, as regular, overtime or premium time.
@@ -33,8 +45,9 @@ SPEC.md is a short brief, so these were decided without the owner.
 - One worked minute makes a workday count toward a streak, even the tail of a night shift.
 - A minute that's past several thresholds takes the highest multiplier. A tie goes to
   consecutive-day overtime, then daily, then weekly.
-- Pay is rounded once for each pay line, which is a person's time in one department on the same
-  terms. Half a cent rounds up. Totals are sums of those lines.
+- Pay is rounded once for each pay line, which is a person's time in one department at the same base
+  rate, under the same overtime rule and with the same "Paid as". Half a cent rounds up.
+  Totals are sums of those lines.
 - A holiday that isn't worked isn't paid.
 - Shifts that only touch don't overlap, and a repeated row does.
 - An overlap before the period is held too, if its days count toward the period's overtime. Other
