@@ -71,15 +71,16 @@ printed. They cover the runs that don't crash.
   threshold, under one rule and at the highest multiplier due. Minutes of daily or consecutive-day
   overtime never count toward the weekly threshold. The period's overtime is what all of the person's
   payable shifts in the file would give, though only the recent days are looked at. Each minute keeps
-  that overtime in its pay line.
+  that overtime's rule in its pay line.
 - **The rate.** A minute's base rate is the one in effect for its person, department and workday.
   Once the files are read, a period is refused only if a minute to be paid has none. A minute is
   offered its own overtime and just the premiums whose windows are open. It's paid nothing else and
   nothing twice, they're combined only if one stack lists them all, and no choice that the rules allow
   would pay more. Regular time is paid the base rate, premium time more, and overtime at least the
   base rate times its multiplier.
-- **Rounding.** A person's time in one department on the same terms makes one pay line, whose amount
-  is its minutes times its hourly rate, to the nearest cent.
+- **Rounding.** A person's time in one department at the same base rate, under the same overtime rule
+  and with the same raises paid, is gathered into one pay line. Each line's amount is its minutes times
+  its hourly rate, to the nearest cent.
 - **Totals.** Each person's and each department's row has just their own pay lines, with each line's
   minutes in its own category's column. The totals by person, by department and overall each add up to
   the pay lines' minutes and cents.
@@ -92,12 +93,16 @@ The terms that these claims use are in [src/specs/](src/specs), and their longer
 ## What's only tested
 - Reading the files, which includes their limits and matching names that are spelled differently.
 - Time zones, and so which workday and clock time a minute has.
+- That the earlier days that count go back no further than they need to, so that an old overlap isn't
+  held. It's proved that they go back far enough.
+- That a pay line isn't split again when everyone's lines are put together.
 - How "Drove" is divided among the departments, and "Extra cost".
 - Printing the reports and the CSV, with their `INCOMPLETE` marks and the overtime table's total row.
 - Warnings and exit codes.
 
 The path from the files to the CSV and the summary's totals, marks and shares is also compared with a
 plain model. That uses random rules and shifts of whole hours, across clock changes in both directions.
+The same inputs test that a row with no mark keeps its hours and money once the overlaps are mended.
 
 ## What's checked on every run
 A run stops, with no report, if a person's workdays go backward, if a clock is a day or more from UTC,
