@@ -1,24 +1,7 @@
 # Notes
 
 ## Open questions
-SPEC.md is a short brief, so these were decided without the owner.
-
-1. **Which rate does overtime multiply when a person has two?** The rate of the work being done in
-   that minute. Some laws ask for a weighted average of the week's rates, which isn't offered. After
-   40 hours at 30, 8 hours at 15 are paid 180, where the average would give 230.
-2. **How do stacked premiums combine?** They add and don't compound: 1.5 times with 1.5 times is 2
-   times, not 2.25. An amount per hour joins the base rate before any multiplier.
-3. **What is a minute that's both overtime and in a premium?** It's overtime, even where the two
-   don't stack and the premium is what pays it.
-4. **Do premium minutes count toward overtime?** Yes, as any worked minute does.
-5. **Do consecutive-day overtime minutes count toward weekly overtime?** No. They're treated as
-   daily overtime is.
-6. **How much of an overlap is held?** Both shifts, whole. They aren't paid, and they count toward
-   no threshold until they're mended. The other way is to hold just the minutes that they share.
-7. **Does unbroken work start afresh in a new workday?** Yes. With workdays from midnight, 16:00 to
-   08:00 has no daily overtime after 8 hours, and six night shifts make a streak of seven days. The
-   other way is to give a whole shift to the workday on which it starts.
-8. **Should these likely slips get a warning, or be refused?** Each is taken as written, with nothing
+1. **Should these likely slips get a warning, or be refused?** Each is taken as written, with nothing
    to point it out, and can lower someone's pay.
    - A misspelled person on a shift before the period. It needs no rate, and its hours don't count
      toward the right person's overtime.
@@ -37,6 +20,17 @@ SPEC.md is a short brief, so these were decided without the owner.
 6. The totals by person and the totals by department add up to the same hours and the same cents.
 
 ## Other rules
+- Overtime multiplies the rate of the work being done in that minute, and not a weighted average of
+  the week's rates. After 40 hours at 30, 8 hours at 15 are paid 180.
+- Stacked multipliers add and don't compound: 1.5 times with 1.5 times is 2 times. An amount per hour
+  joins the base rate before any multiplier.
+- A minute that's both overtime and in a premium is overtime, even where the two don't stack and the
+  premium is what pays it.
+- Premium minutes count toward overtime, as any worked minute does.
+- Minutes of consecutive-day overtime don't count toward weekly overtime.
+- Both shifts of an overlap are held, whole. They count toward no threshold until they're mended.
+- Unbroken work starts afresh in a new workday. With workdays from midnight, 16:00 to 08:00 has no
+  daily overtime after 8 hours, and six night shifts make a streak of seven days.
 - A workday has the date on which it starts. `--from`, `--to` and a rate's `from` are workdays, so a
   shift that crosses the period's edge is paid partly in each period.
 - Premiums go by the calendar and the clock, and not by workdays. A window that crosses midnight
@@ -69,4 +63,5 @@ SPEC.md is a short brief, so these were decided without the owner.
 - There's a warning on standard error for a shift of more than 24 hours, which is paid as written,
   for time outside the period, and for a file with none of the earlier days that the period's overtime
   depends on. Warnings don't change the exit code.
+- The CSV is UTF-8 with no byte-order mark.
 - Time zones come from a copy of the IANA database in the program, so a change of law needs a rebuild.

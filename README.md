@@ -53,7 +53,7 @@ over what they'd have been paid otherwise. "Drove" shares the same hours among t
 which that person worked during the day, week or streak that led up to them. A day's overtime under
 one rule is shared as a whole, by the work up to its last minute.
 
-[NOTES.md](NOTES.md) has the finer rules, and the choices to check against your own agreements.
+[NOTES.md](NOTES.md) has the finer rules, which you should check against your own agreements.
 
 ## What's proved
 The proofs start from the shifts, rates, holidays and rules once they've been read, and take each
