@@ -248,6 +248,35 @@ test "a report that can't be written isn't a success" with scenarios {
   })
 }
 
+// Ann Lee earns 20, and 30 at the Front desk. `fields` are any rules besides the two required ones.
+fn with_rules(fields: [Str], rows: Str, scene: fn()) {
+  required: List<Str> = [`"time_zone": "America/Chicago"`, `"week_starts": "monday"`]
+  with_shifts(rows, () => {
+    write_file("rules.json", "\{{(required + fields).join(", ")}}")
+    write_file("rates.csv", "person,department,rate\nAnn Lee,,20\nAnn Lee,Front desk,30\n")
+    scene()
+  })
+}
+
+const csv_header: Str =
+  "person,department,category,overtime_rule,paid_as,minutes,hourly_rate,pay,status\n"
+
+test "a misspelled person before the period is pointed out" with scenarios {
+  rows = day_shifts("Ann Le,Bar", [4], "08:00", "20:00")
+    + day_shifts("Ann Lee,Bar", [5, 6, 7], "08:00", "20:00")
+  warnings = """
+    overtime: warning: time outside the period isn't paid here, and is in 2 shifts
+    overtime: warning: Ann Le has no rates, but has earlier work that counts toward this period's overtime, first on line 2
+
+    """
+  with_rules([`"weekly": [{"after_hours": 40, "multiplier": 1.5}]`], rows, () => {
+    expect run_command("{files} --from 2027-01-06 --to 2027-01-10 --format csv") == CommandResult {
+      stdout: csv_header + "Ann Lee,Bar,regular,,,1440,20.00,480.00,complete\n",
+      stderr: warnings,
+    }
+  })
+}
+
 const example = embed "../example/"
 
 // It has every part of every format, so it's also the sample that gets damaged in a thorough run.
