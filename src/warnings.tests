@@ -1,3 +1,4 @@
+import ./overtime { Streak }
 import ./samples { day_shifts, january }
 
 fn warnings_for(rows: Str, period: Period) -> Text {
@@ -22,4 +23,52 @@ test "a period that starts in midweek asks for the rest of that week" {
     == "work from 2027-01-04 on counts toward this period's overtime, but the file has none before 2027-01-06"
   expect warnings_for(day_shifts("Ann,Bar", [5, 6]), january(6, 15))
     == "time outside the period isn't paid here, and is in 1 shift"
+}
+
+// Ann and Bo have rates, and the others don't.
+table Worker | spelling: Str {
+  ann        | "Ann"
+  bo         | "Bo"
+  cy         | "Cy"
+  di         | "Di"
+}
+
+// Hours are counted from the start of 1 January.
+type StartHour = Int where 0 <= it < 14 * 24
+type Length = Int where 1 <= it <= 30
+data Job { worker: Worker, start: StartHour, length: Length }
+
+fn clock(hour: Int) -> Text {
+  "2027-01-{(hour / 24 + 1).zero_pad(2)} {(hour % 24).zero_pad(2)}:00"
+}
+
+test "each name with no rates and earlier work that counts is given once, and no other" (
+  jobs: List<Job>,
+) {
+  // The period starts on Thursday the 7th, and these are the first days that count toward it.
+  (is_weekly, has_streak, counts_from) = each((false, false, 7), (true, false, 4), (true, true, 2))
+  day_starts = each(0, 6)
+  var rules = samples.rules()
+  rules.calendar.day_starts = day_starts * 60
+  if not is_weekly { rules.thresholds.weekly = [] }
+  if has_streak {
+    rules.thresholds.consecutive = Streak { after_days: 2, resets_each_week: false, tiers: [] }
+  }
+
+  var rows = "", expected = List<Text>(), named = Set<Worker>()
+  for at, job in jobs {
+    name = job.worker.spelling
+    end = job.start + job.length
+    rows.add("{name},Bar,{clock(job.start)},{clock(end)}\n")
+    counts = max(job.start, (counts_from - 1) * 24 + day_starts) < min(end, 6 * 24 + day_starts)
+    if counts and job.worker is :cy | :di and named.add(job.worker) {
+      expected.push("{name} {at + 2}")
+    }
+  }
+
+  // The name is a warning's first word, and the line is its last.
+  given = about(samples.inputs(rows, rules), january(7, 10))
+    .filter(warning => warning.contains("no rates"))
+    .map(warning => "{warning.cut(' ').0} {warning.cut_last(' ').1 else ""}")
+  expect given == expected
 }
