@@ -3,8 +3,6 @@
 ## Open questions
 1. **Should these likely slips get a warning, or be refused?** Each is taken as written, with nothing
    to point it out, and can lower someone's pay.
-   - A misspelled person on a shift before the period. It needs no rate, and its hours don't count
-     toward the right person's overtime.
    - A misspelled department, in the shifts or the rates. The person's general rate is used.
    - Last year's holidays file. No holiday is paid.
    - A rule that can never apply, such as `after_days` of 7 with `resets_each_week`. The seventh day
@@ -18,6 +16,7 @@
 5. Each minute is paid the best rate that the rules allow, and premiums stack only where the rules
    say that they may.
 6. The totals by person and the totals by department add up to the same hours and the same cents.
+7. I'm told when earlier work is under a name that has no rates.
 
 ## Other rules
 - Overtime multiplies the rate of the work being done in that minute, and not a weighted average of
@@ -63,5 +62,8 @@
 - There's a warning on standard error for a shift of more than 24 hours, which is paid as written,
   for time outside the period, and for a file with none of the earlier days that the period's overtime
   depends on. Warnings don't change the exit code.
+- There's one warning for each person who has no row in the rates, but has time on the earlier days
+  that count toward the period, held or not. It gives the name and its first such line. It isn't
+  refused, since they may have left.
 - The CSV is UTF-8 with no byte-order mark.
 - Time zones come from a copy of the IANA database in the program, so a change of law needs a rebuild.

@@ -26,6 +26,7 @@ The CSV files are UTF-8, with a header row. Any of them may also have a `note` c
   `2027-01-04 22:00`. Use two rows for a shift that has an unpaid break, or that's split between
   departments. If the period starts partway through a workweek or a streak of days, include the
   earlier shifts too. They count toward overtime, but only the period's workdays are paid.
+  There's a warning if such work is under a name that has no rates, since it may be misspelled.
 - **Rates** have `person` and an hourly `rate`, and may have a `department` and a `from` date. A
   department's own rate beats a general one, and then the latest that has begun is used.
 - **Holidays** have `date`, and may have `name`. They're needed if a premium is `on` holidays.
@@ -86,6 +87,8 @@ printed. They cover the runs that don't crash.
   the pay lines' minutes and cents.
 - **Overtime by department.** Each department's daily, weekly and consecutive-day minutes are those of
   its pay lines. The shares under "Drove" add up to the overtime that was worked.
+- **Earlier work with no rates.** The names to warn of are just those that have no rates, and have time
+  on an earlier day that counts toward the period.
 
 The terms that these claims use are in [src/specs/](src/specs), and their longer steps in
 [src/proofs/](src/proofs).
@@ -98,7 +101,7 @@ The terms that these claims use are in [src/specs/](src/specs), and their longer
 - That a pay line isn't split again when everyone's lines are put together.
 - How "Drove" is divided among the departments, and "Extra cost".
 - Printing the reports and the CSV, with their `INCOMPLETE` marks and the overtime table's total row.
-- Warnings and exit codes.
+- Printing the warnings, the lines that they give, when the other warnings are due, and exit codes.
 
 The path from the files to the CSV and the summary's totals, marks and shares is also compared with a
 plain model. That uses random rules and shifts of whole hours, across clock changes in both directions.

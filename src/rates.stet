@@ -39,6 +39,9 @@ pub spec fn Rates.is_rate_for(self, person: Str, department: Str, day: Day, foun
   }
 }
 
+// Whether the file has any row for this person, whatever its department and date.
+pub fn Rates.has(self, person: Str) -> Bool { @by_person.has(person) }
+
 pub fn Rates.find(self, person: Str, department: Str, day: Day) -> Rate? {
   claim @is_rate_for(person, department, day, result)
 

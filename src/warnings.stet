@@ -1,7 +1,8 @@
 // Points out input that's allowed, but would give the wrong pay if it were a slip.
 import ./calendar { Period, date_of, minutes_per_day }
 import ./payroll { Inputs }
-import ./timesheet { touches }
+import ./rulebook { Rules }
+import ./timesheet { minutes_in, touches }
 
 fn long_shifts(inputs: Inputs, counted: Period) -> List<Text> {
   inputs.shifts
@@ -22,17 +23,51 @@ fn unpaid_shifts(inputs: Inputs, period: Period) -> Text? {
   "time outside the period isn't paid here, and is in {outside.with_noun("shift", "shifts")}"
 }
 
-fn missing_history(inputs: Inputs, period: Period, counted: Period) -> Text? {
-  if counted.first == period.first { return none }
-  earlier = Period { first: counted.first, last: period.first - 1 }
+// The days before the period that count toward its overtime, if there are any.
+fn earlier_days(rules: Rules, period: Period) -> Period? {
+  first = timesheet.counted_days(rules, period).first
+  if first == period.first { none } else { Period { first, last: period.first - 1 } }
+}
+
+fn missing_history(inputs: Inputs, period: Period) -> Text? {
+  earlier = try earlier_days(inputs.rules, period)
   if inputs.shifts.any(shift => touches(shift, inputs.rules.calendar, earlier)) { return none }
   "work from {date_of(earlier.first)} on counts toward this period's overtime, but the file has none before {date_of(period.first)}"
+}
+
+// Earlier work needs no rate, so a misspelled name would take it out of its person's overtime.
+// Returns each name that has such work and no rates, with the first line that it's on.
+fn names_without_rates(inputs: Inputs, period: Period) -> Map<Text, Int> {
+  spec first = inputs.rules.thresholds.looks_back_to(period.first)
+  claim every name: Text {
+    result.has(name)
+      == (not inputs.rates.has(name) and any shift in inputs.shifts {
+        shift.person == name
+          and minutes_in(shift, inputs.rules.calendar, first, period.first - 1) > 0
+      })
+  }
+
+  var lines = Map<Text, Int>()
+  earlier = earlier_days(inputs.rules, period) else return lines
+  for shift in inputs.shifts {
+    if not inputs.rates.has(shift.person) and touches(shift, inputs.rules.calendar, earlier) {
+      _ = lines.get_or_insert(shift.person, shift.line)
+    }
+  }
+
+  lines
 }
 
 pub fn about(inputs: Inputs, period: Period) -> List<Text> {
   counted = timesheet.counted_days(inputs.rules, period)
   var warnings = long_shifts(inputs, counted)
   if unpaid_shifts(inputs, period) is some(warning) { warnings.push(warning) }
-  if missing_history(inputs, period, counted) is some(warning) { warnings.push(warning) }
+  if missing_history(inputs, period) is some(warning) { warnings.push(warning) }
+  for name, line in names_without_rates(inputs, period) {
+    warnings.push(
+      "{name} has no rates, but has earlier work that counts toward this period's overtime, first on line {line}"
+    )
+  }
+
   warnings
 }
