@@ -277,6 +277,38 @@ test "a misspelled person before the period is pointed out" with scenarios {
   })
 }
 
+const two_departments: Str = `"departments": ["Bar", "Front desk"]`
+
+test "a misspelled department in the shifts is refused" with scenarios {
+  with_rules([two_departments], day_shifts("Ann Lee,Frontdesk", [4], "08:00", "16:00"), () => {
+    expect run_command("{first_week} --format csv") == refused(
+      "overtime: shifts.csv: line 2: department \"Frontdesk\" isn't listed in the rules\n"
+    )
+  })
+}
+
+test "a misspelled department in the rates is refused" with scenarios {
+  with_rules([two_departments], day_shifts("Ann Lee,Front desk", [4], "08:00", "16:00"), () => {
+    write_file("rates.csv", "person,department,rate\nAnn Lee,,20\nAnn Lee,Frnot desk,30\n")
+    expect run_command("{first_week} --format csv") == refused(
+      "overtime: rates.csv: line 3: department \"Frnot desk\" isn't listed in the rules\n"
+    )
+  })
+}
+
+test "the list of departments doesn't change how they're spelled" with scenarios {
+  rows = day_shifts("Ann Lee,Front desk", [4], "08:00", "16:00")
+    + day_shifts("Ann Lee,Bar", [5], "08:00", "12:00")
+  lines = """
+    Ann Lee,Bar,regular,,,240,20.00,80.00,complete
+    Ann Lee,Front desk,regular,,,480,30.00,240.00,complete
+
+    """
+  with_rules([`"departments": ["BAR", "front  desk", "Spa"]`], rows, () => {
+    expect run_command("{first_week} --format csv") == CommandResult { stdout: csv_header + lines }
+  })
+}
+
 const example = embed "../example/"
 
 // It has every part of every format, so it's also the sample that gets damaged in a thorough run.
