@@ -3,7 +3,6 @@
 ## Open questions
 1. **Should these likely slips get a warning, or be refused?** Each is taken as written, with nothing
    to point it out, and can lower someone's pay.
-   - A misspelled department, in the shifts or the rates. The person's general rate is used.
    - Last year's holidays file. No holiday is paid.
    - A rule that can never apply, such as `after_days` of 7 with `resets_each_week`. The seventh day
      needs 6.
@@ -17,6 +16,8 @@
    say that they may.
 6. The totals by person and the totals by department add up to the same hours and the same cents.
 7. I'm told when earlier work is under a name that has no rates.
+8. If I list my departments, nobody is paid under one that isn't listed, and a run that's accepted
+   prints just what it would without the list.
 
 ## Other rules
 - Overtime multiplies the rate of the work being done in that minute, and not a weighted average of
@@ -53,6 +54,9 @@
   unknown column or rule, a time with seconds, and a time that the clocks skipped. A time that they
   repeated needs its UTC offset, as in `01:30-08:00`. An offset has to be `Z`, `+00:00` or the zone's
   own, so that a range such as `16:00-00:00` isn't taken for a time in UTC.
+- With `departments`, a row with another department is refused whatever its date, and a rate with no
+  department is still fine. The list's names match as others do, but don't set how they're shown. An
+  empty list is refused, and so is a name of only spaces or invisible characters.
 - A row is refused if its cells hold a line break and as many commas as a whole row has, since two
   stray quote marks, such as ditto marks, would hide a row that way. A real note like that has to go
   on one line.

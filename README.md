@@ -43,6 +43,7 @@ two are required.
 | `consecutive` | Daily `tiers` for a day that follows `after_days` worked days in a row. `resets_each_week` says whether a new workweek ends a streak. |
 | `premiums` | Each has a `name`, and a `multiplier`, an amount `per_hour` or both. `on` limits it to weekdays such as `sunday`, or to `holiday`. `from` and `to` limit it to a time of day. |
 | `stacks` | Lists of premiums that may be paid together, where `overtime` stands for any overtime. Nothing else stacks. |
+| `departments` | A list of names. A row of the shifts or the rates with any other department refuses the run. Without the list, a misspelled department goes unnoticed, and the person's general rate is paid. |
 
 A minute is **overtime** if it's past a threshold, **premium** if it isn't but a premium raises its
 pay, and otherwise **regular**. It's paid the best single premium, overtime or stack that applies.
@@ -95,6 +96,7 @@ The terms that these claims use are in [src/specs/](src/specs), and their longer
 
 ## What's only tested
 - Reading the files, which includes their limits and matching names that are spelled differently.
+- That a department that isn't listed is refused, and that the list changes nothing else.
 - Time zones, and so which workday and clock time a minute has.
 - That the earlier days that count go back no further than they need to, so that an old overlap isn't
   held. It's proved that they go back far enough.

@@ -13,5 +13,6 @@
     {"name": "night", "from": "22:00", "to": "06:00", "per_hour": 2},
     {"name": "holiday", "on": ["holiday"], "multiplier": 2}
   ],
-  "stacks": [["overtime", "night"], ["holiday", "night"]]
+  "stacks": [["overtime", "night"], ["holiday", "night"]],
+  "departments": ["Front desk", "Grounds", "Kitchen", "Laundry"]
 }

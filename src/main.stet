@@ -58,8 +58,8 @@ fn load_holidays(file: cli.File?, rules: Rules) -> Holidays {
 }
 
 fn load_inputs(options: Options) -> Inputs {
-  var names = Names.new()
   rules = load(options.rules, text => rulebook.parse(text))
+  var names = Names.new(rules.departments)
   holidays = load_holidays(options.holidays, rules)
   pay_rates = load(options.rates, text => rates.parse(text, edit names))
   worked = load(options.shifts, text => shifts.parse(text, rules.calendar, edit names))

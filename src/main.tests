@@ -360,7 +360,10 @@ test "a list refuses just the rows of other departments, or else changes nothing
 // Returns what's said of a row with this department, which is nothing if it's listed.
 fn unlisted(file: Str, line: Int, spelling: Spelling, listed: [Spelling]) -> Text {
   if listed.any(each => each.place == spelling.place) { return "" }
-  "overtime: {file}: line {line}: department \"{spelling.written}\" isn't listed in the rules\n"
+
+  // Standard error escapes a mark that could reorder its line.
+  shown = spelling.written.replace("\u{200e}", `\xe2\x80\x8e`)
+  "overtime: {file}: line {line}: department \"{shown}\" isn't listed in the rules\n"
 }
 
 const example = embed "../example/"

@@ -16,11 +16,14 @@ pub data Rules {
   thresholds: Thresholds,
   premiums: List<Premium>,
   stacks: List<Stack>,
+  departments: Departments?,
 }
 
 type ClockTime = TimeOfDay where it.second == 0 and it.ms == 0, "must be a whole minute"
 type Occasions = List<Occasion> where not it.is_empty(), "can't be empty"
 type PremiumName = Text where not it.is_blank(), "can't be blank"
+pub type DepartmentName = Text where not sheet.key_of(it).is_empty(), "can't be blank"
+pub type Departments = List<DepartmentName> where not it.is_empty(), "can't be empty"
 
 const midnight = TimeOfDay { hour: 0, minute: 0, second: 0, ms: 0 }
 
@@ -33,6 +36,7 @@ data WrittenRules is Json {
   consecutive: Streak? = none,
   premiums: List<WrittenPremium> = [],
   stacks: List<Stack> = [],
+  departments: Departments? = none,
 }
 
 data WrittenPremium {
@@ -107,6 +111,7 @@ pub fn parse(text: Str) -> Rules {
     },
     premiums: written.premiums.map(premium => premium.premium()),
     stacks: written.stacks,
+    departments: written.departments,
   }
 
   problems = rules.problems()

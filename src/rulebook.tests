@@ -17,7 +17,8 @@ test "every part of the rules is read" {
       {"name": "night", "from": "22:00", "to": "06:00", "per_hour": 2},
       {"name": "rest", "on": ["sunday", "holiday"], "multiplier": 2}
     ],
-    "stacks": [["overtime", "night"]]
+    "stacks": [["overtime", "night"]],
+    "departments": ["Bar", "Front desk"]
     `)
   expect rules.calendar.day_starts == 390
   expect rules.thresholds == Thresholds {
@@ -42,6 +43,7 @@ test "every part of the rules is read" {
     },
   ]
   expect rules.stacks.map(stack => stack.join("+")) == ["overtime+night"]
+  expect rules.departments?.join("+") == "Bar+Front desk"
 }
 
 test problems_with {
@@ -83,6 +85,14 @@ test "together the premiums go up to their limits and no further" {
   too_much = "together the premiums may add at most 100 times the rate, and 1000000 an hour"
   expect problems_with("\"premiums\": [{first}, \{\"name\": \"b\", {second}}]")
     == if is_valid { "none" } else { too_much }
+}
+
+test "a list of departments can't be empty, or have a name that shows nothing" {
+  expect problems_with(`"departments": []`) == `line 1: "departments": can't be empty`
+
+  blank = each("", " ", "\u{a0}", "\u{200b}", "\u{200e} \u{ad}")
+  expect problems_with("\"departments\": [\"Bar\", \"{blank}\"]")
+    == `line 1: "departments[1]": can't be blank`
 }
 
 test "the time zone has to exist" {

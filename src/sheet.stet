@@ -84,13 +84,36 @@ pub fn each_row(text: Str, required: [Str], optional: [Str], handle: fn(Row) fai
 
 // Gives each person or department one spelling, the first that was seen, so that "ann  lee" can't
 // escape the overtime and the overlaps of "Ann Lee".
-pub type Names { spellings: Map<Text, Text> }
+pub type Names {
+  spellings: Map<Text, Text>,
+  listed_departments: Set<Text>?,  // These are keys, so the list has no say in the spelling.
+}
 
-pub fn Names.new() -> Names { Names { spellings: Map() } }
+// Without a list of departments, any is allowed.
+pub fn Names.new(departments: [Text]? = none) -> Names {
+  Names {
+    spellings: Map(),
+    listed_departments: departments.map(listed => Set.of(listed.map(name => key_of(name)))),
+  }
+}
 
 fn single_spaced(name: Str) -> Text { unicode.words(name).join(" ") }
 
-pub fn Names.spelling(edit self, name: Str) -> Text {
+// Two names are the same if their keys are, and a name that shows nothing has an empty key.
+pub fn key_of(name: Str) -> Text {
   visible = unicode.split_where(name, char => unicode.is_default_ignorable(char)).join("")
-  @spellings.get_or_insert(unicode.name_key(single_spaced(visible)), single_spaced(name))
+  unicode.name_key(single_spaced(visible))
+}
+
+pub fn Names.spelling(edit self, name: Str) -> Text {
+  @spellings.get_or_insert(key_of(name), single_spaced(name))
+}
+
+// The same for a department, which is refused if there's a list that doesn't have it.
+pub fn Names.department(edit self, name: Str) -> Text {
+  if @listed_departments is some(listed) and not listed.has(key_of(name)) {
+    fail bad_cell("department", name, "isn't listed in the rules")
+  }
+
+  @spelling(name)
 }

@@ -15,7 +15,7 @@ pub fn parse(text: Str, calendar: Calendar, edit names: Names) -> List<Shift> {
   var shifts = List<Shift>()
   sheet.each_row(text, ["person", "department", "start", "end"], [], row => {
     person = names.spelling(row.required("person"))
-    department = names.spelling(row.required("department"))
+    department = names.department(row.required("department"))
     start = read_time(row, "start", calendar)
     end = read_time(row, "end", calendar)
     if end <= start {
