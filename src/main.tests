@@ -366,6 +366,19 @@ fn unlisted(file: Str, line: Int, spelling: Spelling, listed: [Spelling]) -> Tex
   "overtime: {file}: line {line}: department \"{shown}\" isn't listed in the rules\n"
 }
 
+const holiday_premium: Str = `"premiums": [{"name": "holiday", "on": ["holiday"], "multiplier": 2}]`
+
+test "last year's holidays file is pointed out" with scenarios {
+  with_rules([holiday_premium], day_shifts("Ann Lee,Bar", [1], "08:00", "16:00"), () => {
+    write_file("holidays.csv", "date\n2026-01-01\n2026-12-25\n")
+    period = "--from 2026-12-28 --to 2027-01-03"
+    expect run_command("{files} --holidays holidays.csv {period} --format csv") == CommandResult {
+      stdout: csv_header + "Ann Lee,Bar,regular,,,480,20.00,160.00,complete\n",
+      stderr: "overtime: warning: the holidays file has no date in 2027\n",
+    }
+  })
+}
+
 const example = embed "../example/"
 
 // It has every part of every format, so it's also the sample that gets damaged in a thorough run.
@@ -375,5 +388,6 @@ test "the example in README.md" with scenarios {
     result = run_command("{files} --holidays holidays.csv --from 2026-12-28 --to 2027-01-03")
     expect result.exit_code == 1
     expect result.stdout == read_file("report.txt")
+    expect not result.stderr.contains("warning")
   })
 }
