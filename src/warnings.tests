@@ -1,5 +1,6 @@
 import ./overtime { Streak }
 import ./samples { day_shifts, january }
+import ./sheet
 
 fn warnings_for(rows: Str, period: Period) -> Text {
   about(samples.inputs(rows, samples.rules()), period).join("; ")
@@ -71,4 +72,36 @@ test "each name with no rates and earlier work that counts is given once, and no
     .filter(warning => warning.contains("no rates"))
     .map(warning => "{warning.cut(' ').0} {warning.cut_last(' ').1 else ""}")
   expect given == expected
+}
+
+// Dates at both ends of a year, where a slip of a day would show.
+type NearYear = Int where 2025 <= it <= 2029
+data Edge { year: NearYear, is_last_day: Bool }
+
+fn Edge.day(self) -> Int {
+  sheet.read_day("date", if @is_last_day { "{@year}-12-31" } else { "{@year}-01-01" })
+}
+
+test "each year of the period with no holiday is named, if a premium is on holidays" (
+  one: Edge,
+  other: Edge,
+  holidays: List<Edge>,
+) {
+  (from, to) = if one.day() <= other.day() { (one, other) } else { (other, one) }
+  (on, needs_holidays) =
+    each((`"holiday"`, true), (`"sunday", "holiday"`, true), (`"sunday"`, false))
+  extra = "\"per_hour\": 2}, \{\"name\": \"rest\", \"on\": [{on}], \"multiplier\": 2}"
+  var inputs =
+    samples.inputs("", rulebook.parse(samples.rules_json.replace(`"per_hour": 2}`, extra)))
+  for holiday in holidays { _ = inputs.holidays.add(holiday.day()) }
+
+  var expected = List<Text>()
+  for year in from.year..=to.year {
+    if needs_holidays and not holidays.any(holiday => holiday.year == year) {
+      expected.push("the holidays file has no date in {year}")
+    }
+  }
+
+  given = about(inputs, Period { first: from.day(), last: to.day() })
+  expect given.filter(warning => warning.contains("holidays")) == expected
 }
