@@ -3,7 +3,6 @@
 ## Open questions
 1. **Should these likely slips get a warning, or be refused?** Each is taken as written, with nothing
    to point it out, and can lower someone's pay.
-   - Last year's holidays file. No holiday is paid.
    - A rule that can never apply, such as `after_days` of 7 with `resets_each_week`. The seventh day
      needs 6.
 
@@ -15,7 +14,8 @@
 5. Each minute is paid the best rate that the rules allow, and premiums stack only where the rules
    say that they may.
 6. The totals by person and the totals by department add up to the same hours and the same cents.
-7. I'm told when earlier work is under a name that has no rates.
+7. I'm told when earlier work is under a name that has no rates, or when a year of my period has no
+   holidays.
 8. If I list my departments, nobody is paid under one that isn't listed, and a run that's accepted
    prints just what it would without the list.
 
@@ -69,5 +69,7 @@
 - There's one warning for each person who has no row in the rates, but has time on the earlier days
   that count toward the period, held or not. It gives the name and its first such line. It isn't
   refused, since they may have left.
+- When a premium is on holidays, there's a warning for each calendar year, from that of `--from` to
+  that of `--to`, in which the holidays file has no date.
 - The CSV is UTF-8 with no byte-order mark.
 - Time zones come from a copy of the IANA database in the program, so a change of law needs a rebuild.

@@ -29,7 +29,9 @@ The CSV files are UTF-8, with a header row. Any of them may also have a `note` c
   There's a warning if such work is under a name that has no rates, since it may be misspelled.
 - **Rates** have `person` and an hourly `rate`, and may have a `department` and a `from` date. A
   department's own rate beats a general one, and then the latest that has begun is used.
-- **Holidays** have `date`, and may have `name`. They're needed if a premium is `on` holidays.
+- **Holidays** have `date`, and may have `name`. They're needed if a premium is `on` holidays. There's
+  then a warning for each year of the period in which the file has no date, but a single missing
+  holiday goes unnoticed.
 
 The **rules** are JSON, and [example/rules.json](example/rules.json) has every field. Only the first
 two are required.
@@ -88,8 +90,9 @@ printed. They cover the runs that don't crash.
   the pay lines' minutes and cents.
 - **Overtime by department.** Each department's daily, weekly and consecutive-day minutes are those of
   its pay lines. The shares under "Drove" add up to the overtime that was worked.
-- **Earlier work with no rates.** The names to warn of are just those that have no rates, and have time
-  on an earlier day that counts toward the period.
+- **Two warnings.** The names to warn of are just those that have no rates, and have time on an earlier
+  day that counts toward the period. The years to warn of are just those of the period that have no
+  holiday, if a premium is on holidays.
 
 The terms that these claims use are in [src/specs/](src/specs), and their longer steps in
 [src/proofs/](src/proofs).

@@ -50,7 +50,7 @@ fn load<T: Owned>(file: cli.File, parse: fn(Str) -> T fails Invalid) -> T {
 
 fn load_holidays(file: cli.File?, rules: Rules) -> Holidays {
   if file is some(given) { return load(given, text => premiums.parse_holidays(text)) }
-  if rules.premiums.any(premium => premium.on.has(:holiday)) {
+  if rules.has_holiday_premium() {
     fail Refused { messages: ["the rules have a holiday premium, so --holidays is needed"] }
   }
 

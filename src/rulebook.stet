@@ -19,6 +19,10 @@ pub data Rules {
   departments: Departments?,
 }
 
+pub fn Rules.has_holiday_premium(self) -> Bool {
+  @premiums.any(premium => premium.on.has(:holiday))
+}
+
 type ClockTime = TimeOfDay where it.second == 0 and it.ms == 0, "must be a whole minute"
 type Occasions = List<Occasion> where not it.is_empty(), "can't be empty"
 type PremiumName = Text where not it.is_blank(), "can't be blank"

@@ -58,6 +58,25 @@ fn names_without_rates(inputs: Inputs, period: Period) -> Map<Text, Int> {
   lines
 }
 
+// Last year's holidays file would otherwise leave every holiday unpaid.
+fn years_without_holidays(inputs: Inputs, period: Period) -> List<Int> {
+  claim every year: Int {
+    result.has(year)
+      == ((any premium in inputs.rules.premiums { premium.on.has(:holiday) })
+        and date_of(period.first).year <= year <= date_of(period.last).year
+        and every day in inputs.holidays { date_of(day).year != year })
+  }
+
+  var missing = List<Int>()
+  if not inputs.rules.has_holiday_premium() { return missing }
+  covered = Set.of(inputs.holidays.map(day => date_of(day).year))
+  for year in date_of(period.first).year..=date_of(period.last).year {
+    if not covered.has(year) { missing.push(year) }
+  }
+
+  missing
+}
+
 pub fn about(inputs: Inputs, period: Period) -> List<Text> {
   counted = timesheet.counted_days(inputs.rules, period)
   var warnings = long_shifts(inputs, counted)
@@ -67,6 +86,10 @@ pub fn about(inputs: Inputs, period: Period) -> List<Text> {
     warnings.push(
       "{name} has no rates, but has earlier work that counts toward this period's overtime, first on line {line}"
     )
+  }
+
+  for year in years_without_holidays(inputs, period) {
+    warnings.push("the holidays file has no date in {year}")
   }
 
   warnings
