@@ -379,6 +379,24 @@ test "last year's holidays file is pointed out" with scenarios {
   })
 }
 
+fn weekly_streak(after_days: Int) -> Text {
+  tiers = `[{"after_hours": 0, "multiplier": 1.5}]`
+  "\"consecutive\": \{\"after_days\": {after_days}, \"resets_each_week\": true, \"tiers\": {tiers}}"
+}
+
+test "a streak that's too long for a week is refused, and the seventh day needs 6" with scenarios {
+  rows = day_shifts("Ann Lee,Bar", [4, 5, 6, 7, 8, 9, 10], "08:00", "12:00")
+  with_rules([weekly_streak(6)], rows, () => {
+    expect run_command(first_week).stdout.contains(" 600.00\n")
+  })
+
+  with_rules([weekly_streak(each(7, 8, 366))], rows, () => {
+    expect run_command("{first_week} --format csv") == refused(
+      "overtime: rules.json: line 1: \"consecutive\": after_days must be under 7 with resets_each_week, since it counts the days before, so the seventh day needs 6\n"
+    )
+  })
+}
+
 const example = embed "../example/"
 
 // It has every part of every format, so it's also the sample that gets damaged in a thorough run.
