@@ -229,6 +229,17 @@ pub proof fn overtime_is_fair(thresholds: Thresholds, minutes: [Minute], at: Int
   }
 }
 
+// The harm of a rule that can never apply. Whatever the streak, someone who has worked on all of
+// the days that it asks for reaches it on a workweek's last day.
+pub proof fn every_streak_can_happen(thresholds: Thresholds, minutes: [Minute], day: Day) {
+  require day == week_of(day, thresholds.week_starts) + 6
+
+  claim if thresholds.consecutive is some(streak)
+      and every earlier in day - streak.after_days..day { worked_in_day(minutes, earlier) > 0 } {
+    ends_streak(thresholds, minutes, day)
+  }
+}
+
 // The minutes from day `first` to day `last`.
 pub spec fn between(minutes: [Minute], first: Int, last: Int) -> [Minute] {
   minutes.filter(minute => first <= minute.day <= last)
