@@ -1,10 +1,7 @@
 # Notes
 
 ## Open questions
-1. **Should these likely slips get a warning, or be refused?** Each is taken as written, with nothing
-   to point it out, and can lower someone's pay.
-   - A rule that can never apply, such as `after_days` of 7 with `resets_each_week`. The seventh day
-     needs 6.
+None.
 
 ## What must always hold
 1. Every minute that I worked is counted once, as regular, overtime or premium time.
@@ -62,7 +59,8 @@
   on one line.
 - A rate is 0 to 1,000,000 and a multiplier is 1 to 100, each with up to four places. Together the
   premiums may add at most 100 times the rate, and 1,000,000 an hour. These keep the arithmetic exact.
-- A threshold is 0 to 168 hours, in steps of 0.05, and `after_days` is 1 to 366.
+- A threshold is 0 to 168 hours, in steps of 0.05, and `after_days` is 1 to 366, or 1 to 6 with
+  `resets_each_week`.
 - There's a warning on standard error for a shift of more than 24 hours, which is paid as written,
   for time outside the period, and for a file with none of the earlier days that the period's overtime
   depends on. Warnings don't change the exit code.

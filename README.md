@@ -42,7 +42,7 @@ two are required.
 | `week_starts` | The workweek's first day, such as `monday`. |
 | `day_starts` | When a workday starts, by default `00:00`. A shift that crosses it is split between two workdays, so a later time keeps night shifts whole. |
 | `daily`, `weekly` | Lists of tiers. Time past a tier's `after_hours` is paid at its `multiplier`. |
-| `consecutive` | Daily `tiers` for a day that follows `after_days` worked days in a row. `resets_each_week` says whether a new workweek ends a streak. |
+| `consecutive` | Daily `tiers` for a day that follows `after_days` worked days in a row. `resets_each_week` says whether a new workweek ends a streak. If it does, `after_days` of 7 or more is refused, and the seventh day needs 6. |
 | `premiums` | Each has a `name`, and a `multiplier`, an amount `per_hour` or both. `on` limits it to weekdays such as `sunday`, or to `holiday`. `from` and `to` limit it to a time of day. |
 | `stacks` | Lists of premiums that may be paid together, where `overtime` stands for any overtime. Nothing else stacks. |
 | `departments` | A list of names. A row of the shifts or the rates with any other department refuses the run. Without the list, a misspelled department goes unnoticed, and the person's general rate is paid. |
@@ -75,7 +75,8 @@ printed. They cover the runs that don't crash.
   threshold, under one rule and at the highest multiplier due. Minutes of daily or consecutive-day
   overtime never count toward the weekly threshold. The period's overtime is what all of the person's
   payable shifts in the file would give, though only the recent days are looked at. Each minute keeps
-  that overtime's rule in its pay line.
+  that overtime's rule in its pay line. Any streak that the rules accept is reached by working enough
+  days in a row.
 - **The rate.** A minute's base rate is the one in effect for its person, department and workday.
   Once the files are read, a period is refused only if a minute to be paid has none. A minute is
   offered its own overtime and just the premiums whose windows are open. It's paid nothing else and

@@ -76,6 +76,8 @@ fn random_world(edit rng: Rng) -> World {
   rng.shuffle(edit jobs)
   names: List<Text> = ["overtime", "night", "holiday", "weekend"]
   first = 2 + rng.below(16)
+  streak_resets = rng.below(2) == 0
+  longest_streak = if streak_resets { 6 } else { 7 }  // The rules refuse a longer one that resets.
   World {
     place: Place.all[rng.below(Place.all.size)],
     week_start: rng.below(7),
@@ -83,9 +85,9 @@ fn random_world(edit rng: Rng) -> World {
     daily_after: 4 + rng.below(6),
     weekly_after: if rng.below(4) > 0 { 10 + rng.below(31) } else { none },
     weekly_quarters: 5 + rng.below(3),
-    streak_days: if rng.below(4) > 0 { 1 + rng.below(7) } else { none },
+    streak_days: if rng.below(4) > 0 { 1 + rng.below(longest_streak) } else { none },
     streak_quarters: 5 + rng.below(2),
-    streak_resets: rng.below(2) == 0,
+    streak_resets,
     stacks: List.filled_by(rng.below(3), _ => names.filter(_ => rng.below(3) > 0)),
     holiday: first + rng.below(4),
     raise_day: first + rng.below(4),

@@ -17,6 +17,8 @@ pub type DayCount = Int where 1 <= it <= 366
 
 // The tiers for a workday that follows `after_days` worked days in a row.
 pub data Streak { after_days: DayCount, resets_each_week: Bool, tiers: List<Tier> }
+  where after_days < 7 or not resets_each_week,
+    "after_days must be under 7 with resets_each_week, since it counts the days before, so the seventh day needs 6"
 
 pub data Thresholds {
   week_starts: Weekday,

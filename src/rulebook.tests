@@ -67,7 +67,7 @@ test "a misspelled name inside a rule has its line number once" {
 
 test "the hours of a threshold, and the days of a streak, go up to their limits and no further" {
   (hours, are_hours_valid) = each(("-0.05", false), ("0", true), ("168", true), ("168.05", false))
-  (days, are_days_valid) = each((0, false), (1, true), (366, true), (367, false))
+  (days, are_days_valid) = each((0, false), (1, true), (7, true), (366, true), (367, false))
   tiers = "[\{\"after_hours\": {hours}, \"multiplier\": 100}]"
   streak = "\{\"after_days\": {days}, \"resets_each_week\": false, \"tiers\": {tiers}}"
   expect (problems_with("\"consecutive\": {streak}") == "none")
