@@ -397,6 +397,50 @@ test "a streak that's too long for a week is refused, and the seventh day needs 
   })
 }
 
+test "a time that the clocks repeated is printed with its offset" with scenarios {
+  rows = """
+    Ann Lee,Bar,2026-11-01 00:00,2026-11-01 01:00-05:00
+    Ann Lee,Bar,2026-11-01 01:00-05:00,2026-11-01 01:30-05:00
+    Ann Lee,Bar,2026-11-01 01:45-05:00,2026-11-01 01:15-06:00
+    Ann Lee,Bar,2026-11-01 01:00-06:00,2026-11-01 02:00
+    """
+  expected = """
+    Hours and overtime, 2026-10-26 to 2026-11-01
+
+    By person
+             Regular  Overtime  Premium  All hours  Gross pay
+    Ann Lee     1:30      0:00     0:00       1:30      30.00  INCOMPLETE
+    Total       1:30      0:00     0:00       1:30      30.00  INCOMPLETE
+
+    By department
+           Regular  Overtime  Premium  All hours  Gross pay
+    Bar       1:30      0:00     0:00       1:30      30.00  INCOMPLETE
+    Total     1:30      0:00     0:00       1:30      30.00  INCOMPLETE
+
+    None of these hours are overtime.
+
+    Held for review, and not counted above
+    Line  Person   Department  Start                   End                     Overlaps
+       4  Ann Lee  Bar         2026-11-01 01:45-05:00  2026-11-01 01:15-06:00  line 5
+       5  Ann Lee  Bar         2026-11-01 01:00-06:00  2026-11-01 02:00        line 4
+
+    Pay lines
+    Person   Department  Hours    Pay   Rate  Category  Paid as
+    Ann Lee  Bar          1:30  30.00  20.00  regular
+
+    Time worked
+    Line  Person   Department  From                    Hours   Rate  Category  Paid as
+       2  Ann Lee  Bar         2026-11-01 00:00         1:00  20.00  regular
+       3  Ann Lee  Bar         2026-11-01 01:00-05:00   0:30  20.00  regular
+
+    """
+  with_rules([], rows, () => {
+    result = run_command("{files} --from 2026-10-26 --to 2026-11-01 --format detail")
+    expect result.stdout == expected
+    expect result.exit_code == 1
+  })
+}
+
 const example = embed "../example/"
 
 // It has every part of every format, so it's also the sample that gets damaged in a thorough run.
