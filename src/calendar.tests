@@ -61,6 +61,34 @@ test "a time is shown as it was written, even in the first and last years" {
   expect pacific().show_time(pacific().read_time(text)) == text
 }
 
+// It starts in 1973, since a few zones had offsets with seconds until then.
+test "in every time zone, a time that's shown reads back, and has an offset only if it needs one" {
+  set_time_limit(120s)
+  until = pacific().read_time("2040-01-01 00:00")
+  var repeated = 0
+  for name in tzdata.names() {
+    calendar = Calendar { zone: tzdata.load(name) else panic("it's listed"), day_starts: 0 }
+    var changed = pacific().read_time("1973-01-01 00:00")
+    while calendar.zone.next_change(moment_of(changed)) is some(change) and changed < until {
+      changed = change.seconds().ceil_div(60)
+      jump = (calendar.wall_at(changed) - calendar.wall_at(changed - 1) - 1).abs()
+
+      // These are the edges of any time that's repeated.
+      for step in [-jump - 1, -jump, -1, 0, jump - 1, jump] {
+        shown = calendar.show_time(changed + step)
+        expect calendar.read_time(shown) == changed + step
+
+        without_offset = shown[..16]
+        if shown == without_offset { continue }
+        expect calendar.read_time(without_offset) fails :repeated
+        repeated += 1
+      }
+    }
+  }
+
+  expect repeated > 10_000
+}
+
 test workday {
   0, "2027-01-04 23:59"        => "2027-01-04"
   0, "2027-01-05 00:00"        => "2027-01-05"
