@@ -69,5 +69,6 @@ None.
   refused, since they may have left.
 - When a premium is on holidays, there's a warning for each calendar year, from that of `--from` to
   that of `--to`, in which the holidays file has no date.
+- A report prints a time that the clocks repeated with its offset, as in `2026-11-01 01:45-05:00`.
 - The CSV is UTF-8 with no byte-order mark.
 - Time zones come from a copy of the IANA database in the program, so a change of law needs a rebuild.

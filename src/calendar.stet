@@ -111,6 +111,9 @@ pub fn Calendar.read_time(self, text: Str) -> Instant {
   moment.seconds().ceil_div(60)
 }
 
+// A time that the clocks repeated has its offset, to say which of the two it was.
 pub fn Calendar.show_time(self, instant: Instant) -> Text {
-  @zone.format("%Y-%m-%d %H:%M", moment_of(instant))
+  moment = moment_of(instant)
+  is_repeated = @zone.to_moment(@zone.to_local(moment)) is :ambiguous(_, _)
+  @zone.format(if is_repeated { "%Y-%m-%d %H:%M%:z" } else { "%Y-%m-%d %H:%M" }, moment)
 }
