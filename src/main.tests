@@ -441,6 +441,32 @@ test "a time that the clocks repeated is printed with its offset" with scenarios
   })
 }
 
+test "the pay that Extra cost is measured from is rounded once" with scenarios {
+  expected = """
+    Hours and overtime, 2027-01-04 to 2027-01-10
+
+    By person
+           Regular  Overtime  Premium  All hours  Gross pay
+    Bo       24:00      1:30     0:00      25:30     394.01
+    Total    24:00      1:30     0:00      25:30     394.01
+
+    By department
+           Regular  Overtime  Premium  All hours  Gross pay
+    Shop     24:00      1:30     0:00      25:30     394.01
+    Total    24:00      1:30     0:00      25:30     394.01
+
+    Overtime by department
+           Daily  Weekly  Consecutive  Extra cost  Drove  Share
+    Shop    1:30    0:00         0:00       11.25   1:30   100%
+    Total   1:30    0:00         0:00       11.25   1:30   100%
+    "Drove" shares each person's overtime out by the hours that led up to it.
+
+    """
+  with_shifts(day_shifts("Bo,Shop", [4, 5, 6], "08:00", "16:30"), () => {
+    expect run_command(first_week) == CommandResult { stdout: expected }
+  })
+}
+
 const example = embed "../example/"
 
 // It has every part of every format, so it's also the sample that gets damaged in a thorough run.
