@@ -166,6 +166,8 @@ fn terms_of(stretch: Stretch, base: Rate, rules: Rules) -> Terms {
 
 // What this time would be paid if none of it were overtime.
 fn pay_without_overtime(priced: [(Stretch, Terms)], stacks: [Stack]) -> Money {
+  claim is_pay_without_overtime(result.units, priced, stacks)
+
   pricing.pay_for_all(priced.map(((stretch, terms)) => {
     paid = pricing.best_uplifts(terms.base, stretch.premiums, stacks)
     (stretch.minutes, pricing.hourly(terms.base, paid))

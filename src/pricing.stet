@@ -51,9 +51,24 @@ pub spec fn is_best(base: Rate, offered: [Uplift], stacks: [Stack], paid: [Uplif
     and (paid.size == 0 or pays > base.units * one)  // Time is premium only if it's paid more.
 }
 
+spec fn highest(floor: Int, rates: [Int]) -> Int {
+  claim floor <= result and every rate in rates { rate <= result }
+  claim result == floor or rates.has(result)
+
+  last = rates.last() else return floor
+  max(highest(floor, rates[..rates.size - 1]), last)
+}
+
+// The most that an hour can be paid: at the base rate, with one uplift, or with one stack of them.
+pub spec fn best_hourly(base: Rate, offered: [Uplift], stacks: [Stack]) -> Int {
+  singly = highest(base.units * one, offered.map(uplift => exact_hourly(base, [uplift])))
+  highest(singly, stacks.map(stack => stacked_hourly(base, offered, stack)))
+}
+
 // Chooses the uplifts that pay most, out of those that apply to a minute and may be paid together.
 pub fn best_uplifts(base: Rate, offered: [Uplift], stacks: [Stack]) -> List<Uplift> {
   claim is_best(base, offered, stacks, result)
+  claim exact_hourly(base, result) == best_hourly(base, offered, stacks)
 
   var best = List<Uplift>()
   for at, uplift in offered {
@@ -64,12 +79,14 @@ pub fn best_uplifts(base: Rate, offered: [Uplift], stacks: [Stack]) -> List<Upli
     }
 
     invariant every done in offered[..at] { exact_hourly(base, best) >= exact_hourly(base, [done]) }
+    invariant exact_hourly(base, best) <= best_hourly(base, offered, stacks)
 
     if hourly(base, [uplift]) > hourly(base, best) { best = [uplift] }
   }
 
   for at, stack in stacks {
     invariant is_best(base, offered, stacks[..at], best)
+    invariant exact_hourly(base, best) <= best_hourly(base, offered, stacks)
 
     stacked = offered.filter(uplift => stack.has(uplift.name))
     if hourly(base, stacked) > hourly(base, best) { best = stacked }

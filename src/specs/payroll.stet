@@ -37,6 +37,16 @@ pub spec fn PayLine.is_rounded(self) -> Bool {
   -30_000_000 < @pay.units * 60_000_000 - @terms.hourly.units * @minutes <= 30_000_000
 }
 
+// Whether `cents` is what this time would be paid at the best rates that its premiums and the
+// stacks allow, with no overtime and with the sum rounded once.
+spec fn is_pay_without_overtime(cents: Int, priced: [(Stretch, Terms)], stacks: [Stack]) -> Bool {
+  exact = priced.sum(((stretch, terms)) => {
+    pricing.best_hourly(terms.base, stretch.premiums, stacks) * stretch.minutes
+  })
+
+  -30_000_000 < cents * 60_000_000 - exact <= 30_000_000
+}
+
 // What tells one of a person's lines from another on a payslip. It's spelled out, so that a new
 // field of Terms can't split a line unnoticed.
 spec fn PayLine.as_shown(self) -> (Text, Rate, Rule?, List<Uplift>, Hourly) {
