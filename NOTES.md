@@ -15,6 +15,7 @@ None.
    holidays.
 8. If I list my departments, nobody is paid under one that isn't listed, and a run that's accepted
    prints just what it would without the list.
+9. "Extra cost" is what overtime added to the best pay that those minutes would otherwise have had.
 
 ## Other rules
 - Overtime multiplies the rate of the work being done in that minute, and not a weighted average of

@@ -91,6 +91,9 @@ printed. They cover the runs that don't crash.
   the pay lines' minutes and cents.
 - **Overtime by department.** Each department's daily, weekly and consecutive-day minutes are those of
   its pay lines. The shares under "Drove" add up to the overtime that was worked.
+- **Extra cost.** A department's is the sum of what overtime added to its overtime pay lines. For each,
+  that's the line's amount, less what its minutes would be paid at the best rates that their premiums
+  and the stacks allow, with that sum rounded once.
 - **Two warnings.** The names to warn of are just those that have no rates, and have time on an earlier
   day that counts toward the period. The years to warn of are just those of the period that have no
   holiday, if a premium is on holidays.
@@ -105,7 +108,7 @@ The terms that these claims use are in [src/specs/](src/specs), and their longer
 - That the earlier days that count go back no further than they need to, so that an old overlap isn't
   held. It's proved that they go back far enough.
 - That a pay line isn't split again when everyone's lines are put together.
-- How "Drove" is divided among the departments, and "Extra cost".
+- How "Drove" is divided among the departments.
 - Printing the reports and the CSV, with their `INCOMPLETE` marks and the overtime table's total row.
 - Printing the warnings, the lines that they give, when the other warnings are due, and exit codes.
 

@@ -180,6 +180,7 @@ fn pay_lines(person: Person, stacks: [Stack]) -> List<PayLine> {
   }
 
   claim every line in result { line.is_rounded() }
+  claim every line in result { line.has_extra_for(person, stacks) }
 
   // Time that's paid alike isn't split between lines, so it's rounded once.
   claim result.all_distinct(line => line.as_shown())
@@ -197,7 +198,12 @@ fn pay_lines(person: Person, stacks: [Stack]) -> List<PayLine> {
   priced_by_kind = person.priced.group_by(((stretch, terms)) => (stretch.shift.department, terms))
   var lines = List<PayLine>()
   for (department, terms), minutes in minutes_by_kind {
+    invariant every line in lines { not _rest.has((line.department, line.terms)) }
+    invariant lines.all_distinct(line => line.as_shown())
+    invariant every line in lines { line.has_extra_for(person, stacks) }
+
     priced = priced_by_kind.get((department, terms)) else panic("both have the same kinds")
+    prove identical(priced, person.priced_at(department, terms))
     lines.push(
       PayLine(person.name, department, terms, minutes, pay_without_overtime(priced, stacks))
     )
@@ -208,6 +214,9 @@ fn pay_lines(person: Person, stacks: [Stack]) -> List<PayLine> {
 
 fn Payroll.new(period: Period, take people: List<Person>, stacks: [Stack]) -> Payroll {
   claim result.period == period and identical(result.people, people)
+  claim every line in result.lines {
+    any person in people { line.has_extra_for(person, stacks) }
+  }
 
   var lines = List<PayLine>()
   for person in people { lines.append(pay_lines(person, stacks)) }
@@ -266,6 +275,14 @@ pub fn work_out(inputs: Inputs, period: Period) -> Payroll {
   claim if succeeds {
     every name: Text {
       is_incomplete(result.people, name) == inputs.has_overlap(period, name)
+    }
+  }
+
+  // A line's extra is what overtime added to the best pay that its minutes would otherwise have
+  // had.
+  claim if succeeds {
+    every line in result.lines {
+      any person in result.people { line.has_extra_for(person, inputs.rules.stacks) }
     }
   }
 

@@ -40,11 +40,24 @@ pub spec fn PayLine.is_rounded(self) -> Bool {
 // Whether `cents` is what this time would be paid at the best rates that its premiums and the
 // stacks allow, with no overtime and with the sum rounded once.
 spec fn is_pay_without_overtime(cents: Int, priced: [(Stretch, Terms)], stacks: [Stack]) -> Bool {
+  opaque
   exact = priced.sum(((stretch, terms)) => {
     pricing.best_hourly(terms.base, stretch.premiums, stacks) * stretch.minutes
   })
 
   -30_000_000 < cents * 60_000_000 - exact <= 30_000_000
+}
+
+// The time that belongs in one of the person's pay lines.
+spec fn Person.priced_at(self, department: Str, terms: Terms) -> [(Stretch, Terms)] {
+  @priced.filter(((stretch, own)) => stretch.shift.department == department and own == terms)
+}
+
+// Whether the line's extra is its pay, less the pay without overtime of just its own time.
+spec fn PayLine.has_extra_for(self, person: Person, stacks: [Stack]) -> Bool {
+  own = person.priced_at(@department, @terms)
+  @person == person.name
+    and is_pay_without_overtime(@pay.units - @overtime_extra.units, own, stacks)
 }
 
 // What tells one of a person's lines from another on a payslip. It's spelled out, so that a new
