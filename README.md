@@ -93,7 +93,7 @@ printed. They cover the runs that don't crash.
   its pay lines. The shares under "Drove" add up to the overtime that was worked.
 - **Extra cost.** A department's is the sum of what overtime added to its overtime pay lines. For each,
   that's the line's amount, less what its minutes would be paid at the best rates that their premiums
-  and the stacks allow, with that sum rounded once.
+  and the stacks allow, with that sum rounded once. Being overtime never lowers a minute's rate.
 - **Two warnings.** The names to warn of are just those that have no rates, and have time on an earlier
   day that counts toward the period. The years to warn of are just those of the period that have no
   holiday, if a premium is on holidays.

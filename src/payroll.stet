@@ -154,6 +154,9 @@ fn terms_of(stretch: Stretch, base: Rate, rules: Rules) -> Terms {
     result.hourly.units >= base.units * due.multiplier.units
   }
 
+  // Being overtime never lowers what a minute is paid.
+  claim result.hourly.units >= pricing.best_hourly(base, stretch.premiums, rules.stacks)
+
   var offered = List<Uplift>()
   if stretch.overtime is some(due) {
     offered.push(Uplift { name: rulebook.overtime_name, multiplier: due.multiplier })
@@ -161,6 +164,10 @@ fn terms_of(stretch: Stretch, base: Rate, rules: Rules) -> Terms {
 
   offered.extend(stretch.premiums)
   paid = pricing.best_uplifts(base, offered, rules.stacks)
+  if stretch.overtime is not none {
+    proof pricing.extra_never_pays_less(base, offered[0], stretch.premiums, rules.stacks, paid)
+  }
+
   Terms { base, overtime: stretch.overtime?.rule, paid, hourly: pricing.hourly(base, paid) }
 }
 

@@ -133,6 +133,30 @@ proof fn more_pays_more(
     <= offered.filter(more).sum(uplift => uplift.multiplier.units - one)
 }
 
+// The best choice with `extra` on offer pays at least as much as the best without it.
+pub proof fn extra_never_pays_less(
+  base: Rate,
+  extra: Uplift,
+  offered: [Uplift],
+  stacks: [Stack],
+  paid: [Uplift],
+) {
+  require is_best(base, [extra] + offered, stacks, paid)
+
+  claim exact_hourly(base, paid) >= best_hourly(base, offered, stacks)
+
+  prove every stack in stacks {
+    stacked_hourly(base, [extra] + offered, stack) >= stacked_hourly(base, offered, stack)
+  } by {
+    spec others = offered.filter(uplift => stack.has(uplift.name))
+    prove identical(
+      ([extra] + offered).filter(uplift => stack.has(uplift.name)),
+      if stack.has(extra.name) { [extra] + others } else { others },
+    )
+    prove exact_hourly(base, [extra] + others) >= exact_hourly(base, others)
+  }
+}
+
 // Shows cents, and any further places that aren't zero.
 pub fn rate_text(rate: Hourly) -> Text {
   in_cents = Money.from_decimal(rate, :down) else panic("dropping places makes room")
