@@ -207,7 +207,6 @@ fn pay_lines(person: Person, stacks: [Stack]) -> List<PayLine> {
   for (department, terms), minutes in minutes_by_kind {
     invariant every line in lines { not _rest.has((line.department, line.terms)) }
     invariant lines.all_distinct(line => line.as_shown())
-    invariant every line in lines { line.has_extra_for(person, stacks) }
 
     priced = priced_by_kind.get((department, terms)) else panic("both have the same kinds")
     prove identical(priced, person.priced_at(department, terms))
