@@ -1,7 +1,12 @@
 # Notes
 
 ## Open questions
-None.
+Each of these is taken as written, with no warning, and can lower someone's pay.
+
+1. **Should a person in the rates who has no shifts be pointed out?** If Ann Lee's Front desk rate is
+   under "Ann Le", she's paid her general rate there. It may just be someone who's on leave.
+2. **Should the holidays warning look just past the period's years?** With a late `day_starts`, a period
+   that ends on 31 December pays the first hours of 1 January, and that year isn't checked.
 
 ## What must always hold
 1. Every minute that I worked is counted once, as regular, overtime or premium time.
@@ -61,7 +66,8 @@ None.
 - A rate is 0 to 1,000,000 and a multiplier is 1 to 100, each with up to four places. Together the
   premiums may add at most 100 times the rate, and 1,000,000 an hour. These keep the arithmetic exact.
 - A threshold is 0 to 168 hours, in steps of 0.05, and `after_days` is 1 to 366, or 1 to 6 with
-  `resets_each_week`.
+  `resets_each_week`. Any other rule that can never apply, such as a `daily` tier after 40 hours, is
+  taken as written.
 - There's a warning on standard error for a shift of more than 24 hours, which is paid as written,
   for time outside the period, and for a file with none of the earlier days that the period's overtime
   depends on. Warnings don't change the exit code.

@@ -110,7 +110,8 @@ The terms that these claims use are in [src/specs/](src/specs), and their longer
 - That a pay line isn't split again when everyone's lines are put together.
 - How "Drove" is divided among the departments.
 - Printing the reports and the CSV, with their `INCOMPLETE` marks and the overtime table's total row.
-- Printing the warnings, the lines that they give, when the other warnings are due, and exit codes.
+- For those two warnings, looking a name up in the rates, a date's year and which line is given.
+- The other warnings, printing any of them, and exit codes.
 
 The path from the files to the CSV and the summary's totals, marks and shares is also compared with a
 plain model. That uses random rules and shifts of whole hours, across clock changes in both directions.
