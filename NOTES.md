@@ -1,12 +1,9 @@
 # Notes
 
 ## Open questions
-Each of these is taken as written, with no warning, and can lower someone's pay.
-
-1. **Should a person in the rates who has no shifts be pointed out?** If Ann Lee's Front desk rate is
-   under "Ann Le", she's paid her general rate there. It may just be someone who's on leave.
-2. **Should the holidays warning look just past the period's years?** With a late `day_starts`, a period
-   that ends on 31 December pays the first hours of 1 January, and that year isn't checked.
+1. **Should an unfinished week be pointed out when only some of its remaining days have work?** As
+   asked, one minute of anyone's shift on those days ends the warning, even the tail of a night shift
+   that began in the period. The averages may then still change, with no warning.
 
 ## What must always hold
 1. Every minute that I worked is counted once, as regular, overtime or premium time.
@@ -16,17 +13,29 @@ Each of these is taken as written, with no warning, and can lower someone's pay.
 5. Each minute is paid the best rate that the rules allow, and premiums stack only where the rules
    say that they may.
 6. The totals by person and the totals by department add up to the same hours and the same cents.
-7. I'm told when earlier work is under a name that has no rates, or when a year of my period has no
-   holidays.
+7. I'm told when work outside my period that counts toward it is under a name that has no rates, or
+   when a year of my period has no holidays.
 8. If I list my departments, nobody is paid under one that isn't listed, and a run that's accepted
    prints just what it would without the list.
 9. "Extra cost" is what overtime added to the best pay that those minutes would otherwise have had.
+10. Choosing the average never changes a minute's category, or the rate of regular or premium time, and
+    overtime never lowers a minute's rate.
+11. My average counts each of my workweek's minutes that isn't held once, at its straight rate, and no
+    others.
+12. From the same files, a minute is paid the same rate wherever the pay periods are cut.
 
 ## Other rules
-- Overtime multiplies the rate of the work being done in that minute, and not a weighted average of
-  the week's rates. After 40 hours at 30, 8 hours at 15 are paid 180.
+- With `overtime_rate` of `own`, overtime multiplies the rate of the work being done in that minute.
+  After 40 hours at 30, 8 hours at 15 are paid 180. With `weighted_average`, it adds its multiplier's
+  part above 1 times the workweek's average, so they're paid 230. That holds even where `own` pays more.
+- An average is rounded once, to four places, half up. "Straight pay" is rounded to the cent only to
+  be shown.
+- With `weighted_average`, every day of a workweek that the period touches counts toward the period,
+  for everyone, whether or not they have overtime.
+- "Paid as" shows the average only beside overtime's multiplier. Where a premium wins or the multiplier
+  is 1, weeks with different averages share a pay line.
 - Stacked multipliers add and don't compound: 1.5 times with 1.5 times is 2 times. An amount per hour
-  joins the base rate before any multiplier.
+  joins the base rate before any multiplier, except that of overtime at the average.
 - A minute that's both overtime and in a premium is overtime, even where the two don't stack and the
   premium is what pays it.
 - Premium minutes count toward overtime, as any worked minute does.
@@ -47,16 +56,19 @@ Each of these is taken as written, with no warning, and can lower someone's pay.
   Totals are sums of those lines.
 - A holiday that isn't worked isn't paid.
 - Shifts that only touch don't overlap, and a repeated row does.
-- An overlap before the period is held too, if its days count toward the period's overtime. Other
+- An overlap before or after the period is held too, if its days count toward the period. Other
   overlaps outside the period are ignored.
 - A department is marked incomplete if an incomplete person worked or has a held shift in it. In the
-  overtime table, that includes work on the earlier days that count toward the period.
+  overtime table, that includes work on the other days that count toward the period.
 - Names that differ only in case, spacing or invisible characters are the same, and are shown as they
   were first spelled. The Turkish ı and İ don't match I and i.
 - These refuse the whole run: a shift to be paid that has no rate, two rates for the same work, an
   unknown column or rule, a time with seconds, and a time that the clocks skipped. A time that they
   repeated needs its UTC offset, as in `01:30-08:00`. An offset has to be `Z`, `+00:00` or the zone's
   own, so that a range such as `16:00-00:00` isn't taken for a time in UTC.
+- With `weighted_average`, a shift outside the period needs a rate only for its time in a workweek in
+  which its person has overtime in the period, even overtime that a premium outpays. A held shift needs
+  none.
 - With `departments`, a row with another department is refused whatever its date, and a rate with no
   department is still fine. The list's names match as others do, but don't set how they're shown. An
   empty list is refused, and so is a name of only spaces or invisible characters.
@@ -71,11 +83,15 @@ Each of these is taken as written, with no warning, and can lower someone's pay.
 - There's a warning on standard error for a shift of more than 24 hours, which is paid as written,
   for time outside the period, and for a file with none of the earlier days that the period's overtime
   depends on. Warnings don't change the exit code.
-- There's one warning for each person who has no row in the rates, but has time on the earlier days
-  that count toward the period, held or not. It gives the name and its first such line. It isn't
-  refused, since they may have left.
+- There's one warning for each person who has no row in the rates, but has time on the earlier or
+  later days that count toward the period, held or not. It gives the name and its first such line. It
+  isn't refused, since they may have left. A person who has rates but no shifts gets no warning.
+- With `weighted_average`, there's a warning if the period ends partway through a workweek and no
+  shift, held or not, has time on its remaining days. It's given even if nobody has overtime.
 - When a premium is on holidays, there's a warning for each calendar year, from that of `--from` to
-  that of `--to`, in which the holidays file has no date.
+  that of `--to`, in which the holidays file has no date. With `weighted_average`, the years are those
+  of the period's whole workweeks. If the last of these days is 31 December and `day_starts` is after
+  midnight, the next year is checked too.
 - A report prints a time that the clocks repeated with its offset, as in `2026-11-01 01:45-05:00`.
 - The CSV is UTF-8 with no byte-order mark.
 - Time zones come from a copy of the IANA database in the program, so a change of law needs a rebuild.
