@@ -28,10 +28,11 @@ The CSV files are UTF-8, with a header row. Any of them may also have a `note` c
   earlier shifts too. They count toward overtime, but only the period's workdays are paid.
   There's a warning if such work is under a name that has no rates, since it may be misspelled.
 - **Rates** have `person` and an hourly `rate`, and may have a `department` and a `from` date. A
-  department's own rate beats a general one, and then the latest that has begun is used.
+  department's own rate beats a general one, and then the latest that has begun is used. A person who
+  has rates but no shifts gets no warning, so a misspelled name in the rates can go unnoticed.
 - **Holidays** have `date`, and may have `name`. They're needed if a premium is `on` holidays. There's
   then a warning for each year of the period in which the file has no date, but a single missing
-  holiday goes unnoticed.
+  holiday goes unnoticed. If the last workday runs into 1 January, that year is checked too.
 
 The **rules** are JSON, and [example/rules.json](example/rules.json) has every field. Only the first
 two are required.

@@ -379,6 +379,18 @@ test "last year's holidays file is pointed out" with scenarios {
   })
 }
 
+test "the next year's holidays are checked when the last workday runs into it" with scenarios {
+  rows = "Ann Lee,Bar,2026-12-31 22:00,2027-01-01 06:00\n"
+  with_rules([holiday_premium, `"day_starts": "06:00"`], rows, () => {
+    write_file("holidays.csv", "date\n2026-12-25\n")
+    period = "--from 2026-12-28 --to 2026-12-31"
+    expect run_command("{files} --holidays holidays.csv {period} --format csv") == CommandResult {
+      stdout: csv_header + "Ann Lee,Bar,regular,,,480,20.00,160.00,complete\n",
+      stderr: "overtime: warning: the holidays file has no date in 2027\n",
+    }
+  })
+}
+
 fn weekly_streak(after_days: Int) -> Text {
   tiers = `[{"after_hours": 0, "multiplier": 1.5}]`
   "\"consecutive\": \{\"after_days\": {after_days}, \"resets_each_week\": true, \"tiers\": {tiers}}"

@@ -1,5 +1,5 @@
 // Points out input that's allowed, but would give the wrong pay if it were a slip.
-import ./calendar { Period, date_of, minutes_per_day }
+import ./calendar { Calendar, Day, Period, date_of, minutes_per_day }
 import ./payroll { Inputs }
 import ./rulebook { Rules }
 import ./timesheet { minutes_in, touches }
@@ -58,19 +58,24 @@ fn names_without_rates(inputs: Inputs, period: Period) -> Map<Text, Int> {
   lines
 }
 
+// The year in which a workday ends. One that starts after midnight runs into the next date.
+fn closing_year(calendar: Calendar, day: Day) -> Int {
+  date_of(if calendar.day_starts > 0 { day + 1 } else { day }).year
+}
+
 // Last year's holidays file would otherwise leave every holiday unpaid.
 fn years_without_holidays(inputs: Inputs, period: Period) -> List<Int> {
   claim every year: Int {
     result.has(year)
       == ((any premium in inputs.rules.premiums { premium.on.has(:holiday) })
-        and date_of(period.first).year <= year <= date_of(period.last).year
+        and date_of(period.first).year <= year <= closing_year(inputs.rules.calendar, period.last)
         and every day in inputs.holidays { date_of(day).year != year })
   }
 
   var missing = List<Int>()
   if not inputs.rules.has_holiday_premium() { return missing }
   covered = Set.of(inputs.holidays.map(day => date_of(day).year))
-  for year in date_of(period.first).year..=date_of(period.last).year {
+  for year in date_of(period.first).year..=closing_year(inputs.rules.calendar, period.last) {
     if not covered.has(year) { missing.push(year) }
   }
 

@@ -94,9 +94,12 @@ test "each year of the period with no holiday is named, if a premium is on holid
   var inputs =
     samples.inputs("", rulebook.parse(samples.rules_json.replace(`"per_hour": 2}`, extra)))
   for holiday in holidays { _ = inputs.holidays.add(holiday.day()) }
+  day_starts = each(0, 1)
+  inputs.rules.calendar.day_starts = day_starts
 
   var expected = List<Text>()
-  for year in from.year..=to.year {
+  last_year = if to.is_last_day and day_starts > 0 { to.year + 1 } else { to.year }
+  for year in from.year..=last_year {
     if needs_holidays and not holidays.any(holiday => holiday.year == year) {
       expected.push("the holidays file has no date in {year}")
     }
