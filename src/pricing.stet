@@ -3,30 +3,49 @@ import ./overtime { Multiplier }
 
 pub type Amount = Decimal(4)
 pub type Rate = Amount where 0 <= it <= 1_000_000, "must be 0 to 1,000,000"
-pub type Hourly = Decimal(8)  // An Amount times a multiplier, with nothing rounded.
+pub type Average = Amount where it >= 0  // It includes premiums, so it may be above any Rate.
+pub type Hourly = Decimal(8)             // An Amount times a multiplier, with nothing rounded.
 pub type Money = Decimal(2)
 
 const one = 10_000  // The units in a multiplier of 1.
 
 // Something that raises the base rate, which is overtime or a premium.
-pub data Uplift { name: Text, multiplier: Multiplier = 1, per_hour: Rate = 0 }
+pub data Uplift {
+  name: Text,
+  multiplier: Multiplier = 1,
+  per_hour: Rate = 0,
+  average: Average? = none,  // what the multiplier applies to, in place of the minute's own rate
+}
 
 // The names of uplifts that may be paid together.
 pub type Stack = List<Text>
 
 pub spec fn exact_hourly(base: Rate, uplifts: [Uplift]) -> Int {
-  (base.units + uplifts.sum(uplift => uplift.per_hour.units))
-    * (one + uplifts.sum(uplift => uplift.multiplier.units - one))
+  (base.units + uplifts.sum(uplift => uplift.per_hour.units)) * (
+    one + uplifts.sum(uplift => part_of_own(uplift))
+  ) + uplifts.sum(uplift => added_by_average(uplift))
 }
 
-// Amounts per hour join the base rate, and then each multiplier adds its part above 1.
+spec fn part_of_own(uplift: Uplift) -> Int {
+  if uplift.average is none { uplift.multiplier.units - one } else { 0 }
+}
+
+spec fn added_by_average(uplift: Uplift) -> Int {
+  claim result >= 0
+
+  average = uplift.average else return 0
+  average.units * (uplift.multiplier.units - one)
+}
+
+// Amounts per hour join the base rate. Then each multiplier adds its part above 1, times that rate
+// or its average.
 pub fn hourly(base: Rate, uplifts: [Uplift]) -> Hourly {
   claim result.units == exact_hourly(base, uplifts)
   claim result.units >= base.units * one
 
   rate = base.units + uplifts.sum(uplift => uplift.per_hour.units)
-  multiplier = one + uplifts.sum(uplift => uplift.multiplier.units - one)
-  Hourly.units(rate * multiplier)
+  added = uplifts.sum(uplift => (uplift.average?.units else rate) * (uplift.multiplier.units - one))
+  Hourly.units(rate * one + added)
 }
 
 pub spec fn may_stack(stacks: [Stack], uplifts: [Uplift]) -> Bool {
@@ -165,6 +184,18 @@ pub fn rate_text(rate: Hourly) -> Text {
   } else {
     rate.text().without_trailing_zeros()
   }
+}
+
+pub fn average_text(average: Average) -> Text { rate_text(Hourly.units(average.units * one)) }
+
+// The mean rate of these minutes, to four places. Half rounds up.
+pub fn average_of(times: [(Size, Hourly)]) -> Average {
+  require every (_, rate) in times { rate >= 0 }
+  require times.sum(((minutes, _)) => minutes) > 0
+
+  divisor = i128(times.sum(((minutes, _)) => minutes)) * one
+  exact = times.sum(((minutes, rate)) => i128(rate.units) * minutes)
+  Amount.units(Int((exact + divisor / 2) / divisor))
 }
 
 // Rounds to the nearest cent, and half a cent goes to the worker.

@@ -1,7 +1,7 @@
 // Prices a minute at a base rate of 20, and names what was paid.
-fn price(offered: [Str], stacks: [Stack]) -> Text {
+fn price(offered: [Str], stacks: [Stack], average: Average? = none) -> Text {
   known = [
-    Uplift { name: "overtime", multiplier: 1.5 },
+    Uplift { name: "overtime", multiplier: 1.5, average },
     Uplift { name: "holiday", multiplier: 2 },
     Uplift { name: "weekend", multiplier: 1.5 },
     Uplift { name: "night", per_hour: 2 },
@@ -29,6 +29,28 @@ test "two stacks don't join through what they share" {
 
 test "a stack loses to a better uplift that isn't in it" {
   expect price(["overtime", "holiday", "night"], [["overtime", "night"]]) == "40 holiday"
+}
+
+test "overtime at an average adds to what the base rate and its stacked premiums pay" {
+  expect price(["overtime"], [], 30) == "35 overtime"
+  expect price(["overtime"], [], 10) == "25 overtime"
+  expect price(["overtime", "night"], [["overtime", "night"]], 30) == "37 overtime+night"
+
+  all: List<Stack> = [["overtime", "holiday", "night"]]
+  expect price(["overtime", "holiday", "night"], all, 30) == "59 overtime+holiday+night"
+}
+
+test "the average decides whether overtime beats a premium, and overtime wins a tie" {
+  expect price(["overtime", "holiday"], [], 39.9999) == "40 holiday"
+  expect price(["overtime", "holiday"], [], 40) == "40 overtime"
+  expect price(["overtime", "holiday"], [], 50) == "45 overtime"
+}
+
+test "an average is weighted by minutes, and rounded once, half up" {
+  expect average_of([(2400, 30), (480, 15)]) == 27.5
+  expect average_of([(420, 15), (540, 15.1)]) == 15.0563  // It's 15.05625.
+  expect average_of([(1, 15.00004999)]) == 15
+  expect average_of([(1, 15.00005), (1, 15.00004)]) == 15
 }
 
 test pay_for {
