@@ -118,7 +118,7 @@ pub fn Payroll.incomplete_departments(self) -> Set<Text> {
   departments
 }
 
-// It can also change what a department drove, which goes by work from before the period too.
+// It can also change what a department drove, which goes by work outside the period too.
 pub fn Payroll.incomplete_drivers(self) -> Set<Text> {
   claim every department: Text {
     result.has(department) == any person in @people {
@@ -367,13 +367,10 @@ pub proof fn no_overlap_is_missed(
   }
 
   two_overlap(inputs, one, other)
-  spec first = inputs.rules.thresholds.looks_back_to(period.first)
-  prove inputs.rules.calendar.falls_in(
-    range_list(a.start, a.end)[instant - a.start],
-    first,
-    period.last,
-  )
-  prove timesheet.minutes_in(a, inputs.rules.calendar, first, period.last) > 0
+  spec first = timesheet.first_counted(inputs.rules, period)
+  spec last = timesheet.last_counted(inputs.rules, period)
+  prove inputs.rules.calendar.falls_in(range_list(a.start, a.end)[instant - a.start], first, last)
+  prove timesheet.minutes_in(a, inputs.rules.calendar, first, last) > 0
   if work_out(inputs, period) returns payroll {
     prove every person in payroll.people {
       every (stretch, _) in person.priced { stretch.shift != a and stretch.shift != b }

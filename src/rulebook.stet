@@ -11,9 +11,13 @@ import ./sheet { Invalid }
 // What a stack calls overtime of any kind.
 pub const overtime_name = "overtime"
 
+// What overtime's multiplier applies to: the minute's own rate, or the workweek's average.
+pub type OvertimeRate = own | weighted_average
+
 pub data Rules {
   calendar: Calendar,
   thresholds: Thresholds,
+  overtime_rate: OvertimeRate,
   premiums: List<Premium>,
   stacks: List<Stack>,
   departments: Departments?,
@@ -38,6 +42,7 @@ data WrittenRules is Json {
   daily: List<Tier> = [],
   weekly: List<Tier> = [],
   consecutive: Streak? = none,
+  overtime_rate: OvertimeRate = :own,
   premiums: List<WrittenPremium> = [],
   stacks: List<Stack> = [],
   departments: Departments? = none,
@@ -113,6 +118,7 @@ pub fn parse(text: Str) -> Rules {
       weekly: written.weekly,
       consecutive: written.consecutive,
     },
+    overtime_rate: written.overtime_rate,
     premiums: written.premiums.map(premium => premium.premium()),
     stacks: written.stacks,
     departments: written.departments,

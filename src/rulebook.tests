@@ -46,6 +46,14 @@ test "every part of the rules is read" {
   expect rules.departments?.join("+") == "Bar+Front desk"
 }
 
+test "overtime is at its own rate, unless the rules choose the weighted average" {
+  expect parse_with(`"daily": []`).overtime_rate == :own
+  expect parse_with(`"overtime_rate": "own"`).overtime_rate == :own
+  expect parse_with(`"overtime_rate": "weighted_average"`).overtime_rate == :weighted_average
+  expect problems_with("\"overtime_rate\": \"{each("average", "Own", "")}\"")
+    == `line 1: "overtime_rate": must be own or weighted_average`
+}
+
 test problems_with {
   `"dialy": []`                                         => `line 1: dialy isn't allowed here. Did you mean daily?`
   `"daily": [{"after_hours": 7.33, "multiplier": 1.5}]` => `line 1: "daily[0].after_hours": must be 0 to 168 hours, in whole minutes`

@@ -20,6 +20,8 @@ pub const rules_json: Str = `
 
 pub fn rules() -> Rules { rulebook.parse(rules_json) }
 
+pub fn averaged_rules() -> Rules { Rules { ..rules(), overtime_rate: :weighted_average } }
+
 // 4 January 2027 is a Monday.
 pub fn january(first: Int, last: Int) -> Period {
   eve = (time.Date.of(2026, 12, 31) else panic("it's a date")).day_number()

@@ -1,5 +1,5 @@
 // Turns one person's shifts into stretches of time in which every minute is classified alike.
-import ./calendar { Calendar, Day, Instant, Period }
+import ./calendar { Calendar, Day, Instant, Period, week_of }
 import ./overlaps { is_overlapping, overlap }
 import ./overtime { Minute, Overtime, between, is_classified }
 import ./premiums { Holidays }
@@ -21,7 +21,7 @@ pub data Stretch {
 
 pub data Held { shift: Shift, overlaps_line: Int }
 
-// It also has the days before the period whose work counts toward the period's overtime.
+// It also has the days outside the period whose work counts toward the period's overtime.
 pub data Timesheet { stretches: List<Stretch>, held: List<Held> }
 
 // A minute of the shift at a position in the person's list.
@@ -45,12 +45,25 @@ pub fn touches(shift: Shift, calendar: Calendar, days: Period) -> Bool {
   false
 }
 
-// The period, and the days before it that matter to it.
-pub fn counted_days(rules: Rules, period: Period) -> Period {
-  claim result.first == rules.thresholds.looks_back_to(period.first)
-  claim result.first <= period.first and result.last == period.last
+// The days whose rates and premiums can change the period's pay.
+pub fn priced_days(rules: Rules, period: Period) -> Period {
+  week_starts = rules.thresholds.week_starts
+  match rules.overtime_rate {
+    :own => period
+    :weighted_average => Period {
+      first: week_of(period.first, week_starts),
+      last: week_of(period.last, week_starts) + 6,
+    }
+  }
+}
 
-  Period { ..period, first: rules.thresholds.looks_back_to(period.first) }
+// The period, and the days around it that matter to it.
+pub fn counted_days(rules: Rules, period: Period) -> Period {
+  claim result.first == first_counted(rules, period) and result.last == last_counted(rules, period)
+  claim result.first <= period.first and period.last <= result.last
+
+  priced = priced_days(rules, period)
+  Period { ..priced, first: min(priced.first, rules.thresholds.looks_back_to(period.first)) }
 }
 
 // Adds the minutes on `days` of the shift at `at`.

@@ -1,3 +1,4 @@
+import ./overtime { Streak }
 import ./samples { day_shifts, january }
 import ./sheet { Names }
 
@@ -48,6 +49,29 @@ test "work earlier in the week counts, and other work outside the period doesn't
     "08 09:00 480m",
     "09 09:00 480m weekly",
   ]
+}
+
+test "with an average, every day of the period's workweeks counts, and no other" {
+  var rules = samples.averaged_rules()
+  rules.thresholds.weekly = []
+  rows = day_shifts("Ann,Bar", [3, 3, 4, 5, 5, 10, 16, 16, 17, 18, 18])
+  expect timesheet(rows, january(10, 11), rules) == [
+    "04 09:00 480m",
+    "10 09:00 480m",
+    "17 09:00 480m",
+    "5 overlaps 6",
+    "6 overlaps 5",
+    "8 overlaps 9",
+    "9 overlaps 8",
+  ]
+}
+
+test "with an average, a streak still looks back from the period's first day" {
+  var rules = samples.averaged_rules()
+  rules.thresholds.weekly = []
+  rules.thresholds.consecutive = Streak { after_days: 3, resets_each_week: false, tiers: [] }
+  expect counted_days(rules, january(5, 5)) == january(2, 10)
+  expect counted_days(rules, january(9, 9)) == january(4, 10)
 }
 
 test "overlapping shifts are held, and count toward nothing" {

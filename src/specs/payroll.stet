@@ -123,10 +123,10 @@ pub spec fn is_incomplete(people: [Person], name: Str) -> Bool {
 pub spec fn Inputs.has_overlap(self, period: Period, name: Str) -> Bool {
   opaque
   own = @shifts_of(name)
-  first = @rules.thresholds.looks_back_to(period.first)
+  first = timesheet.first_counted(@rules, period)
+  last = timesheet.last_counted(@rules, period)
   any shift in own {
-    is_overlapping(own, shift)
-      and timesheet.minutes_in(shift, @rules.calendar, first, period.last) > 0
+    is_overlapping(own, shift) and timesheet.minutes_in(shift, @rules.calendar, first, last) > 0
   }
 }
 
@@ -136,7 +136,7 @@ pub spec fn Person.is_in(self, department: Str) -> Bool {
     or any (stretch, _) in @priced { stretch.shift.department == department }
 }
 
-// The same, with their time on the earlier days that count toward the period.
+// The same, with their time on the other days that count toward the period.
 pub spec fn Person.has_counted_time_in(self, department: Str) -> Bool {
   (any held in @timesheet.held { held.shift.department == department })
     or any stretch in @timesheet.stretches { stretch.shift.department == department }

@@ -6,6 +6,18 @@ pub spec fn minutes_in(shift: Shift, calendar: Calendar, first: Int, last: Int) 
   range_list(shift.start, shift.end).count(instant => calendar.falls_in(instant, first, last))
 }
 
+// The first and last days that count toward the period. An average needs whole workweeks.
+pub spec fn first_counted(rules: Rules, period: Period) -> Int {
+  for_thresholds = rules.thresholds.looks_back_to(period.first)
+  if rules.overtime_rate is :own { return for_thresholds }
+  min(for_thresholds, week_of(period.first, rules.thresholds.week_starts))
+}
+
+pub spec fn last_counted(rules: Rules, period: Period) -> Int {
+  if rules.overtime_rate is :own { return period.last }
+  week_of(period.last, rules.thresholds.week_starts) + 6
+}
+
 pub spec fn is_to_hold(own: [Shift], calendar: Calendar, days: Period, shift: Shift) -> Bool {
   is_overlapping(own, shift) and minutes_in(shift, calendar, days.first, days.last) > 0
 }
@@ -140,7 +152,7 @@ pub spec fn are_in_order(stretches: [Stretch]) -> Bool {
   }
 }
 
-// All that `build` claims. `days` are the period and the earlier days that count toward it.
+// All that `build` claims. `days` are the period and the other days that count toward it.
 pub spec fn Timesheet.is_right(
   self,
   own: [Shift],
