@@ -479,6 +479,107 @@ test "the pay that Extra cost is measured from is rounded once" with scenarios {
   })
 }
 
+// Overtime is at the weighted average. Ann Lee earns 15, and 30 at the Front desk. Bob Ray
+// earns 18.
+fn with_average(fields: [Str], rows: Str, scene: fn()) {
+  chosen: List<Str> = [`"overtime_rate": "weighted_average"`]
+  with_rules(chosen + fields, rows, () => {
+    write_file(
+      "rates.csv",
+      "person,department,rate\nAnn Lee,,15\nAnn Lee,Front desk,30\nBob Ray,,18\n",
+    )
+    scene()
+  })
+}
+
+const after_eight_hours: Str = `"daily": [{"after_hours": 8, "multiplier": 1.5}]`
+
+test "forty hours at 30 and then eight at 15 pay 1,430 at the average" with scenarios {
+  rows = day_shifts("Ann Lee,Front desk", [4, 5, 6, 7, 8], "08:00", "16:00")
+    + day_shifts("Ann Lee,Kitchen", [9], "08:00", "16:00")
+  lines = """
+    Ann Lee,Front desk,regular,,,2400,30.00,1200.00,complete
+    Ann Lee,Kitchen,overtime,weekly,overtime x1.5 of 27.50,480,28.75,230.00,complete
+
+    """
+  with_average([`"weekly": [{"after_hours": 40, "multiplier": 1.5}]`], rows, () => {
+    expect run_command("{first_week} --format csv") == CommandResult { stdout: csv_header + lines }
+  })
+}
+
+test "a holiday that's left out of the average can still outpay overtime" with scenarios {
+  rows = """
+    Ann Lee,Kitchen,2026-12-28 08:00,2026-12-28 16:00
+    Ann Lee,Front desk,2027-01-01 08:00,2027-01-01 17:00
+    Ann Lee,Kitchen,2027-01-01 17:00,2027-01-01 18:00
+    """
+  lines = """
+    Ann Lee,Front desk,overtime,daily,holiday x1.5,60,45.00,45.00,complete
+    Ann Lee,Front desk,premium,,holiday x1.5,480,45.00,360.00,complete
+    Ann Lee,Kitchen,regular,,,480,15.00,120.00,complete
+    Ann Lee,Kitchen,overtime,daily,overtime x1.5 of 22.50,60,26.25,26.25,complete
+
+    """
+  premium =
+    `"premiums": [{"name": "holiday", "on": ["holiday"], "multiplier": 1.5, "in_average": false}]`
+  with_average([after_eight_hours, premium], rows, () => {
+    write_file("holidays.csv", "date\n2026-12-25\n2027-01-01\n")
+    period = "--from 2026-12-28 --to 2027-01-03"
+    expect run_command("{files} --holidays holidays.csv {period} --format csv")
+      == CommandResult { stdout: csv_header + lines }
+  })
+}
+
+test "earlier time in an average is refused if it has no rate" with scenarios {
+  rows = day_shifts("Ann Lee,Kitchen", [6], "08:00", "18:00")
+    + day_shifts("Ann Lee,Kitchen", [4], "08:00", "16:00")
+  with_average([after_eight_hours], rows, () => {
+    write_file("rates.csv", "person,from,rate\nAnn Lee,2027-01-06,15\n")
+    expect run_command("{files} --from 2027-01-06 --to 2027-01-10 --format csv")
+      == refused("overtime: shifts.csv: line 3: Ann Lee has no rate for this shift in Kitchen\n")
+  })
+}
+
+test "an overlap later in the workweek is held, and left out of the average" with scenarios {
+  rows = """
+    Ann Lee,Kitchen,2027-01-04 08:00,2027-01-04 18:00
+    Ann Lee,Front desk,2027-01-07 08:00,2027-01-07 13:00
+    Ann Lee,Front desk,2027-01-08 08:00,2027-01-08 16:00
+    Ann Lee,Front desk,2027-01-08 15:00,2027-01-08 18:00
+    """
+  expected = """
+    Hours and overtime, 2027-01-04 to 2027-01-06
+
+    By person
+             Regular  Overtime  Premium  All hours  Gross pay
+    Ann Lee     8:00      2:00     0:00      10:00     170.00  INCOMPLETE
+    Total       8:00      2:00     0:00      10:00     170.00  INCOMPLETE
+
+    By department
+                Regular  Overtime  Premium  All hours  Gross pay
+    Front desk     0:00      0:00     0:00       0:00       0.00  INCOMPLETE
+    Kitchen        8:00      2:00     0:00      10:00     170.00  INCOMPLETE
+    Total          8:00      2:00     0:00      10:00     170.00  INCOMPLETE
+
+    Overtime by department
+             Daily  Weekly  Consecutive  Extra cost  Drove  Share
+    Kitchen   2:00    0:00         0:00       20.00   2:00   100%  INCOMPLETE
+    Total     2:00    0:00         0:00       20.00   2:00   100%  INCOMPLETE
+    "Drove" shares each person's overtime out by the hours that led up to it.
+
+    Held for review, and not counted above
+    Line  Person   Department  Start             End               Overlaps
+       4  Ann Lee  Front desk  2027-01-08 08:00  2027-01-08 16:00  line 5
+       5  Ann Lee  Front desk  2027-01-08 15:00  2027-01-08 18:00  line 4
+
+    """
+  with_average([after_eight_hours], rows, () => {
+    result = run_command("{files} --from 2027-01-04 --to 2027-01-06")
+    expect result.stdout == expected
+    expect result.exit_code == 1
+  })
+}
+
 const example = embed "../example/"
 
 // It has every part of every format, so it's also the sample that gets damaged in a thorough run.

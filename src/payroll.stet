@@ -1,9 +1,10 @@
 // Works out a pay period: what each person is paid for each stretch of their time.
-import ./calendar { Day, Period }
+import ./averages { Averages }
+import ./calendar { Day, Period, week_of }
 import ./overlaps { is_overlapping, overlap }
 import ./overtime { Rule }
 import ./premiums { Holidays }
-import ./pricing { Hourly, Money, Rate, Stack, Uplift }
+import ./pricing { Average, Hourly, Money, Rate, Stack, Uplift }
 import ./rates { Rates }
 import ./rulebook { Rules }
 import ./sheet { Invalid }
@@ -33,6 +34,7 @@ pub data PayLine {
 pub data Person {
   name: Text,
   timesheet: Timesheet,
+  averages: Averages,
   priced: List<(Stretch, Terms)>,  // the stretches that are in the period
 }
 
@@ -49,7 +51,7 @@ pub fn Terms.category(self) -> Category {
   if @overtime is not none { :overtime } else if @paid.is_empty() { :regular } else { :premium }
 }
 
-// For example, "overtime x1.5 & night +2".
+// For example, "overtime x1.5 & night +2", or with an average, "overtime x1.5 of 27.50".
 pub fn Terms.paid_as(self) -> Text {
   @paid
     .map(uplift => {
@@ -60,6 +62,7 @@ pub fn Terms.paid_as(self) -> Text {
 
       if uplift.multiplier > 1 {
         text.add(" x{uplift.multiplier.text().without_trailing_zeros()}")
+        if uplift.average is some(average) { text.add(" of {pricing.average_text(average)}") }
       }
 
       text
@@ -136,8 +139,8 @@ pub fn Payroll.incomplete_drivers(self) -> Set<Text> {
   departments
 }
 
-fn terms_of(stretch: Stretch, base: Rate, rules: Rules) -> Terms {
-  claim result.base == base and is_price_of(stretch, rules.stacks, result)
+fn terms_of(stretch: Stretch, base: Rate, average: Average?, rules: Rules) -> Terms {
+  claim result.base == base and is_price_of(stretch, average, rules.stacks, result)
 
   // Time that's reported as regular is paid the base rate, and premium time is paid more.
   claim if result.category() is :regular { result.hourly.units == base.units * 10_000 }
@@ -151,7 +154,8 @@ fn terms_of(stretch: Stretch, base: Rate, rules: Rules) -> Terms {
 
   claim result.hourly.units >= base.units * 10_000
   claim if stretch.overtime is some(due) {
-    result.hourly.units >= base.units * due.multiplier.units
+    result.hourly.units
+      >= base.units * 10_000 + (average?.units else base.units) * (due.multiplier.units - 10_000)
   }
 
   // Being overtime never lowers what a minute is paid.
@@ -159,7 +163,12 @@ fn terms_of(stretch: Stretch, base: Rate, rules: Rules) -> Terms {
 
   var offered = List<Uplift>()
   if stretch.overtime is some(due) {
-    offered.push(Uplift { name: rulebook.overtime_name, multiplier: due.multiplier })
+    // At a multiplier of 1 the average is neither paid nor shown, so it mustn't split a pay line.
+    offered.push(Uplift {
+      name: rulebook.overtime_name,
+      multiplier: due.multiplier,
+      average: if due.multiplier > 1 { average } else { none },
+    })
   }
 
   offered.extend(stretch.premiums)
@@ -233,12 +242,13 @@ fn Payroll.new(period: Period, take people: List<Person>, stacks: [Stack]) -> Pa
 fn price(
   name: Str,
   stretches: [Stretch],
+  weekly: Averages,
   inputs: Inputs,
   period: Period,
   edit unpriced: Map<Int, Shift>,
 ) -> List<(Stretch, Terms)> {
   claim if unpriced.is_empty() {
-    (old unpriced).is_empty() and is_priced(inputs, period, name, stretches, result)
+    (old unpriced).is_empty() and is_priced(inputs, period, name, stretches, weekly, result)
   }
 
   claim unpriced.is_empty()
@@ -248,12 +258,13 @@ fn price(
   var priced = List<(Stretch, Terms)>()
   for at, stretch in stretches {
     invariant if unpriced.is_empty() {
-      (old unpriced).is_empty() and is_priced(inputs, period, name, stretches[..at], priced)
+      (old unpriced).is_empty() and is_priced(inputs, period, name, stretches[..at], weekly, priced)
     }
 
     if not period.has(stretch.day) { continue }
     if inputs.rates.find(name, stretch.shift.department, stretch.day) is some(base) {
-      priced.push((stretch, terms_of(stretch, base, inputs.rules)))
+      average = weekly.get(week_of(stretch.day, inputs.rules.thresholds.week_starts))?.rate
+      priced.push((stretch, terms_of(stretch, base, average, inputs.rules)))
     } else {
       unpriced[stretch.shift.line] = stretch.shift
     }
@@ -315,8 +326,10 @@ pub fn work_out(inputs: Inputs, period: Period) -> Payroll {
     built = timesheet.build(own, inputs.rules, inputs.holidays, period)
     proof held_if_overlapping(inputs, period, name, built)
     proof rate_is_lacking(inputs, period, name, built)
-    priced = price(name, built.stretches, inputs, period, edit unpriced)
-    person = Person { name, timesheet: built, priced }
+    weekly =
+      averages.by_week(name, built.stretches, inputs.rules, inputs.rates, period, edit unpriced)
+    priced = price(name, built.stretches, weekly, inputs, period, edit unpriced)
+    person = Person { name, timesheet: built, averages: weekly, priced }
     prove if unpriced.is_empty() { person.is_right(inputs, period) }
     prove every department: Text? {
       if unpriced.is_empty() {

@@ -57,6 +57,31 @@ test "an overtime tier that isn't paid doesn't split a pay line" {
     == ["Bo Shop regular 480m 120.08", "Bo Shop overtime 180m 67.55", "Bo Shop overtime 120m 75.05"]
 }
 
+test "weeks with different averages share a pay line unless Paid as shows them" {
+  var rules = samples.averaged_rules()
+  rules.premiums.push(rules.premiums[0])
+  rules.premiums[1].uplift.name = "late"
+  rules.stacks = [["overtime", "night", "late"]]
+  rows = day_shifts("Bo,Shop", [4, 11], "14:00", "23:00") + day_shifts("Bo,Shop", [12])
+  expect overtime_lines(rows, rules) == [
+    "60m overtime x1.5 of 15.2453 & night +2 & late +2",
+    "60m overtime x1.5 of 15.4544 & night +2 & late +2",
+  ]
+
+  rules.thresholds.daily[0].multiplier = 1
+  expect overtime_lines(rows, rules) == ["120m overtime & night +2 & late +2"]
+
+  rules.thresholds.daily[0].multiplier = 1.1
+  rules.stacks = []
+  expect overtime_lines(rows, rules) == ["120m night +2"]
+}
+
+fn overtime_lines(rows: Str, rules: Rules) -> List<Text> {
+  work_out(samples.inputs(rows, rules), january(4, 17)).lines
+    .filter(line => line.terms.overtime is not none)
+    .map(line => "{line.minutes}m {line.terms.paid_as()}")
+}
+
 test "an overlap makes only that person incomplete, and two people may work at once" {
   payroll = first_week(day_shifts("Bo,Shop", [4, 4]) + day_shifts("Ann,Shop", [4]))
   expect payroll.people.map(person => (person.name, person.is_complete()))

@@ -14,6 +14,7 @@ pub data Uplift {
   name: Text,
   multiplier: Multiplier = 1,
   per_hour: Rate = 0,
+  in_average: Bool = true,   // whether a premium counts toward a workweek's average
   average: Average? = none,  // what the multiplier applies to, in place of the minute's own rate
 }
 

@@ -55,13 +55,19 @@ data WrittenPremium {
   to: ClockTime = midnight,
   multiplier: Multiplier? = none,
   per_hour: Rate? = none,
+  in_average: Bool = true,
 } where multiplier is not none or per_hour is not none, "needs a multiplier or a per_hour"
 
 fn minute_of_day(clock: ClockTime) -> MinuteOfDay { clock.hour * 60 + clock.minute }
 
 fn WrittenPremium.premium(self) -> Premium {
   Premium {
-    uplift: Uplift { name: @name, multiplier: @multiplier else 1, per_hour: @per_hour else 0 },
+    uplift: Uplift {
+      name: @name,
+      multiplier: @multiplier else 1,
+      per_hour: @per_hour else 0,
+      in_average: @in_average,
+    },
     on: @on else Occasion.all.filter(occasion => occasion != :holiday),
     from: minute_of_day(@from),
     to: minute_of_day(@to),

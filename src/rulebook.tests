@@ -15,7 +15,7 @@ test "every part of the rules is read" {
     "consecutive": {"after_days": 6, "resets_each_week": true, "tiers": []},
     "premiums": [
       {"name": "night", "from": "22:00", "to": "06:00", "per_hour": 2},
-      {"name": "rest", "on": ["sunday", "holiday"], "multiplier": 2}
+      {"name": "rest", "on": ["sunday", "holiday"], "multiplier": 2, "in_average": false}
     ],
     "stacks": [["overtime", "night"]],
     "departments": ["Bar", "Front desk"]
@@ -36,7 +36,7 @@ test "every part of the rules is read" {
       to: 6 * 60,
     },
     Premium {
-      uplift: Uplift { name: "rest", multiplier: 2 },
+      uplift: Uplift { name: "rest", multiplier: 2, in_average: false },
       on: [:sunday, :holiday],
       from: 0,
       to: 0,

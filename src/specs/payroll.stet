@@ -67,20 +67,25 @@ spec fn PayLine.as_shown(self) -> (Text, Rate, Rule?, List<Uplift>, Hourly) {
 }
 
 // What may raise a stretch's pay, which is its overtime and its premiums.
-spec fn offered_for(stretch: Stretch) -> [Uplift] {
+spec fn offered_for(stretch: Stretch, average: Average?) -> [Uplift] {
   due = stretch.overtime else return stretch.premiums
-  [Uplift { name: "overtime", multiplier: due.multiplier }] + stretch.premiums
+  if due.multiplier == 1 { return [Uplift { name: "overtime" }] + stretch.premiums }
+  [Uplift { name: "overtime", multiplier: due.multiplier, average }] + stretch.premiums
 }
 
 // Whether `terms` have the stretch's overtime rule, and pay just the best that it's offered.
-spec fn is_price_of(stretch: Stretch, stacks: [Stack], terms: Terms) -> Bool {
+spec fn is_price_of(stretch: Stretch, average: Average?, stacks: [Stack], terms: Terms) -> Bool {
   terms.overtime == stretch.overtime?.rule
-    and pricing.is_best(terms.base, offered_for(stretch), stacks, terms.paid)
+    and pricing.is_best(terms.base, offered_for(stretch, average), stacks, terms.paid)
     and terms.hourly.units == pricing.exact_hourly(terms.base, terms.paid)
 }
 
 pub spec fn Inputs.shifts_of(self, name: Str) -> [Shift] {
   @shifts.filter(shift => shift.person == name)
+}
+
+spec fn average_on(day: Day, rules: Rules, weekly: Averages) -> Average? {
+  weekly.get(week_of(day, rules.thresholds.week_starts))?.rate
 }
 
 // Whether `priced` is the stretches that are in the period, each at its own rate and terms.
@@ -89,6 +94,7 @@ spec fn is_priced(
   period: Period,
   name: Str,
   stretches: [Stretch],
+  weekly: Averages,
   priced: [(Stretch, Terms)],
 ) -> Bool {
   identical(
@@ -97,14 +103,19 @@ spec fn is_priced(
   )
     and every (stretch, terms) in priced {
       inputs.rates.is_rate_for(name, stretch.shift.department, stretch.day, terms.base)
-        and is_price_of(stretch, inputs.rules.stacks, terms)
+        and is_price_of(
+          stretch,
+          average_on(stretch.day, inputs.rules, weekly),
+          inputs.rules.stacks,
+          terms,
+        )
     }
 }
 
 pub spec fn Person.is_right(self, inputs: Inputs, period: Period) -> Bool {
   opaque
   @timesheet.is_right(inputs.shifts_of(@name), inputs.rules, inputs.holidays, period)
-    and is_priced(inputs, period, @name, @timesheet.stretches, @priced)
+    and is_priced(inputs, period, @name, @timesheet.stretches, @averages, @priced)
 }
 
 // The minutes that a person worked in the period, in one department or all, in shifts that overlap
