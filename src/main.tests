@@ -580,6 +580,135 @@ test "an overlap later in the workweek is held, and left out of the average" wit
   })
 }
 
+test "the detail ends with the average of each workweek that has overtime" with scenarios {
+  rows = """
+    Ann Lee,Front desk,2027-01-04 08:00,2027-01-04 16:00
+    Ann Lee,Kitchen,2027-01-05 11:00,2027-01-06 00:00
+    Ann Lee,Kitchen,2027-01-12 08:00,2027-01-12 18:00
+    Ann Lee,Kitchen,2027-01-19 08:00,2027-01-19 17:00
+    Bob Ray,Kitchen,2027-01-05 08:00,2027-01-05 12:00
+    """
+  expected = """
+    Hours and overtime, 2027-01-04 to 2027-01-24
+
+    By person
+             Regular  Overtime  Premium  All hours  Gross pay
+    Ann Lee    32:00      8:00     0:00      40:00     809.21
+    Bob Ray     4:00      0:00     0:00       4:00      72.00
+    Total      36:00      8:00     0:00      44:00     881.21
+
+    By department
+                Regular  Overtime  Premium  All hours  Gross pay
+    Front desk     8:00      0:00     0:00       8:00     240.00
+    Kitchen       28:00      8:00     0:00      36:00     641.21
+    Total         36:00      8:00     0:00      44:00     881.21
+
+    Overtime by department
+             Daily  Weekly  Consecutive  Extra cost  Drove  Share
+    Kitchen   8:00    0:00         0:00       85.21   8:00   100%
+    Total     8:00    0:00         0:00       85.21   8:00   100%
+    "Drove" shares each person's overtime out by the hours that led up to it.
+
+    Pay lines
+    Person   Department  Hours     Pay     Rate  Category        Paid as
+    Ann Lee  Front desk   8:00  240.00    30.00  regular
+    Ann Lee  Kitchen     24:00  360.00    15.00  regular
+    Ann Lee  Kitchen      3:00   67.50    22.50  daily overtime  overtime x1.5 of 15.00
+    Ann Lee  Kitchen      3:00   76.36  25.4524  daily overtime  overtime x1.5 of 20.9048
+    Ann Lee  Kitchen      1:00   27.45  27.4524  daily overtime  overtime x1.5 of 20.9048 & night +2
+    Ann Lee  Kitchen      1:00   37.90  37.9048  daily overtime  overtime x2 of 20.9048 & night +2
+    Bob Ray  Kitchen      4:00   72.00    18.00  regular
+
+    Time worked
+    Line  Person   Department  From              Hours     Rate  Category        Paid as
+       2  Ann Lee  Front desk  2027-01-04 08:00   8:00    30.00  regular
+       3  Ann Lee  Kitchen     2027-01-05 11:00   8:00    15.00  regular
+       3  Ann Lee  Kitchen     2027-01-05 19:00   3:00  25.4524  daily overtime  overtime x1.5 of 20.9048
+       3  Ann Lee  Kitchen     2027-01-05 22:00   1:00  27.4524  daily overtime  overtime x1.5 of 20.9048 & night +2
+       3  Ann Lee  Kitchen     2027-01-05 23:00   1:00  37.9048  daily overtime  overtime x2 of 20.9048 & night +2
+       4  Ann Lee  Kitchen     2027-01-12 08:00   8:00    15.00  regular
+       4  Ann Lee  Kitchen     2027-01-12 16:00   2:00    22.50  daily overtime  overtime x1.5 of 15.00
+       5  Ann Lee  Kitchen     2027-01-19 08:00   8:00    15.00  regular
+       5  Ann Lee  Kitchen     2027-01-19 16:00   1:00    22.50  daily overtime  overtime x1.5 of 15.00
+       6  Bob Ray  Kitchen     2027-01-05 08:00   4:00    18.00  regular
+
+    Weekly averages
+    Person   Week of     Hours  Straight pay  Average
+    Ann Lee  2027-01-04  21:00        439.00  20.9048
+    Ann Lee  2027-01-11  10:00        150.00    15.00
+    Ann Lee  2027-01-18   9:00        135.00    15.00
+
+    """
+  fields: List<Str> = [
+    `"daily": [{"after_hours": 8, "multiplier": 1.5}, {"after_hours": 12, "multiplier": 2}]`,
+    `"premiums": [{"name": "night", "from": "22:00", "to": "06:00", "per_hour": 2}]`,
+    `"stacks": [["overtime", "night"]]`,
+  ]
+  with_average(fields, rows, () => {
+    expect run_command("{files} --from 2027-01-04 --to 2027-01-24 --format detail")
+      == CommandResult { stdout: expected }
+  })
+}
+
+test "the average has the workweek's time on both sides of the period" with scenarios {
+  rows = """
+    Ann Lee,Kitchen,2027-01-03 08:00,2027-01-03 16:00
+    Ann Lee,Kitchen,2027-01-04 08:00,2027-01-04 14:00
+    Ann Lee,Front desk,2027-01-06 08:00,2027-01-06 18:00
+    Ann Lee,Kitchen,2027-01-10 20:00,2027-01-11 04:00
+    """
+  expected = """
+    Hours and overtime, 2027-01-06 to 2027-01-07
+
+    By person
+             Regular  Overtime  Premium  All hours  Gross pay
+    Ann Lee     8:00      2:00     0:00      10:00     322.50
+    Total       8:00      2:00     0:00      10:00     322.50
+
+    By department
+                Regular  Overtime  Premium  All hours  Gross pay
+    Front desk     8:00      2:00     0:00      10:00     322.50
+    Total          8:00      2:00     0:00      10:00     322.50
+
+    Overtime by department
+                Daily  Weekly  Consecutive  Extra cost  Drove  Share
+    Front desk   2:00    0:00         0:00       22.50   2:00   100%
+    Total        2:00    0:00         0:00       22.50   2:00   100%
+    "Drove" shares each person's overtime out by the hours that led up to it.
+
+    Pay lines
+    Person   Department  Hours     Pay   Rate  Category        Paid as
+    Ann Lee  Front desk   8:00  240.00  30.00  regular
+    Ann Lee  Front desk   2:00   82.50  41.25  daily overtime  overtime x1.5 of 22.50
+
+    Time worked
+    Line  Person   Department  From              Hours   Rate  Category        Paid as
+       4  Ann Lee  Front desk  2027-01-06 08:00   8:00  30.00  regular
+       4  Ann Lee  Front desk  2027-01-06 16:00   2:00  41.25  daily overtime  overtime x1.5 of 22.50
+
+    Weekly averages
+    Person   Week of     Hours  Straight pay  Average
+    Ann Lee  2027-01-04  20:00        450.00    22.50
+
+    """
+  with_average([after_eight_hours], rows, () => {
+    expect run_command("{files} --from 2027-01-06 --to 2027-01-07 --format detail")
+      == CommandResult {
+        stdout: expected,
+        stderr: "overtime: warning: time outside the period isn't paid here, and is in 3 shifts\n",
+      }
+  })
+}
+
+test "with no overtime, choosing the average doesn't change the detail" with scenarios {
+  with_shifts(day_shifts("Ann,Shop", [4]), () => {
+    at_own_rate = run_command("{first_week} --format detail")
+    chosen = `"overtime_rate": "weighted_average", "stacks"`
+    write_file("rules.json", samples.rules_json.replace(`"stacks"`, chosen))
+    expect run_command("{first_week} --format detail") == at_own_rate
+  })
+}
+
 const example = embed "../example/"
 
 // It has every part of every format, so it's also the sample that gets damaged in a thorough run.

@@ -1,6 +1,6 @@
 // The report that the office manager reads.
 import unicode { Align }
-import ./calendar { Calendar }
+import ./calendar { Calendar, date_of }
 import ./drivers { Driver }
 import ./overtime { Thresholds }
 import ./payroll { Payroll, Terms }
@@ -116,7 +116,26 @@ fn terms_cells(terms: Terms) -> List<Text> {
   [pricing.rate_text(terms.hourly), category, terms.paid_as()]
 }
 
-// The working behind the summary: each pay line, and then each stretch of time.
+fn averages_section(payroll: Payroll) -> Text {
+  if payroll.people.all(person => person.averages.is_empty()) { return "" }
+
+  var rows: List<List<Text>> = [["Person", "Week of", "Hours", "Straight pay", "Average"]]
+  for person in payroll.people {
+    for week, average in person.averages {
+      rows.push([
+        person.name,
+        "{date_of(week)}",
+        hours(average.minutes),
+        average.straight_pay.text().with_commas(),
+        pricing.average_text(average.rate),
+      ])
+    }
+  }
+
+  section("Weekly averages", "llrrr", rows)
+}
+
+// The working behind the summary: each pay line, each stretch of time, and then any averages.
 pub fn detail(payroll: Payroll, calendar: Calendar) -> Text {
   var lines: List<List<Text>> = [
     ["Person", "Department", "Hours", "Pay", "Rate", "Category", "Paid as"],
@@ -147,5 +166,7 @@ pub fn detail(payroll: Payroll, calendar: Calendar) -> Text {
     }
   }
 
-  section("Pay lines", "llrrrll", lines) + section("Time worked", "rlllrrll", time)
+  section("Pay lines", "llrrrll", lines)
+    + section("Time worked", "rlllrrll", time)
+    + averages_section(payroll)
 }
