@@ -709,6 +709,37 @@ test "with no overtime, choosing the average doesn't change the detail" with sce
   })
 }
 
+test "an unfinished week is paid at the average so far, with a warning" with scenarios {
+  rows = """
+    Ann Lee,Kitchen,2027-01-05 08:00,2027-01-05 15:00
+    Ann Lee,Kitchen,2027-01-06 08:00,2027-01-06 17:00
+    Bob Ray,Kitchen,2027-01-04 08:00,2027-01-04 18:00
+    Bob Ray,Kitchen,2027-01-07 08:00,2027-01-07 16:00
+    """
+  rates_csv = """
+    person,department,from,rate
+    Ann Lee,,,15
+    Ann Lee,,2027-01-06,15.10
+    Bob Ray,,2027-01-06,18
+    """
+  lines = """
+    Ann Lee,Kitchen,regular,,,480,15.10,120.80,complete
+    Ann Lee,Kitchen,overtime,daily,overtime x1.5 of 15.0563,60,22.62815,22.63,complete
+    Bob Ray,Kitchen,regular,,,480,18.00,144.00,complete
+
+    """
+  warnings = """
+    overtime: warning: time outside the period isn't paid here, and is in 2 shifts
+    overtime: warning: the averages may change, since the workweek runs to 2027-01-10 and the file has no work on its remaining days
+
+    """
+  with_average([after_eight_hours], rows, () => {
+    write_file("rates.csv", rates_csv)
+    expect run_command("{files} --from 2027-01-06 --to 2027-01-08 --format csv")
+      == CommandResult { stdout: csv_header + lines, stderr: warnings }
+  })
+}
+
 const example = embed "../example/"
 
 // It has every part of every format, so it's also the sample that gets damaged in a thorough run.

@@ -29,10 +29,22 @@ fn earlier_days(rules: Rules, period: Period) -> Period? {
   if first == period.first { none } else { Period { first, last: period.first - 1 } }
 }
 
+// The same after the period, which only an average needs.
+fn later_days(rules: Rules, period: Period) -> Period? {
+  last = timesheet.counted_days(rules, period).last
+  if last == period.last { none } else { Period { first: period.last + 1, last } }
+}
+
 fn missing_history(inputs: Inputs, period: Period) -> Text? {
   earlier = try earlier_days(inputs.rules, period)
   if inputs.shifts.any(shift => touches(shift, inputs.rules.calendar, earlier)) { return none }
   "work from {date_of(earlier.first)} on counts toward this period's overtime, but the file has none before {date_of(period.first)}"
+}
+
+fn unfinished_week(inputs: Inputs, period: Period) -> Text? {
+  later = try later_days(inputs.rules, period)
+  if inputs.shifts.any(shift => touches(shift, inputs.rules.calendar, later)) { return none }
+  "the averages may change, since the workweek runs to {date_of(later.last)} and the file has no work on its remaining days"
 }
 
 // Earlier work needs no rate, so a misspelled name would take it out of its person's overtime.
@@ -87,6 +99,7 @@ pub fn about(inputs: Inputs, period: Period) -> List<Text> {
   var warnings = long_shifts(inputs, counted)
   if unpaid_shifts(inputs, period) is some(warning) { warnings.push(warning) }
   if missing_history(inputs, period) is some(warning) { warnings.push(warning) }
+  if unfinished_week(inputs, period) is some(warning) { warnings.push(warning) }
   for name, line in names_without_rates(inputs, period) {
     warnings.push(
       "{name} has no rates, but has earlier work that counts toward this period's overtime, first on line {line}"

@@ -26,6 +26,31 @@ test "a period that starts in midweek asks for the rest of that week" {
     == "time outside the period isn't paid here, and is in 1 shift"
 }
 
+fn averaged_warnings(rows: Str, period: Period, word: Str) -> List<Text> {
+  about(samples.inputs(rows, samples.averaged_rules()), period)
+    .filter(warning => warning.contains(word))
+}
+
+test "a workweek is unfinished until some shift has time on its remaining days" {
+  (rows, last, is_unfinished) = each(
+    ("", 9, true),
+    ("", 10, false),
+    ("Bo,Bar,2027-01-08 22:00,2027-01-09 00:00", 8, true),
+    ("Bo,Bar,2027-01-08 22:00,2027-01-09 00:01", 8, false),
+    ("Bo,Bar,2027-01-10 23:59,2027-01-11 08:00", 8, false),
+    ("Bo,Bar,2027-01-11 00:00,2027-01-11 08:00", 8, true),
+    (
+      "Bo,Bar,2027-01-09 09:00,2027-01-09 17:00\nBo,Bar,2027-01-09 16:00,2027-01-09 18:00",
+      8,
+      false,
+    ),
+  )
+  warning = "the averages may change, since the workweek runs to 2027-01-10 and the file has no work on its remaining days"
+  expect averaged_warnings(rows, january(4, last), "averages").join("; ")
+    == if is_unfinished { warning } else { "" }
+  expect not warnings_for(rows, january(4, last)).contains("averages")
+}
+
 // Ann and Bo have rates, and the others don't.
 table Worker | spelling: Str {
   ann        | "Ann"
