@@ -2,6 +2,7 @@
 import ./calendar { Calendar, Day, Period, date_of, minutes_per_day }
 import ./payroll { Inputs }
 import ./rulebook { Rules }
+import ./shifts { Shift }
 import ./timesheet { minutes_in, touches }
 
 fn long_shifts(inputs: Inputs, counted: Period) -> List<Text> {
@@ -47,23 +48,37 @@ fn unfinished_week(inputs: Inputs, period: Period) -> Text? {
   "the averages may change, since the workweek runs to {date_of(later.last)} and the file has no work on its remaining days"
 }
 
-// Earlier work needs no rate, so a misspelled name would take it out of its person's overtime.
-// Returns each name that has such work and no rates, with the first line that it's on.
-fn names_without_rates(inputs: Inputs, period: Period) -> Map<Text, Int> {
-  spec first = inputs.rules.thresholds.looks_back_to(period.first)
+type Side = earlier | later
+
+// Which side of the period has time from this shift that counts toward it.
+fn counted_side(shift: Shift, rules: Rules, period: Period) -> Side? {
+  if earlier_days(rules, period) is some(days) and touches(shift, rules.calendar, days) {
+    return :earlier
+  }
+
+  later = try later_days(rules, period)
+  if touches(shift, rules.calendar, later) { :later } else { none }
+}
+
+// Work outside the period may need no rate, so a misspelled name would take it out of its person's
+// overtime or average. Returns each name that has such work and no rates, with its first line.
+fn names_without_rates(inputs: Inputs, period: Period) -> Map<Text, (Int, Side)> {
+  spec first = timesheet.first_counted(inputs.rules, period)
+  spec last = timesheet.last_counted(inputs.rules, period)
   claim every name: Text {
     result.has(name)
       == (not inputs.rates.has(name) and any shift in inputs.shifts {
         shift.person == name
-          and minutes_in(shift, inputs.rules.calendar, first, period.first - 1) > 0
+          and (minutes_in(shift, inputs.rules.calendar, first, period.first - 1) > 0
+            or minutes_in(shift, inputs.rules.calendar, period.last + 1, last) > 0)
       })
   }
 
-  var lines = Map<Text, Int>()
-  earlier = earlier_days(inputs.rules, period) else return lines
+  var lines = Map<Text, (Int, Side)>()
   for shift in inputs.shifts {
-    if not inputs.rates.has(shift.person) and touches(shift, inputs.rules.calendar, earlier) {
-      _ = lines.get_or_insert(shift.person, shift.line)
+    if not inputs.rates.has(shift.person)
+        and counted_side(shift, inputs.rules, period) is some(side) {
+      _ = lines.get_or_insert(shift.person, (shift.line, side))
     }
   }
 
@@ -100,13 +115,13 @@ pub fn about(inputs: Inputs, period: Period) -> List<Text> {
   if unpaid_shifts(inputs, period) is some(warning) { warnings.push(warning) }
   if missing_history(inputs, period) is some(warning) { warnings.push(warning) }
   if unfinished_week(inputs, period) is some(warning) { warnings.push(warning) }
-  for name, line in names_without_rates(inputs, period) {
+  for name, (line, side) in names_without_rates(inputs, period) {
     warnings.push(
-      "{name} has no rates, but has earlier work that counts toward this period's overtime, first on line {line}"
+      "{name} has no rates, but has {side.name} work that counts toward this period's overtime, first on line {line}"
     )
   }
 
-  for year in years_without_holidays(inputs, period) {
+  for year in years_without_holidays(inputs, timesheet.priced_days(inputs.rules, period)) {
     warnings.push("the holidays file has no date in {year}")
   }
 

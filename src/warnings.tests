@@ -26,9 +26,27 @@ test "a period that starts in midweek asks for the rest of that week" {
     == "time outside the period isn't paid here, and is in 1 shift"
 }
 
+// With no weekly tiers, only the average makes days outside the period count.
 fn averaged_warnings(rows: Str, period: Period, word: Str) -> List<Text> {
-  about(samples.inputs(rows, samples.averaged_rules()), period)
-    .filter(warning => warning.contains(word))
+  var rules = samples.averaged_rules()
+  rules.thresholds.weekly = []
+  rules.premiums[0].on = [:holiday]
+  about(samples.inputs(rows, rules), period).filter(warning => warning.contains(word))
+}
+
+test "with an average, the warnings look at the period's whole workweeks" {
+  rows = "Bo,Bar,2027-01-09 09:00,2027-01-10 10:00\nBo,Bar,2027-01-11 09:00,2027-01-12 10:00"
+  expect averaged_warnings(rows, january(6, 7), "24 hours")
+    == ["Bo's shift on line 2 lasts more than 24 hours"]
+  expect averaged_warnings(rows, january(6, 7), "none before") == [
+    "work from 2027-01-04 on counts toward this period's overtime, but the file has none before 2027-01-06",
+  ]
+
+  // 30 December and 2 January are in one workweek.
+  expect averaged_warnings("", each(january(-1, -1), january(2, 2)), "holidays")
+    == ["the holidays file has no date in 2026", "the holidays file has no date in 2027"]
+  expect averaged_warnings("", january(4, 4), "holidays")
+    == ["the holidays file has no date in 2027"]
 }
 
 test "a workweek is unfinished until some shift has time on its remaining days" {
@@ -68,13 +86,19 @@ fn clock(hour: Int) -> Text {
   "2027-01-{(hour / 24 + 1).zero_pad(2)} {(hour % 24).zero_pad(2)}:00"
 }
 
-test "each name with no rates and earlier work that counts is given once, and no other" (
+test "each name with no rates and other work that counts is given once, and no other" (
   jobs: List<Job>,
 ) {
-  // The period starts on Thursday the 7th, and these are the first days that count toward it.
-  (is_weekly, has_streak, counts_from) = each((false, false, 7), (true, false, 4), (true, true, 2))
+  // The period is Thursday the 7th and the 8th, and these first and last days count toward it.
+  (is_weekly, has_streak, is_averaged, counts_from, counts_to) = each(
+    (false, false, false, 7, 8),
+    (true, false, false, 4, 8),
+    (true, true, false, 2, 8),
+    (false, false, true, 4, 10),
+    (true, true, true, 2, 10),
+  )
   day_starts = each(0, 6)
-  var rules = samples.rules()
+  var rules = if is_averaged { samples.averaged_rules() } else { samples.rules() }
   rules.calendar.day_starts = day_starts * 60
   if not is_weekly { rules.thresholds.weekly = [] }
   if has_streak {
@@ -86,16 +110,18 @@ test "each name with no rates and earlier work that counts is given once, and no
     name = job.worker.spelling
     end = job.start + job.length
     rows.add("{name},Bar,{clock(job.start)},{clock(end)}\n")
-    counts = max(job.start, (counts_from - 1) * 24 + day_starts) < min(end, 6 * 24 + day_starts)
-    if counts and job.worker is :cy | :di and named.add(job.worker) {
-      expected.push("{name} {at + 2}")
+    is_earlier = max(job.start, (counts_from - 1) * 24 + day_starts) < min(end, 6 * 24 + day_starts)
+    is_later = max(job.start, 8 * 24 + day_starts) < min(end, counts_to * 24 + day_starts)
+    if (is_earlier or is_later) and job.worker is :cy | :di and named.add(job.worker) {
+      side = if is_earlier { "earlier" } else { "later" }
+      expected.push(
+        "{name} has no rates, but has {side} work that counts toward this period's overtime, first on line {at + 2}"
+      )
     }
   }
 
-  // The name is a warning's first word, and the line is its last.
-  given = about(samples.inputs(rows, rules), january(7, 10))
+  given = about(samples.inputs(rows, rules), january(7, 8))
     .filter(warning => warning.contains("no rates"))
-    .map(warning => "{warning.cut(' ').0} {warning.cut_last(' ').1 else ""}")
   expect given == expected
 }
 
