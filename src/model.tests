@@ -2,9 +2,10 @@
 // The model shares no code with the program, and looks at all earlier work, however old.
 import csv
 import random { Rng }
+import time
 import ./calendar { Period }
 import ./export
-import ./payroll { Inputs, Payroll }
+import ./payroll { Inputs, Payroll, Terms }
 import ./premiums
 import ./rates
 import ./report
@@ -28,11 +29,14 @@ data Hour {
   day: Int,
   rule: Text,
   category: Text,
-  cents: Int,
-  extra_cents: Int,  // what its being overtime adds
+  base: Int,
+  paid_as: Text,
+  micros: Int,     // its pay, in millionths
+  otherwise: Int,  // the same, if it weren't overtime
 }
 
-data Raise { name: Text, quarters: Int = 4, per_hour: Int = 0 }
+// The average is in millionths.
+data Raise { name: Text, quarters: Int = 4, per_hour: Int = 0, average: Int? = none }
 
 data World {
   place: Place,
@@ -45,6 +49,8 @@ data World {
   streak_quarters: Int,
   streak_resets: Bool,
   stacks: List<List<Text>>,
+  is_averaged: Bool,
+  not_in_average: List<Text>,
   holiday: Int,
   raise_day: Int,
   first: Int,
@@ -52,7 +58,7 @@ data World {
   jobs: List<Job>,
 }
 
-fn random_world(edit rng: Rng) -> World {
+fn random_world(edit rng: Rng, is_averaged: Bool) -> World {
   var jobs = List<Job>()
   for person in ["Ann", "Bo"] {
     var start = 24
@@ -93,6 +99,8 @@ fn random_world(edit rng: Rng) -> World {
     raise_day: first + rng.below(4),
     first,
     last: first + rng.below(8),
+    is_averaged,
+    not_in_average: names[1..].filter(_ => rng.below(3) == 0),
     jobs,
   }
 }
@@ -117,19 +125,23 @@ fn tier(hours: Int, quarters: Int) -> Text {
 fn World.rules_json(self) -> Text {
   weekdays = ["thursday", "friday", "saturday", "sunday", "monday", "tuesday", "wednesday"]
   stacks = @stacks.map(stack => "[{stack.map(name => "\"{name}\"").join(",")}]")
+  windows = [
+    ("night", `"from": "22:00", "to": "06:00", "per_hour": 2`),
+    ("holiday", `"on": ["holiday"], "multiplier": 2`),
+    ("weekend", `"on": ["saturday", "sunday"], "multiplier": 1.25`),
+  ].map(((name, rest)) => {
+    "\{\"name\": \"{name}\", {rest}, \"in_average\": {not @not_in_average.has(name)}}"
+  })
+
+  overtime_rate = if @is_averaged { "weighted_average" } else { "own" }
   var fields: List<Text> = [
     "\"time_zone\": \"{@place.zone}\"",
     "\"week_starts\": \"{weekdays[@week_start]}\"",
     "\"day_starts\": \"{@day_start.zero_pad(2)}:00\"",
     "\"daily\": [{tier(@daily_after, 6)}, {tier(12, 8)}]",
     "\"stacks\": [{stacks.join(",")}]",
-    `
-      "premiums": [
-        {"name": "night", "from": "22:00", "to": "06:00", "per_hour": 2},
-        {"name": "holiday", "on": ["holiday"], "multiplier": 2},
-        {"name": "weekend", "on": ["saturday", "sunday"], "multiplier": 1.25}
-      ]
-      `,
+    "\"premiums\": [{windows.join(",")}]",
+    "\"overtime_rate\": \"{overtime_rate}\"",
   ]
   if @weekly_after is some(hours) { fields.push("\"weekly\": [{tier(hours, @weekly_quarters)}]") }
   if @streak_days is some(days) {
@@ -180,13 +192,17 @@ fn World.actual_lines(self, worked_out: Payroll) -> Map<Text, Int> {
     expect is_new
 
     worked = count.to_int() else panic("a number")
-    cents = rate.replace(".", "").to_int() else panic("a number")
-    expect pay.replace(".", "").to_int() == cents * worked / 60
-    minutes.get_or_insert("{person} {department} {category} {rule} {cents}", 0) += worked
+    (whole, some(places)) = rate.cut('.') else panic("a point")
+    micros = "{whole}{places.pad_end(6, '0')}".to_int() else panic("a number")
+    expect pay.replace(".", "").to_int() == nearest(micros * worked / 60, 10_000)
+    minutes.get_or_insert("{person} {department} {category} {rule} {paid_as} {micros}", 0) += worked
   }
 
   minutes
 }
+
+// Divides, and rounds half up.
+fn nearest(total: Int, divisor: Int) -> Int { (2 * total + divisor) / (2 * divisor) }
 
 fn World.day_of(self, at: Int) -> Int { (@wall(at) - @day_start) / 24 }
 fn World.week_of(self, day: Int) -> Int { (day + 7 - @week_start) / 7 }
@@ -211,12 +227,19 @@ fn World.counts_from(self) -> Int {
     from = if @streak_resets { week_began } else { from - days }
   }
 
-  from
+  if @is_averaged { min(from, week_began) } else { from }
+}
+
+// The last one.
+fn World.counts_to(self) -> Int {
+  var to = @last
+  while @is_averaged and @week_of(to + 1) == @week_of(@last) { to += 1 }
+  to
 }
 
 // Whether the job is held, and has an hour in the period or on a day that counts toward it.
 fn World.is_for_review(self, job: Job) -> Bool {
-  @is_held(job) and @day_of(job.end - 1) >= @counts_from() and @day_of(job.start) <= @last
+  @is_held(job) and @day_of(job.end - 1) >= @counts_from() and @day_of(job.start) <= @counts_to()
 }
 
 fn World.is_incomplete(self, person: Str) -> Bool {
@@ -250,8 +273,14 @@ fn World.overtime(self, earlier: [Hour], day: Int) -> (Text, Int) {
   due.sorted_by(option => -option.1)[0]
 }
 
+fn micros_with(base: Int, raises: [Raise]) -> Int {
+  quarters = 4 + raises.sum(raise => if raise.average is none { raise.quarters - 4 } else { 0 })
+  (base + raises.sum(raise => raise.per_hour)) * quarters * 250_000
+    + raises.sum(raise => (raise.average else 0) * (raise.quarters - 4) / 4)
+}
+
 // Tries every subset of the raises.
-fn World.cents_an_hour(self, base: Int, raises: [Raise]) -> Int {
+fn World.best_micros(self, base: Int, raises: [Raise]) -> Int {
   var best = 0
   for mask in 0..(1 << raises.size) {
     var chosen = List<Raise>()
@@ -263,38 +292,84 @@ fn World.cents_an_hour(self, base: Int, raises: [Raise]) -> Int {
       continue
     }
 
-    quarters = 4 + chosen.sum(raise => raise.quarters - 4)
-    best = max(best, (base + chosen.sum(raise => raise.per_hour)) * quarters * 25)
+    best = max(best, micros_with(base, chosen))
   }
 
   best
 }
 
-fn World.hour(self, job: Job, at: Int, earlier: [Hour]) -> Hour {
-  day = @day_of(at)
+// A tie goes to the first single raise, and then to the first stack.
+fn World.paid_as(self, base: Int, raises: [Raise]) -> Text {
+  var choices = List<List<Raise>>()
+  for raise in raises { choices.push([raise]) }
+  for stack in @stacks { choices.push(raises.filter(raise => stack.has(raise.name))) }
+  best = @best_micros(base, raises)
+  paid = choices.first_where(chosen => micros_with(base, chosen) == best) else return ""
+  paid.map(raise => raise.shown()).join(" & ")
+}
+
+fn Raise.shown(self) -> Text {
+  if @per_hour > 0 { return "{@name} +{@per_hour}" }
+  times = "{@name} x{F64(@quarters) / 4.0}"
+  if @average is some(micros) { "{times} of {as_rate(micros)}" } else { times }
+}
+
+fn World.premiums_at(self, at: Int) -> List<Raise> {
   wall = @wall(at)
   var raises = List<Raise>()
   if wall % 24 >= 22 or wall % 24 < 6 { raises.push(Raise { name: "night", per_hour: 2 }) }
   if wall / 24 == @holiday { raises.push(Raise { name: "holiday", quarters: 8 }) }
   if wall / 24 % 7 is 2 | 3 { raises.push(Raise { name: "weekend", quarters: 5 }) }
+  raises
+}
 
-  var base = if day >= @raise_day { 24 } else { 20 }
-  if job.department == "Bar" { base = 30 }
-  if job.person == "Bo" { base = 15 }
+fn World.base(self, job: Job, at: Int) -> Int {
+  if job.person == "Bo" { return 15 }
+  if job.department == "Bar" { return 30 }
+  if @day_of(at) >= @raise_day { 24 } else { 20 }
+}
 
-  otherwise = @cents_an_hour(base, raises)
+// The straight rate of each hour that the person worked in the workweek of `day`.
+fn World.straight_rates(self, person: Str, day: Int) -> List<Int> {
+  var straight = List<Int>()
+  for job in @jobs {
+    for at in job.start..job.end {
+      if job.person != person or @week_of(@day_of(at)) != @week_of(day) or @is_held(job) {
+        continue
+      }
+
+      raises = @premiums_at(at).filter(raise => not @not_in_average.has(raise.name))
+      straight.push(@best_micros(@base(job, at), raises))
+    }
+  }
+
+  straight
+}
+
+fn mean(micros: [Int]) -> Int { nearest(micros.sum(), micros.size * 100) * 100 }
+
+fn World.hour(self, job: Job, at: Int, earlier: [Hour]) -> Hour {
+  day = @day_of(at)
+  base = @base(job, at)
+  var raises = @premiums_at(at)
+  otherwise = @best_micros(base, raises)
   (rule, quarters) = @overtime(earlier, day)
-  if rule != "" { raises.push(Raise { name: "overtime", quarters }) }
+  if rule != "" {
+    average: Int? = if @is_averaged { mean(@straight_rates(job.person, day)) } else { none }
+    raises.insert(0, Raise { name: "overtime", quarters, average })
+  }
+
   category = if rule != "" { "overtime" } else if raises.is_empty() { "regular" } else { "premium" }
-  cents = @cents_an_hour(base, raises)
   Hour {
     person: job.person,
     department: job.department,
     day,
     rule,
     category,
-    cents,
-    extra_cents: cents - otherwise,
+    base,
+    paid_as: @paid_as(base, raises),
+    micros: @best_micros(base, raises),
+    otherwise,
   }
 }
 
@@ -322,7 +397,7 @@ fn expected_lines(paid: [Hour]) -> Map<Text, Int> {
   var minutes = Map<Text, Int>()
   for hour in paid {
     minutes.get_or_insert(
-      "{hour.person} {hour.department} {hour.category} {hour.rule} {hour.cents}",
+      "{hour.person} {hour.department} {hour.category} {hour.rule} {hour.paid_as} {hour.micros}",
       0,
     ) += 60
   }
@@ -372,6 +447,20 @@ fn is_in(row: Str, person: Str, department: Str) -> Bool {
 fn as_time(minutes: Int) -> Text { "{minutes / 60}:{(minutes % 60).zero_pad(2)}" }
 fn as_money(cents: Int) -> Text { "{(cents / 100).with_commas()}.{(cents % 100).zero_pad(2)}" }
 
+fn as_rate(micros: Int) -> Text {
+  var places = (micros % 1_000_000).zero_pad(6)
+  while places.size > 2 and places.ends_with("0") { _ = places.pop() }
+  "{micros / 1_000_000}.{places}"
+}
+
+// Each pay line is rounded once.
+fn cents_for(hours: [Hour]) -> Int {
+  hours
+    .group_by(hour => (hour.person, hour.department, hour.base, hour.rule, hour.paid_as))
+    .values()
+    .sum(line => nearest(line.sum(hour => hour.micros), 10_000))
+}
+
 // The rows of the summary's three tables, with one space between cells.
 fn World.expected_rows(self, history: [Hour]) -> List<Text> {
   paid = @paid(history)
@@ -383,9 +472,7 @@ fn World.expected_rows(self, history: [Hour]) -> List<Text> {
     columns = ["regular", "overtime", "premium"].map(
       category => "{own.count(hour => hour.category == category)}:00"
     )
-    rows.push(
-      "{name} {columns.join(" ")} {own.size}:00 {as_money(own.sum(hour => hour.cents))}{mark}"
-    )
+    rows.push("{name} {columns.join(" ")} {own.size}:00 {as_money(cents_for(own))}{mark}")
   }
 
   all_minutes = paid.count(hour => hour.rule != "") * 60
@@ -393,15 +480,29 @@ fn World.expected_rows(self, history: [Hour]) -> List<Text> {
   var driven = @driven(history).entry_list().map(entry => (entry.key, entry.value))
   driven.sort_by(((name, minutes)) => (-minutes, name))
   driven.push(("Total", all_minutes))
-  counted = history.filter(hour => @counts_from() <= hour.day <= @last)
+  counted = history.filter(hour => @counts_from() <= hour.day <= @counts_to())
   for (name, minutes) in driven {
     own = paid.filter(hour => is_in(name, hour.person, hour.department))
     columns =
       ["daily", "weekly", "consecutive"].map(rule => "{own.count(hour => hour.rule == rule)}:00")
-    extra = as_money(own.sum(hour => hour.extra_cents))
+    extra = as_money(cents_for(own) - own.sum(hour => hour.otherwise) / 10_000)
     percent = (200 * minutes + all_minutes) / (2 * all_minutes)
     mark = if @is_marked(name, counted) { " INCOMPLETE" } else { "" }
     rows.push("{name} {columns.join(" ")} {extra} {as_time(minutes)} {percent}%{mark}")
+  }
+
+  rows
+}
+
+// The rows of "Weekly averages". A workweek may begin before the month does.
+fn World.expected_averages(self, history: [Hour]) -> List<Text> {
+  var rows = List<Text>()
+  for hour in @paid(history) {
+    if not @is_averaged or hour.rule == "" { continue }
+    began = sheet.read_day("date", @date(0)) + @week_of(hour.day) * 7 - 7 + @week_start
+    straight = @straight_rates(hour.person, hour.day)
+    figures = "{straight.size}:00 {as_money(straight.sum() / 10_000)} {as_rate(mean(straight))}"
+    _ = rows.push_unique("{hour.person} {time.Date.from_day_number(began)} {figures}")
   }
 
   rows
@@ -416,13 +517,55 @@ fn table_rows(summary: Str) -> List<Text> {
 test "the pay lines and the printed summary match a plain model" (seed: u64) {
   set_time_limit(120s)
   var rng = random.new(seed)
-  world = random_world(edit rng)
+  world = random_world(edit rng, each(false, true))
   history = world.history()
   worked_out = world.work_out()
   expect world.actual_lines(worked_out) == expected_lines(world.paid(history))
 
-  summary = report.summary(worked_out, rulebook.parse(world.rules_json()))
-  expect table_rows(summary) == world.expected_rows(history)
+  rules = rulebook.parse(world.rules_json())
+  expect table_rows(report.summary(worked_out, rules)) == world.expected_rows(history)
+
+  detail = report.detail(worked_out, rules.calendar)
+  expect table_rows(detail.cut_text("Weekly averages").1 else "")
+    == world.expected_averages(history)
+}
+
+// Each paid stretch's minutes and terms, by its person and its start.
+fn World.paid_time(self) -> Map<(Text, Int), (Int, Terms)> {
+  var paid = Map<(Text, Int), (Int, Terms)>()
+  for person in @work_out().people {
+    for (stretch, terms) in person.priced {
+      paid[(person.name, stretch.start)] = (stretch.minutes, terms)
+    }
+  }
+
+  paid
+}
+
+test "a minute is paid the same wherever the pay periods are cut" (seed: u64) {
+  set_time_limit(120s)
+  var rng = random.new(seed)
+  var world = random_world(edit rng, each(false, true))
+  world.last += 1
+  cut = world.first + rng.below(world.last - world.first)
+
+  var in_parts = World { ..world, last: cut }.paid_time()
+  for start, paid in (World { ..world, first: cut + 1 }).paid_time() { in_parts[start] = paid }
+  expect in_parts == world.paid_time()
+}
+
+test "choosing the average changes no category, and no rate but overtime's" (seed: u64) {
+  set_time_limit(120s)
+  var rng = random.new(seed)
+  world = random_world(edit rng, true)
+  averaged = world.paid_time()
+  own = World { ..world, is_averaged: false }.paid_time()
+  expect averaged.keys() == own.keys()
+  for start, (minutes, terms) in averaged {
+    (own_minutes, own_terms) = own.get(start) else panic("they have the same keys")
+    expect minutes == own_minutes and terms.overtime == own_terms.overtime
+    expect terms.overtime is not none or terms == own_terms
+  }
 }
 
 // Ends each job where the next one that overlaps it starts.
@@ -447,7 +590,7 @@ fn World.figures(self) -> List<Text> {
 test "a row that isn't marked stays the same once the overlaps are mended" (seed: u64) {
   set_time_limit(120s)
   var rng = random.new(seed)
-  var world = random_world(edit rng)
+  var world = random_world(edit rng, each(false, true))
 
   // In a long period, an incomplete person has worked everywhere, and every department is marked.
   world.last = world.first + rng.below(2)
