@@ -32,6 +32,18 @@ expect_totals() {
 "$PROGRAM" "$@" > out
 expect_totals '160,000:00 92,000:00 0:00 252,000:00 5,960,000.00'
 
+choose_average() {
+  sed 's/"time_zone"/"overtime_rate": "weighted_average", &/' rules.json > averaged.json
+  mv averaged.json rules.json
+}
+
+# With one rate the pay is the same, and each person has four averages.
+choose_average
+"$PROGRAM" "$@" --format detail > out
+expect_totals '160,000:00 92,000:00 0:00 252,000:00 5,960,000.00'
+found=$(tr -s ' ' < out | grep -cF ' 63:00 1,260.00 20.00') || true
+[ "$found" = 4000 ] || { echo "expected 4000 averages, but got $found"; exit 1; }
+
 cat > rules.json <<'END'
 {
   "time_zone": "UTC",
@@ -47,3 +59,8 @@ printf 'person,department,start,end\nP0,D0,2027-02-01 00:00,2027-03-01 00:00\n' 
 # That's 672 hours at 200 times 2,000,000.
 "$PROGRAM" "$@" > out 2> err
 expect_totals '0:00 672:00 0:00 672:00 268,800,000,000.00'
+
+# The average is 101 times 2,000,000, and overtime adds 99 times that.
+choose_average
+"$PROGRAM" "$@" --format detail > out 2> err
+expect_totals '0:00 672:00 0:00 672:00 13,574,400,000,000.00'
