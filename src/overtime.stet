@@ -248,20 +248,23 @@ pub spec fn between(minutes: [Minute], first: Int, last: Int) -> [Minute] {
 }
 
 // A period's minutes get the same overtime from all of a person's work as they do from just the
-// work from `looks_back_to` until the period's end.
+// work on `days`, if those reach from `looks_back_to` to the period's end.
 pub proof fn looks_back_far_enough(
   thresholds: Thresholds,
   period: Period,
+  days: Period,
   all: [Minute],
   kept: [Minute],
 ) {
-  spec counted = between(all, thresholds.looks_back_to(period.first), period.last)
+  spec counted = between(all, days.first, days.last)
 
+  require days.first <= thresholds.looks_back_to(period.first), period.last <= days.last
   require kept.map(minute => minute.day) == counted.map(minute => minute.day)
   require is_classified(thresholds, all), is_classified(thresholds, kept)
 
   claim between(kept, period.first, period.last) == between(all, period.first, period.last)
 
-  all_agree(thresholds, period, all, kept)
-  narrower(all, exact_from(thresholds, period.first), period)
+  all_agree(thresholds, period, days, all, kept)
+  narrower(all, exact_from(thresholds, period.first), days.last, period)
+  narrower(kept, exact_from(thresholds, period.first), days.last, period)
 }

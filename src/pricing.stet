@@ -45,8 +45,14 @@ pub fn hourly(base: Rate, uplifts: [Uplift]) -> Hourly {
   claim result.units >= base.units * one
 
   rate = base.units + uplifts.sum(uplift => uplift.per_hour.units)
-  added = uplifts.sum(uplift => (uplift.average?.units else rate) * (uplift.multiplier.units - one))
-  Hourly.units(rate * one + added)
+  multiplier = one
+    + uplifts.sum(uplift => if uplift.average is none { uplift.multiplier.units - one } else { 0 })
+  by_average = uplifts.sum(uplift => {
+    average = uplift.average else return 0
+    average.units * (uplift.multiplier.units - one)
+  })
+
+  Hourly.units(rate * multiplier + by_average)
 }
 
 pub spec fn may_stack(stacks: [Stack], uplifts: [Uplift]) -> Bool {
@@ -149,8 +155,10 @@ proof fn more_pays_more(
     <= offered.filter(fewer).sum(uplift => uplift.per_hour.units)
     <= offered.filter(more).sum(uplift => uplift.per_hour.units)
   prove 0
-    <= offered.filter(fewer).sum(uplift => uplift.multiplier.units - one)
-    <= offered.filter(more).sum(uplift => uplift.multiplier.units - one)
+    <= offered.filter(fewer).sum(uplift => part_of_own(uplift))
+    <= offered.filter(more).sum(uplift => part_of_own(uplift))
+  prove offered.filter(fewer).sum(uplift => added_by_average(uplift))
+    <= offered.filter(more).sum(uplift => added_by_average(uplift))
 }
 
 // The best choice with `extra` on offer pays at least as much as the best without it.

@@ -92,17 +92,23 @@ fn closing_year(calendar: Calendar, day: Day) -> Int {
 
 // Last year's holidays file would otherwise leave every holiday unpaid.
 fn years_without_holidays(inputs: Inputs, period: Period) -> List<Int> {
+  spec last_date = if inputs.rules.calendar.day_starts == 0 { period.last } else { period.last + 1 }
   claim every year: Int {
     result.has(year)
       == ((any premium in inputs.rules.premiums { premium.on.has(:holiday) })
-        and date_of(period.first).year <= year <= closing_year(inputs.rules.calendar, period.last)
+        and date_of(period.first).year <= year <= date_of(last_date).year
         and every day in inputs.holidays { date_of(day).year != year })
   }
 
   var missing = List<Int>()
   if not inputs.rules.has_holiday_premium() { return missing }
   covered = Set.of(inputs.holidays.map(day => date_of(day).year))
-  for year in date_of(period.first).year..=closing_year(inputs.rules.calendar, period.last) {
+  first = date_of(period.first).year
+  for year in first..closing_year(inputs.rules.calendar, period.last) + 1 {
+    invariant every done: Int {
+      missing.has(done) == (first <= done < year and not covered.has(done))
+    }
+
     if not covered.has(year) { missing.push(year) }
   }
 

@@ -116,7 +116,7 @@ proof fn no_history_is_missed(
   days: Period,
   stretches: [Stretch],
 ) {
-  require days.first == rules.thresholds.looks_back_to(period.first), days.last == period.last
+  require days.first <= rules.thresholds.looks_back_to(period.first), period.last <= days.last
   require is_classified(rules.thresholds, each_minute(stretches))
   require counts_minutes(own, rules.calendar, days, stretches)
   require every stretch in stretches { days.has(stretch.day) }
@@ -130,7 +130,7 @@ proof fn no_history_is_missed(
     }
   } by {
     has_counted_days(own, rules, days, stretches, history)
-    overtime.looks_back_far_enough(rules.thresholds, period, history, each_minute(stretches))
+    overtime.looks_back_far_enough(rules.thresholds, period, days, history, each_minute(stretches))
   }
 }
 
