@@ -158,6 +158,11 @@ fn terms_of(stretch: Stretch, base: Rate, average: Average?, rules: Rules) -> Te
       >= base.units * 10_000 + (average?.units else base.units) * (due.multiplier.units - 10_000)
   }
 
+  // Time that isn't overtime is paid the same, whatever the average.
+  claim if stretch.overtime is none {
+    result.hourly.units == pricing.best_hourly(base, stretch.premiums, rules.stacks)
+  }
+
   // Being overtime never lowers what a minute is paid.
   claim result.hourly.units >= pricing.best_hourly(base, stretch.premiums, rules.stacks)
 
@@ -273,7 +278,7 @@ fn price(
   priced
 }
 
-// It fails if a minute that has to be paid has no rate. The problems are about the shifts file.
+// It fails if a minute to be paid or averaged has no rate. The problems are about the shifts file.
 pub fn work_out(inputs: Inputs, period: Period) -> Payroll {
   claim if fails { inputs.lacks_rate(period) }
   claim if succeeds {
@@ -391,4 +396,36 @@ pub proof fn no_overlap_is_missed(
       overlaps_are_unpaid(inputs, period, person)
     }
   }
+}
+
+// The harm, stated without the days that count: an average that misses some of my workweek because
+// of where the period was cut, or that has a held minute or another week's.
+pub proof fn average_has_whole_week(inputs: Inputs, period: Period, person: Person, week: Period) {
+  require person.is_right(inputs, period), week.last == week.first + 6
+
+  claim if person.averages.get(week.first) is some(average) {
+    average.minutes == inputs.minutes_due(week, person.name, none)
+  }
+
+  if not person.averages.has(week.first) { return }
+  spec rules = inputs.rules
+  spec stretches = person.timesheet.stretches
+  spec week_starts = rules.thresholds.week_starts
+  spec scope = Scope { days: week, department: none }
+  prove averages.needs_average(stretches, rules, period, week.first)
+  prove week_of(week.first, week_starts) == week.first
+  prove timesheet.first_counted(rules, period) <= week.first
+    and week.last <= timesheet.last_counted(rules, period)
+  prove timesheet.count_stretches(stretches, scope) == inputs.minutes_due(week, person.name, none)
+  prove every stretch in stretches {
+    (week_of(stretch.day, week_starts) == week.first) == week.has(stretch.day)
+  }
+
+  filter_sum(
+    stretches,
+    stretch => week_of(stretch.day, week_starts) == week.first,
+    stretch => stretch.minutes,
+  )
+  prove averages.in_week(stretches, rules, week.first).sum(stretch => stretch.minutes)
+    == timesheet.count_stretches(stretches, scope)
 }

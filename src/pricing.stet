@@ -202,6 +202,10 @@ pub fn average_of(times: [(Size, Hourly)]) -> Average {
   require every (_, rate) in times { rate >= 0 }
   require times.sum(((minutes, _)) => minutes) > 0
 
+  spec count = times.sum(((minutes, _)) => minutes)
+  spec total = times.sum(((minutes, rate)) => i128(rate.units) * minutes)
+  claim -5000 * count < result.units * one * count - total <= 5000 * count
+
   divisor = i128(times.sum(((minutes, _)) => minutes)) * one
   exact = times.sum(((minutes, rate)) => i128(rate.units) * minutes)
   Amount.units(Int((exact + divisor / 2) / divisor))

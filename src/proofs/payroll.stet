@@ -63,11 +63,11 @@ proof fn overlaps_are_unpaid(inputs: Inputs, period: Period, person: Person) {
 proof fn rate_is_lacking(inputs: Inputs, period: Period, name: Str, built: Timesheet) {
   require built.is_right(inputs.shifts_of(name), inputs.rules, inputs.holidays, period)
 
-  claim if built.stretches.any(stretch => has_no_rate(inputs, period, name, stretch)) {
+  claim if built.stretches.any(stretch => is_refused(inputs, period, name, built, stretch)) {
     inputs.lacks_rate(period)
   }
 
-  if built.stretches.first_where(stretch => has_no_rate(inputs, period, name, stretch))
+  if built.stretches.first_where(stretch => is_refused(inputs, period, name, built, stretch))
       is some(stretch) {
     spec shift = stretch.shift
     prove inputs.rules.calendar.falls_in(
@@ -76,10 +76,22 @@ proof fn rate_is_lacking(inputs: Inputs, period: Period, name: Str, built: Times
       stretch.day,
     )
     prove timesheet.minutes_in(shift, inputs.rules.calendar, stretch.day, stretch.day) > 0
+    prove period.has(stretch.day) or inputs.is_averaged(period, name, stretch.day)
   }
 }
 
 spec fn has_no_rate(inputs: Inputs, period: Period, name: Str, stretch: Stretch) -> Bool {
   period.has(stretch.day)
     and inputs.rates.is_rate_for(name, stretch.shift.department, stretch.day, none)
+}
+
+spec fn is_refused(
+  inputs: Inputs,
+  period: Period,
+  name: Str,
+  built: Timesheet,
+  stretch: Stretch,
+) -> Bool {
+  has_no_rate(inputs, period, name, stretch)
+    or averages.spoils_average(name, built.stretches, inputs.rules, inputs.rates, period, stretch)
 }

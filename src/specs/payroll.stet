@@ -115,6 +115,9 @@ spec fn is_priced(
 pub spec fn Person.is_right(self, inputs: Inputs, period: Period) -> Bool {
   opaque
   @timesheet.is_right(inputs.shifts_of(@name), inputs.rules, inputs.holidays, period)
+    and averages.are_averages_of(
+      @name, @timesheet.stretches, inputs.rules, inputs.rates, period, @averages,
+    )
     and is_priced(inputs, period, @name, @timesheet.stretches, @averages, @priced)
 }
 
@@ -153,12 +156,26 @@ pub spec fn Person.has_counted_time_in(self, department: Str) -> Bool {
     or any stretch in @timesheet.stretches { stretch.shift.department == department }
 }
 
-// Whether some time that has to be paid has no rate.
+// Whether the person's time on `day` is in the average for some of their overtime in the period.
+spec fn Inputs.is_averaged(self, period: Period, name: Str, day: Day) -> Bool {
+  opaque
+  any built: Timesheet {
+    built.is_right(@shifts_of(name), @rules, @holidays, period)
+      and averages.needs_average(
+        built.stretches,
+        @rules,
+        period,
+        week_of(day, @rules.thresholds.week_starts),
+      )
+  }
+}
+
+// Whether some time that has to be paid or averaged has no rate.
 spec fn Inputs.lacks_rate(self, period: Period) -> Bool {
   opaque
   any shift in @shifts {
     not is_overlapping(@shifts_of(shift.person), shift) and any day: Day {
-      period.has(day)
+      (period.has(day) or @is_averaged(period, shift.person, day))
         and timesheet.minutes_in(shift, @rules.calendar, day, day) > 0
         and @rates.is_rate_for(shift.person, shift.department, day, none)
     }
