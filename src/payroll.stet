@@ -410,22 +410,12 @@ pub proof fn average_has_whole_week(inputs: Inputs, period: Period, person: Pers
   if not person.averages.has(week.first) { return }
   spec rules = inputs.rules
   spec stretches = person.timesheet.stretches
-  spec week_starts = rules.thresholds.week_starts
   spec scope = Scope { days: week, department: none }
   prove averages.needs_average(stretches, rules, period, week.first)
-  prove week_of(week.first, week_starts) == week.first
   prove timesheet.first_counted(rules, period) <= week.first
     and week.last <= timesheet.last_counted(rules, period)
   prove timesheet.count_stretches(stretches, scope) == inputs.minutes_due(week, person.name, none)
-  prove every stretch in stretches {
-    (week_of(stretch.day, week_starts) == week.first) == week.has(stretch.day)
-  }
 
-  filter_sum(
-    stretches,
-    stretch => week_of(stretch.day, week_starts) == week.first,
-    stretch => stretch.minutes,
-  )
   prove averages.in_week(stretches, rules, week.first).sum(stretch => stretch.minutes)
     == timesheet.count_stretches(stretches, scope)
 }

@@ -151,6 +151,7 @@ proof fn more_pays_more(
 
   claim exact_hourly(base, offered.filter(fewer)) <= exact_hourly(base, offered.filter(more))
 
+  // Each of the rate's three sums can only grow.
   prove 0
     <= offered.filter(fewer).sum(uplift => uplift.per_hour.units)
     <= offered.filter(more).sum(uplift => uplift.per_hour.units)
