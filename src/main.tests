@@ -740,6 +740,34 @@ test "an unfinished week is paid at the average so far, with a warning" with sce
   })
 }
 
+test "at its own rate, overtime has no average and in_average does nothing" with scenarios {
+  rows = """
+    Ann Lee,Front desk,2026-12-29 08:00,2026-12-29 16:00
+    Ann Lee,Kitchen,2026-12-31 20:00,2027-01-01 06:00
+    """
+  lines = """
+    Ann Lee,Front desk,regular,,,480,30.00,240.00,complete
+    Ann Lee,Kitchen,regular,,,480,15.00,120.00,complete
+    Ann Lee,Kitchen,overtime,daily,overtime x1.5,120,22.50,45.00,complete
+
+    """
+  fields: List<Str> = [
+    `"overtime_rate": "own"`,
+    `"day_starts": "06:00"`,
+    after_eight_hours,
+    `"premiums": [{"name": "holiday", "on": ["holiday"], "multiplier": 2, "in_average": false}]`,
+  ]
+  with_rules(fields, rows, () => {
+    write_file("rates.csv", "person,department,rate\nAnn Lee,,15\nAnn Lee,Front desk,30\n")
+    write_file("holidays.csv", "date\n2026-12-25\n")
+    period = "--from 2026-12-28 --to 2026-12-31"
+    expect run_command("{files} --holidays holidays.csv {period} --format csv") == CommandResult {
+      stdout: csv_header + lines,
+      stderr: "overtime: warning: the holidays file has no date in 2027\n",
+    }
+  })
+}
+
 const example = embed "../example/"
 
 // It has every part of every format, so it's also the sample that gets damaged in a thorough run.
