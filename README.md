@@ -44,7 +44,8 @@ two are required.
 | `day_starts` | When a workday starts, by default `00:00`. A shift that crosses it is split between two workdays, so a later time keeps night shifts whole. |
 | `daily`, `weekly` | Lists of tiers. Time past a tier's `after_hours` is paid at its `multiplier`. |
 | `consecutive` | Daily `tiers` for a day that follows `after_days` worked days in a row. `resets_each_week` says whether a new workweek ends a streak. If it does, `after_days` of 7 or more is refused, and the seventh day needs 6. |
-| `premiums` | Each has a `name`, and a `multiplier`, an amount `per_hour` or both. `on` limits it to weekdays such as `sunday`, or to `holiday`. `from` and `to` limit it to a time of day. |
+| `overtime_rate` | `own`, the default, multiplies the rate of the work being done. `weighted_average` uses [the workweek's average](#overtime-at-the-weighted-average). |
+| `premiums` | Each has a `name`, and a `multiplier`, an amount `per_hour` or both. `on` limits it to weekdays such as `sunday`, or to `holiday`. `from` and `to` limit it to a time of day. `"in_average": false` leaves it out of the weighted average. |
 | `stacks` | Lists of premiums that may be paid together, where `overtime` stands for any overtime. Nothing else stacks. |
 | `departments` | A list of names. A row of the shifts or the rates with any other department refuses the run. Without the list, a misspelled department goes unnoticed, and the person's general rate is paid. |
 
@@ -58,6 +59,20 @@ over what they'd have been paid otherwise. "Drove" shares the same hours among t
 which that person worked during the day, week or streak that led up to them. A day's overtime under
 one rule is shared as a whole, by the work up to its last minute.
 
+### Overtime at the weighted average
+A minute's straight rate is the best that its premiums and the stacks allow without overtime, leaving
+out those whose `in_average` is false. A person's average is the mean straight rate of all their minutes
+in the workweek, apart from held shifts, to four places. Overtime of any kind adds its multiplier's part
+above 1, times that average, to what the base rate and the premiums stacked with it pay. At 15, with a
+stacked 2 an hour and an average of 20, time and a half is 17 + 10 = 27, which is shown as
+`overtime x1.5 of 20.00 & night +2`. That may be less than `own` pays. The detail report ends with each
+average and its working.
+
+Include the shifts of every workweek that the period touches, after `--to` as well as before `--from`.
+They aren't paid, but their overlaps are held, and they need rates if their person has overtime in the
+period that week. If the period ends partway through a workweek and the file has no work on its
+remaining days, there's a warning that the averages may change.
+
 [NOTES.md](NOTES.md) has the finer rules, which you should check against your own agreements.
 
 ## What's proved
@@ -68,10 +83,10 @@ printed. They cover the runs that don't crash.
 - **Every minute is counted once.** For each person and department, the pay lines have exactly the
   minutes that were worked in the period, in shifts that overlap no other. The stretches of time
   behind them lie inside those shifts, and no two of a person's share a minute.
-- **An overlap is never paid.** It's held if it has time in the period, or on an earlier day that
+- **An overlap is never paid.** It's held if it has time in the period, or on another day that
   counts toward the period's overtime, and no other shift is held. A person is incomplete exactly
   when they have a held shift, and a department exactly when such a person has paid or held time in it.
-  For the overtime table, their time on those earlier days marks a department too.
+  For the overtime table, their time on those other days marks a department too.
 - **Overtime.** A minute is overtime exactly when it's past a daily, weekly or consecutive-day
   threshold, under one rule and at the highest multiplier due. Minutes of daily or consecutive-day
   overtime never count toward the weekly threshold. The period's overtime is what all of the person's
@@ -79,11 +94,16 @@ printed. They cover the runs that don't crash.
   that overtime's rule in its pay line. Any streak that the rules accept is reached by working enough
   days in a row.
 - **The rate.** A minute's base rate is the one in effect for its person, department and workday.
-  Once the files are read, a period is refused only if a minute to be paid has none. A minute is
-  offered its own overtime and just the premiums whose windows are open. It's paid nothing else and
+  Once the files are read, a period is refused only if a minute to be paid or averaged has none. A minute
+  is offered its own overtime and just the premiums whose windows are open. It's paid nothing else and
   nothing twice, they're combined only if one stack lists them all, and no choice that the rules allow
   would pay more. Regular time is paid the base rate, premium time more, and overtime at least the
-  base rate times its multiplier.
+  base rate plus its multiplier's part above 1, times the base rate or the average.
+- **The average.** With `weighted_average`, a person has one for just the workweeks in which they have
+  overtime in the period, and that overtime is priced with it. It counts each of the workweek's minutes
+  that isn't held once, at its straight rate, and no others, wherever the period starts and ends. It's
+  rounded once, half up. A minute's category, and the rate of regular and premium time, don't depend on
+  it.
 - **Rounding.** A person's time in one department at the same base rate, under the same overtime rule
   and with the same raises paid, is gathered into one pay line. Each line's amount is its minutes times
   its hourly rate, to the nearest cent.
@@ -96,8 +116,8 @@ printed. They cover the runs that don't crash.
   that's the line's amount, less what its minutes would be paid at the best rates that their premiums
   and the stacks allow, with that sum rounded once. Being overtime never lowers a minute's rate.
 - **Two warnings.** The names to warn of are just those that have no rates, and have time on an earlier
-  day that counts toward the period. The years to warn of are just those of the period that have no
-  holiday, if a premium is on holidays.
+  or later day that counts toward the period. If a premium is on holidays, the years to warn of are just
+  those that have no holiday, from the start of the first workday that's checked to the end of the last.
 
 The terms that these claims use are in [src/specs/](src/specs), and their longer steps in
 [src/proofs/](src/proofs).
@@ -109,13 +129,18 @@ The terms that these claims use are in [src/specs/](src/specs), and their longer
 - That the earlier days that count go back no further than they need to, so that an old overlap isn't
   held. It's proved that they go back far enough.
 - That a pay line isn't split again when everyone's lines are put together.
+- That a minute is paid the same rate when its period is cut in two. The proofs are about one run.
+- That weeks with different averages share a pay line when "Paid as" doesn't show the average.
 - How "Drove" is divided among the departments.
-- Printing the reports and the CSV, with their `INCOMPLETE` marks and the overtime table's total row.
-- For those two warnings, looking a name up in the rates, a date's year and which line is given.
+- Printing the reports and the CSV, with their `INCOMPLETE` marks, the overtime table's total row and
+  the order of the weekly averages.
+- For those two warnings, looking a name up in the rates, a date's year, which days are checked for
+  holidays and which line is given.
 - The other warnings, printing any of them, and exit codes.
 
-The path from the files to the CSV and the summary's totals, marks and shares is also compared with a
-plain model. That uses random rules and shifts of whole hours, across clock changes in both directions.
+The path from the files to the CSV, the weekly averages and the summary's totals, marks and shares is
+also compared with a plain model. That uses random rules and shifts of whole hours, under both settings
+of `overtime_rate` and across clock changes in both directions.
 The same inputs test that a row with no mark keeps its hours and money once the overlaps are mended.
 
 ## What's checked on every run
