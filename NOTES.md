@@ -1,9 +1,9 @@
 # Notes
 
 ## Open questions
-1. **Should an unfinished week be pointed out when only some of its remaining days have work?** As
-   asked, one minute of anyone's shift on those days ends the warning, even the tail of a night shift
-   that began in the period. The averages may then still change, with no warning.
+1. **Should a department's report say why a person is incomplete, when their held shifts are all in
+   other departments?** As asked, it marks the person and exits with 1, but shows none of those shifts.
+   The department's head has to ask for the whole report to see the cause.
 
 ## What must always hold
 1. Every minute that I worked is counted once, as regular, overtime or premium time.
@@ -23,6 +23,9 @@
 11. My average counts each of my workweek's minutes that isn't held once, at its straight rate, and no
     others.
 12. From the same files, a minute is paid the same rate wherever the pay periods are cut.
+13. My department's report never shows another department's pay line or held shift.
+14. My department's report has the same pay lines and held shifts for it as the whole report does, and
+    marks a person who's shown just when the whole report does.
 
 ## Other rules
 - With `overtime_rate` of `own`, overtime multiplies the rate of the work being done in that minute.
@@ -60,6 +63,11 @@
   overlaps outside the period are ignored.
 - A department is marked incomplete if an incomplete person worked or has a held shift in it. In the
   overtime table, that includes work on the other days that count toward the period.
+- With `--department`, "Held for review" is left out if the department has no held shift, even when
+  someone is marked. "Overlaps" may give the line number of another department's shift.
+- With `--department`, the line on standard error about held shifts comes only with exit code 1.
+- A `--department` that's only in the rates or in `departments` is refused, like any that no shift has.
+  That's checked last, so any other refusal is given in its place.
 - Names that differ only in case, spacing or invisible characters are the same, and are shown as they
   were first spelled. The Turkish ı and İ don't match I and i.
 - These refuse the whole run: a shift to be paid that has no rate, two rates for the same work, an

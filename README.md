@@ -71,7 +71,8 @@ average and its working.
 Include the shifts of every workweek that the period touches, after `--to` as well as before `--from`.
 They aren't paid, but their overlaps are held, and they need rates if their person has overtime in the
 period that week. If the period ends partway through a workweek and the file has no work on its
-remaining days, there's a warning that the averages may change.
+remaining days, there's a warning that the averages may change. Any time on those days ends the
+warning, even the tail of a night shift.
 
 [NOTES.md](NOTES.md) has the finer rules, which you should check against your own agreements.
 
