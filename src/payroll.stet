@@ -1,6 +1,6 @@
 // Works out a pay period: what each person is paid for each stretch of their time.
 import ./averages { Averages }
-import ./calendar { Day, Period, week_of }
+import ./calendar { Day, Period, Weekday, week_of }
 import ./overlaps { is_overlapping, overlap }
 import ./overtime { Rule }
 import ./premiums { Holidays }
@@ -33,6 +33,7 @@ pub data PayLine {
 
 pub data Person {
   name: Text,
+  is_complete: Bool,  // whether none of their shifts is held, in any department
   timesheet: Timesheet,
   averages: Averages,
   priced: List<(Stretch, Terms)>,  // the stretches that are in the period
@@ -40,6 +41,7 @@ pub data Person {
 
 pub type Payroll {
   pub readonly period: Period,
+  pub readonly department: Text?,  // the only one that it has, once it's been narrowed
   pub readonly people: List<Person>,
   pub readonly lines: List<PayLine>,
 }
@@ -86,34 +88,32 @@ fn PayLine.new(
   PayLine { person, department, terms, minutes, pay, overtime_extra: pay - without_overtime }
 }
 
-pub fn Person.is_complete(self) -> Bool { @timesheet.held.is_empty() }
-
 pub fn Payroll.is_complete(self) -> Bool {
   claim result == not any name: Text { is_incomplete(@people, name) }
 
   prove every person in @people {
-    if not person.is_complete() { is_incomplete(@people, person.name) }
+    if not person.is_complete { is_incomplete(@people, person.name) }
   }
 
-  @people.all(person => person.is_complete())
+  @people.all(person => person.is_complete)
 }
 
 pub fn Payroll.incomplete_people(self) -> Set<Text> {
   claim every name: Text { result.has(name) == is_incomplete(@people, name) }
 
-  Set.of(@people.filter_map(person => if person.is_complete() { none } else { person.name }))
+  Set.of(@people.filter_map(person => if person.is_complete { none } else { person.name }))
 }
 
 // Mending a held shift can move overtime to any other department in which its person worked.
 pub fn Payroll.incomplete_departments(self) -> Set<Text> {
   claim every department: Text {
     result.has(department)
-      == any person in @people { person.timesheet.held.size > 0 and person.is_in(department) }
+      == any person in @people { not person.is_complete and person.is_in(department) }
   }
 
   var departments = Set<Text>()
   for person in @people {
-    if person.is_complete() { continue }
+    if person.is_complete { continue }
     departments.extend(person.timesheet.held.map(held => held.shift.department))
     departments.extend(person.priced.map(((stretch, _)) => stretch.shift.department))
   }
@@ -125,18 +125,51 @@ pub fn Payroll.incomplete_departments(self) -> Set<Text> {
 pub fn Payroll.incomplete_drivers(self) -> Set<Text> {
   claim every department: Text {
     result.has(department) == any person in @people {
-      person.timesheet.held.size > 0 and person.has_counted_time_in(department)
+      not person.is_complete and person.has_counted_time_in(department)
     }
   }
 
   var departments = Set<Text>()
   for person in @people {
-    if person.is_complete() { continue }
+    if person.is_complete { continue }
     departments.extend(person.timesheet.held.map(held => held.shift.department))
     departments.extend(person.timesheet.stretches.map(stretch => stretch.shift.department))
   }
 
   departments
+}
+
+// An average is kept whole, or else dropped if none of its week's overtime is left.
+fn Person.narrowed_to(self, department: Str, week_starts: Weekday) -> Person {
+  priced = @priced.filter(((stretch, _)) => stretch.shift.department == department)
+  overtime_weeks = Set.of(priced.filter_map(((stretch, terms)) => {
+    if terms.overtime is none { none } else { week_of(stretch.day, week_starts) }
+  }))
+
+  Person {
+    name: @name,
+    is_complete: @is_complete,
+    timesheet: Timesheet {
+      stretches: @timesheet.stretches.filter(stretch => stretch.shift.department == department),
+      held: @timesheet.held.filter(held => held.shift.department == department),
+    },
+    averages: @averages.filter((week, _) => overtime_weeks.has(week)),
+    priced,
+  }
+}
+
+// One department's part of the payroll. Nothing is priced again, since overtime, averages and
+// overlaps go by a person's work in every department.
+pub fn Payroll.narrowed_to(self, department: Str, week_starts: Weekday) -> Payroll {
+  var people = List<Person>()
+  for person in @people {
+    narrowed = person.narrowed_to(department, week_starts)
+    if narrowed.priced.is_empty() and narrowed.timesheet.held.is_empty() { continue }
+    people.push(narrowed)
+  }
+
+  lines = @lines.filter(line => line.department == department)
+  Payroll { period: @period, department, people, lines }
 }
 
 fn terms_of(stretch: Stretch, base: Rate, average: Average?, rules: Rules) -> Terms {
@@ -240,7 +273,7 @@ fn Payroll.new(period: Period, take people: List<Person>, stacks: [Stack]) -> Pa
 
   var lines = List<PayLine>()
   for person in people { lines.append(pay_lines(person, stacks)) }
-  Payroll { period, people, lines }
+  Payroll { period, department: none, people, lines }
 }
 
 // A shift that has no rate for some of its time goes in `unpriced`, by its line.
@@ -334,7 +367,14 @@ pub fn work_out(inputs: Inputs, period: Period) -> Payroll {
     weekly =
       averages.by_week(name, built.stretches, inputs.rules, inputs.rates, period, edit unpriced)
     priced = price(name, built.stretches, weekly, inputs, period, edit unpriced)
-    person = Person { name, timesheet: built, averages: weekly, priced }
+    person = Person {
+      name,
+      is_complete: built.held.is_empty(),
+      timesheet: built,
+      averages: weekly,
+      priced,
+    }
+
     prove if unpriced.is_empty() { person.is_right(inputs, period) }
     prove every department: Text? {
       if unpriced.is_empty() {
@@ -345,7 +385,7 @@ pub fn work_out(inputs: Inputs, period: Period) -> Payroll {
       priced_minutes(inputs, period, person, department)
     }
 
-    if person.priced.is_empty() and person.is_complete() { continue }
+    if person.priced.is_empty() and person.is_complete { continue }
     people.push(person)
   }
 

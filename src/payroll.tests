@@ -84,7 +84,7 @@ fn overtime_lines(rows: Str, rules: Rules) -> List<Text> {
 
 test "an overlap makes only that person incomplete, and two people may work at once" {
   payroll = first_week(day_shifts("Bo,Shop", [4, 4]) + day_shifts("Ann,Shop", [4]))
-  expect payroll.people.map(person => (person.name, person.is_complete()))
+  expect payroll.people.map(person => (person.name, person.is_complete))
     == [("Ann", true), ("Bo", false)]
   expect describe(payroll) == ["Ann Shop regular 480m 160.00"]
   expect not payroll.is_complete()
@@ -102,4 +102,42 @@ test "a shift in the period needs a rate" {
       "line 3: Cy has no rate for this shift in Shop",
     ],
   }
+}
+
+test "a department keeps the overtime that work elsewhere led up to" {
+  rows = day_shifts("Ann,Shop", [4])
+    + day_shifts("Ann,Bar", [4], "17:00", "19:00")
+    + day_shifts("Bo,Shop", [4])
+  bar = first_week(rows).narrowed_to("Bar", :monday)
+  expect describe(bar) == ["Ann Bar overtime 120m 90.00"]
+  expect bar.people.map(person => (person.name, person.priced.size)) == [("Ann", 1)]
+}
+
+test "a department has only its own held shifts, but its people stay incomplete" {
+  rows = day_shifts("Ann,Shop", [4])
+    + day_shifts("Ann,Bar", [5])
+    + day_shifts("Ann,Yard", [5])
+    + day_shifts("Bo,Spa", [5])
+  (department, held_lines, marked) = each<(Str, List<Int>, Bool)>(
+    ("Shop", [], true),
+    ("Bar", [3], true),
+    ("Yard", [4], true),
+    ("Spa", [], false),
+  )
+  narrowed = first_week(rows).narrowed_to(department, :monday)
+  expect narrowed.people.size == 1
+  expect narrowed.people[0].timesheet.held.map(held => held.shift.line) == held_lines
+  expect narrowed.is_complete() == not marked
+  expect narrowed.incomplete_departments().keys().join(" ") == if marked { department } else { "" }
+}
+
+test "a department has the whole average of each week in which it has overtime" {
+  rows = day_shifts("Ann,Shop", [4, 12])
+    + day_shifts("Ann,Bar", [4], "17:00", "19:00")
+    + day_shifts("Ann,Bar", [11], "09:00", "10:00")
+    + day_shifts("Ann,Shop", [12], "17:00", "18:00")
+  whole = work_out(samples.inputs(rows, samples.averaged_rules()), january(4, 17))
+  (department, week) = each(("Bar", 0), ("Shop", 1))
+  expect whole.narrowed_to(department, :monday).people[0].averages.entry_list()
+    == [whole.people[0].averages.entry_list()[week]]
 }

@@ -115,6 +115,7 @@ spec fn is_priced(
 pub spec fn Person.is_right(self, inputs: Inputs, period: Period) -> Bool {
   opaque
   @timesheet.is_right(inputs.shifts_of(@name), inputs.rules, inputs.holidays, period)
+    and @is_complete == (@timesheet.held.size == 0)
     and averages.are_averages_of(
       @name, @timesheet.stretches, inputs.rules, inputs.rates, period, @averages,
     )
@@ -129,7 +130,7 @@ pub spec fn Inputs.minutes_due(self, period: Period, name: Str, department: Text
 }
 
 pub spec fn is_incomplete(people: [Person], name: Str) -> Bool {
-  any person in people { person.name == name and person.timesheet.held.size > 0 }
+  any person in people { person.name == name and not person.is_complete }
 }
 
 // Whether one of a person's shifts overlaps another, and has time on a day that counts toward the
