@@ -5,7 +5,7 @@ import system
 import time
 import ./calendar { Period }
 import ./export
-import ./payroll { Inputs }
+import ./payroll { Inputs, Payroll }
 import ./premiums { Holidays }
 import ./rates
 import ./report
@@ -24,10 +24,13 @@ data Options {
   holidays: cli.File?,  // holiday dates, as CSV
   from: time.Date,      // the first workday of the pay period
   to: time.Date,        // the last workday of the pay period
+  department: Text?,    // report on just this department
   format: Format = :summary,
 } where from <= to, "--from is after --to"
 
-Options is cli.Cli { shifts as "SHIFTS", format as "--format" }
+Options is cli.Cli {
+  shifts as "SHIFTS", department as "--department NAME", format as "--format"
+}
 
 table Exit    | code: u8 {
   complete    | 0
@@ -66,10 +69,19 @@ fn load_inputs(options: Options) -> Inputs {
   Inputs { rules, rates: pay_rates, holidays, shifts: worked }
 }
 
+// The whole period is worked out even for one department, so its refusals are the same.
+fn payroll_to_show(options: Options, inputs: Inputs, period: Period) -> Payroll {
+  whole = payroll.work_out(inputs, period) catch e { fail refusal(options.shifts, e) }
+  name = options.department else return whole
+  department = shifts.find_department(inputs.shifts, name)
+    else fail refusal(options.shifts, Invalid { problems: ["no row has department \"{name}\""] })
+  whole.narrowed_to(department, inputs.rules.thresholds.week_starts)
+}
+
 fn run(options: Options) -> Exit {
   inputs = load_inputs(options)
   period = Period { first: options.from.day_number(), last: options.to.day_number() }
-  worked_out = payroll.work_out(inputs, period) catch e { fail refusal(options.shifts, e) }
+  worked_out = payroll_to_show(options, inputs, period)
 
   output = match options.format {
     :summary => report.summary(worked_out, inputs.rules)

@@ -61,6 +61,8 @@ fn driver_row(name: Str, driver: Driver, all_minutes: Int, is_incomplete: Bool) 
 }
 
 fn overtime_section(payroll: Payroll, thresholds: Thresholds) -> Text {
+  if payroll.department is not none { return "" }
+
   ranked = drivers.ranked(payroll, thresholds)
   if ranked.is_empty() { return "\nNone of these hours are overtime.\n" }
 
@@ -79,7 +81,7 @@ fn overtime_section(payroll: Payroll, thresholds: Thresholds) -> Text {
 }
 
 fn held_section(payroll: Payroll, calendar: Calendar) -> Text {
-  if payroll.is_complete() { return "" }
+  if payroll.people.all(person => person.timesheet.held.is_empty()) { return "" }
 
   var rows: List<List<Text>> = [["Line", "Person", "Department", "Start", "End", "Overlaps"]]
   for person in payroll.people {
@@ -98,8 +100,16 @@ fn held_section(payroll: Payroll, calendar: Calendar) -> Text {
   section("Held for review, and not counted above", "rlllll", rows)
 }
 
+fn title_line(payroll: Payroll) -> Text {
+  title = "Hours and overtime, {payroll.period.text()}"
+  department = payroll.department else return "{title}\n"
+
+  // As a table's cell, the name has its control characters replaced just as it does in the rows.
+  unicode.format_table([["{title}, {department}"]], [])
+}
+
 pub fn summary(payroll: Payroll, rules: Rules) -> Text {
-  "Hours and overtime, {payroll.period.text()}\n"
+  title_line(payroll)
     + totals_section(payroll, :person, payroll.incomplete_people())
     + totals_section(payroll, :department, payroll.incomplete_departments())
     + overtime_section(payroll, rules.thresholds)

@@ -27,3 +27,9 @@ pub fn parse(text: Str, calendar: Calendar, edit names: Names) -> List<Shift> {
 
   shifts
 }
+
+// The department's name as the shifts spell it, if any of them is in it.
+pub fn find_department(shifts: [Shift], name: Str) -> Text? {
+  key = sheet.key_of(name)
+  shifts.first_where(shift => sheet.key_of(shift.department) == key)?.department
+}
