@@ -461,18 +461,23 @@ fn cents_for(hours: [Hour]) -> Int {
     .sum(line => nearest(line.sum(hour => hour.micros), 10_000))
 }
 
+fn totals_row(name: Str, own: [Hour], is_marked: Bool) -> Text {
+  columns = ["regular", "overtime", "premium"].map(
+    category => "{own.count(hour => hour.category == category)}:00"
+  )
+  mark = if is_marked { " INCOMPLETE" } else { "" }
+  "{name} {columns.join(" ")} {own.size}:00 {as_money(cents_for(own))}{mark}"
+}
+
 // The rows of the summary's three tables, with one space between cells.
 fn World.expected_rows(self, history: [Hour]) -> List<Text> {
   paid = @paid(history)
   var rows = List<Text>()
   for name in ["Ann", "Bo", "Total", "Bar", "Shop", "Total"] {
     own = paid.filter(hour => is_in(name, hour.person, hour.department))
-    mark = if @is_marked(name, paid) { " INCOMPLETE" } else { "" }
-    if own.is_empty() and mark == "" and name != "Total" { continue }
-    columns = ["regular", "overtime", "premium"].map(
-      category => "{own.count(hour => hour.category == category)}:00"
-    )
-    rows.push("{name} {columns.join(" ")} {own.size}:00 {as_money(cents_for(own))}{mark}")
+    is_marked = @is_marked(name, paid)
+    if own.is_empty() and not is_marked and name != "Total" { continue }
+    rows.push(totals_row(name, own, is_marked))
   }
 
   all_minutes = paid.count(hour => hour.rule != "") * 60
@@ -528,6 +533,79 @@ test "the pay lines and the printed summary match a plain model" (seed: u64) {
   detail = report.detail(worked_out, rules.calendar)
   expect table_rows(detail.cut_text("Weekly averages").1 else "")
     == world.expected_averages(history)
+}
+
+// The rows of one department's two tables, given its paid hours and its jobs for review.
+fn World.expected_department_rows(self, department: Str, paid: [Hour], held: [Job]) -> List<Text> {
+  var rows = List<Text>(), is_marked = false
+  for person in ["Ann", "Bo"] {
+    own = paid.filter(hour => hour.person == person)
+    if own.is_empty() and not held.any(job => job.person == person) { continue }
+    rows.push(totals_row(person, own, @is_incomplete(person)))
+    is_marked = is_marked or @is_incomplete(person)
+  }
+
+  total = totals_row("Total", paid, is_marked)
+  if rows.is_empty() { return [total, total] }
+  rows + [total, totals_row(department, paid, is_marked), total]
+}
+
+// The line of the shifts file and the department, from each row that begins with a line.
+fn numbered_rows(text: Str) -> Set<(Int, Text)> {
+  var rows = Set<(Int, Text)>()
+  for line in text.lines() {
+    [first, _, department, ..] = line.words().list() else continue
+    if first.to_int() is some(number) { rows.add((number, department)) }
+  }
+
+  rows
+}
+
+test "a department's report matches the model's time in that department" (seed: u64) {
+  set_time_limit(120s)
+  var rng = random.new(seed)
+  var world = random_world(edit rng, each(false, true))
+
+  // In a short period, a person's overlap is often in a department where they have no other time.
+  if rng.below(2) == 0 { world.last = world.first }
+  if rng.below(2) == 0
+      and world.jobs.first_where(job => world.day_of(job.start) == world.first) is some(job) {
+    world.jobs.push(job)
+  }
+
+  history = world.history()
+  whole = world.work_out()
+  rules = rulebook.parse(world.rules_json())
+  for (department, other) in [("Bar", "Shop"), ("Shop", "Bar")] {
+    own = history.filter(hour => hour.department == department)
+    held = world.jobs.filter(job => job.department == department and world.is_for_review(job))
+    shown = whole.narrowed_to(department, rules.thresholds.week_starts)
+    summary = report.summary(shown, rules)
+    detail = report.detail(shown, rules.calendar)
+    lines = export.pay_lines(shown)
+    expect not (summary + detail + lines).contains(other)
+
+    rows = world.expected_department_rows(department, world.paid(own), held)
+    expect table_rows(summary) == rows
+    expect shown.is_complete() == not rows.any(row => row.ends_with("INCOMPLETE"))
+    expect world.actual_lines(shown) == expected_lines(world.paid(own))
+    expect table_rows(detail.cut_text("Weekly averages").1 else "") == world.expected_averages(own)
+
+    var held_rows = Set<(Int, Text)>(), paid_rows = Set<(Int, Text)>()
+    for at, job in world.jobs {
+      if job.department != department { continue }
+      if world.is_for_review(job) { held_rows.add((at + 2, job.department)) }
+      if not world.is_held(job)
+          and world.day_of(job.end - 1) >= world.first
+          and world.day_of(job.start) <= world.last {
+        paid_rows.add((at + 2, job.department))
+      }
+    }
+
+    expect numbered_rows(summary) == held_rows and numbered_rows(detail) == paid_rows
+    expect summary.contains("Held for review") == not held.is_empty()
+    expect lines.count(",held,") == held.size
+  }
 }
 
 // Each paid stretch's minutes and terms, by its person and its start.

@@ -44,6 +44,13 @@ expect_totals '160,000:00 92,000:00 0:00 252,000:00 5,960,000.00'
 found=$(tr -s ' ' < out | grep -cF ' 63:00 1,260.00 20.00') || true
 [ "$found" = 4000 ] || { echo "expected 4000 averages, but got $found"; exit 1; }
 
+# A department has 50 people each day, so a twentieth of all that. Each of its 1,400 shifts has
+# overtime, and none is in the same week as another of its person's.
+"$PROGRAM" "$@" --format detail --department d7 > out
+expect_totals '8,000:00 4,600:00 0:00 12,600:00 298,000.00'
+found=$(tr -s ' ' < out | grep -cF ' 63:00 1,260.00 20.00') || true
+[ "$found" = 1400 ] || { echo "expected 1400 averages, but got $found"; exit 1; }
+
 cat > rules.json <<'END'
 {
   "time_zone": "UTC",
