@@ -49,6 +49,12 @@ pub type Payroll {
   claim every selection: Selection { selection.in_lines(@lines) == selection.in_people(@people) }
   claim every line in @lines { line.is_rounded() }
 
+  // A department's payroll has no other department's pay line, paid time or held shift.
+  claim if @department is some(only) {
+    (every line in @lines { line.department == only })
+      and every person in @people { person.is_only_in(only) }
+  }
+
 pub fn Terms.category(self) -> Category {
   if @overtime is not none { :overtime } else if @paid.is_empty() { :regular } else { :premium }
 }
@@ -141,6 +147,8 @@ pub fn Payroll.incomplete_drivers(self) -> Set<Text> {
 
 // An average is kept whole, or else dropped if none of its week's overtime is left.
 fn Person.narrowed_to(self, department: Str, week_starts: Weekday) -> Person {
+  claim result.is_part_of(self, department, week_starts) and result.is_only_in(department)
+
   priced = @priced.filter(((stretch, _)) => stretch.shift.department == department)
   overtime_weeks = Set.of(priced.filter_map(((stretch, terms)) => {
     if terms.overtime is none { none } else { week_of(stretch.day, week_starts) }
@@ -161,14 +169,46 @@ fn Person.narrowed_to(self, department: Str, week_starts: Weekday) -> Person {
 // One department's part of the payroll. Nothing is priced again, since overtime, averages and
 // overlaps go by a person's work in every department.
 pub fn Payroll.narrowed_to(self, department: Str, week_starts: Weekday) -> Payroll {
+  claim result.period == @period and result.department == department
+  claim identical(result.lines, @lines.filter(line => line.department == department))
+  claim are_parts_of(result.people, @people, department, week_starts)
+
   var people = List<Person>()
-  for person in @people {
+  for at, person in @people {
+    invariant are_parts_of(people, @people[..at], department, week_starts)
+    invariant every selection: Selection {
+      selection.in_people(people)
+        == if selection.allows(department) {
+          selection.within(department).in_people(@people[..at])
+        } else {
+          0
+        }
+    }
+
     narrowed = person.narrowed_to(department, week_starts)
+    prove every selection: Selection {
+      selection.in_priced(narrowed.name, narrowed.priced)
+        == if selection.allows(department) {
+          selection.within(department).in_priced(person.name, person.priced)
+        } else {
+          0
+        }
+    } by {
+      narrowed_time(selection, person, department)
+    }
+
+    prove person.is_in(department) == (narrowed.priced.size > 0 or narrowed.timesheet.held.size > 0)
     if narrowed.priced.is_empty() and narrowed.timesheet.held.is_empty() { continue }
     people.push(narrowed)
   }
 
   lines = @lines.filter(line => line.department == department)
+  prove every selection: Selection { selection.in_lines(lines) == selection.in_people(people) } by {
+    narrowed_lines(selection, @lines, department)
+    prove selection.within(department).in_lines(@lines)
+      == selection.within(department).in_people(@people)
+  }
+
   Payroll { period: @period, department, people, lines }
 }
 
@@ -266,7 +306,7 @@ fn pay_lines(person: Person, stacks: [Stack]) -> List<PayLine> {
 }
 
 fn Payroll.new(period: Period, take people: List<Person>, stacks: [Stack]) -> Payroll {
-  claim result.period == period and identical(result.people, people)
+  claim result.period == period and result.department is none and identical(result.people, people)
   claim every line in result.lines {
     any person in people { line.has_extra_for(person, stacks) }
   }
@@ -314,6 +354,7 @@ fn price(
 // It fails if a minute to be paid or averaged has no rate. The problems are about the shifts file.
 pub fn work_out(inputs: Inputs, period: Period) -> Payroll {
   claim if fails { inputs.lacks_rate(period) }
+  claim if succeeds { result.department is none }
   claim if succeeds {
     result.period == period and every person in result.people { person.is_right(inputs, period) }
   }
@@ -458,4 +499,29 @@ pub proof fn average_has_whole_week(inputs: Inputs, period: Period, person: Pers
 
   prove averages.in_week(stretches, rules, week.first).sum(stretch => stretch.minutes)
     == timesheet.count_stretches(stretches, scope)
+}
+
+// The harm, stated from the shifts: a department's head signs off hours that aren't those worked
+// there, or takes them for complete while someone's overlap elsewhere could still change them.
+pub proof fn department_is_not_misled(
+  inputs: Inputs,
+  period: Period,
+  department: Text,
+  name: Text,
+) {
+  claim if work_out(inputs, period) returns whole
+      and whole.narrowed_to(department, inputs.rules.thresholds.week_starts) returns shown {
+    Selection { person: name }.in_lines(shown.lines) == inputs.minutes_due(period, name, department)
+      and if shown.people.any(person => person.name == name) {
+        is_incomplete(shown.people, name) == inputs.has_overlap(period, name)
+      }
+  }
+
+  if work_out(inputs, period) returns whole {
+    prove every person in whole.people {
+      person.is_complete == not inputs.has_overlap(period, person.name)
+    } by {
+      complete_unless_overlapping(inputs, period, person)
+    }
+  }
 }

@@ -95,3 +95,34 @@ spec fn is_refused(
   has_no_rate(inputs, period, name, stretch)
     or averages.spoils_average(name, built.stretches, inputs.rules, inputs.rates, period, stretch)
 }
+
+proof fn complete_unless_overlapping(inputs: Inputs, period: Period, person: Person) {
+  require person.is_right(inputs, period)
+
+  claim person.is_complete == not inputs.has_overlap(period, person.name)
+
+  held_if_overlapping(inputs, period, person.name, person.timesheet)
+}
+
+spec fn Selection.allows(self, department: Str) -> Bool {
+  @department is none or @department == department
+}
+
+spec fn Selection.within(self, department: Text) -> Selection { Selection { ..self, department } }
+
+// Picking from one department's lines is picking from all of them, within that department.
+proof fn narrowed_lines(selection: Selection, lines: [PayLine], department: Text) {
+  claim selection.in_lines(lines.filter(line => line.department == department))
+    == if selection.allows(department) { selection.within(department).in_lines(lines) } else { 0 }
+}
+
+// The same, for a person's paid time.
+proof fn narrowed_time(selection: Selection, person: Person, department: Text) {
+  spec own = person.priced.filter(((stretch, _)) => stretch.shift.department == department)
+  claim selection.in_priced(person.name, own)
+    == if selection.allows(department) {
+      selection.within(department).in_priced(person.name, person.priced)
+    } else {
+      0
+    }
+}

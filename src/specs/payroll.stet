@@ -157,6 +157,48 @@ pub spec fn Person.has_counted_time_in(self, department: Str) -> Bool {
     or any stretch in @timesheet.stretches { stretch.shift.department == department }
 }
 
+spec fn Person.is_only_in(self, department: Str) -> Bool {
+  (every held in @timesheet.held { held.shift.department == department })
+    and every (stretch, _) in @priced { stretch.shift.department == department }
+}
+
+// Whether this is `whole`, with just their paid time and held shifts in one department, and the
+// averages of just the workweeks in which that time has overtime.
+pub spec fn Person.is_part_of(self, whole: Person, department: Str, week_starts: Weekday) -> Bool {
+  @name == whole.name
+    and @is_complete == whole.is_complete
+    and identical(
+      @priced,
+      whole.priced.filter(((stretch, _)) => stretch.shift.department == department),
+    )
+    and identical(
+      @timesheet.held,
+      whole.timesheet.held.filter(held => held.shift.department == department),
+    )
+    and every week: Int {
+      @averages.get(week)
+        == if @has_overtime_in(week, week_starts) { whole.averages.get(week) } else { none }
+    }
+}
+
+// Whether `parts` has just the people who are in the department, each with just their part in it.
+pub spec fn are_parts_of(
+  parts: [Person],
+  people: [Person],
+  department: Str,
+  week_starts: Weekday,
+) -> Bool {
+  own = people.filter(person => person.is_in(department))
+  parts.size == own.size
+    and every at, person in parts { person.is_part_of(own[at], department, week_starts) }
+}
+
+spec fn Person.has_overtime_in(self, week: Int, week_starts: Weekday) -> Bool {
+  any (stretch, terms) in @priced {
+    terms.overtime is not none and week_of(stretch.day, week_starts) == week
+  }
+}
+
 // Whether the person's time on `day` is in the average for some of their overtime in the period.
 spec fn Inputs.is_averaged(self, period: Period, name: Str, day: Day) -> Bool {
   opaque
