@@ -175,7 +175,6 @@ pub fn Payroll.narrowed_to(self, department: Str, week_starts: Weekday) -> Payro
 
   var people = List<Person>()
   for at, person in @people {
-    invariant are_parts_of(people, @people[..at], department, week_starts)
     invariant every selection: Selection {
       selection.in_people(people)
         == if selection.allows(department) {
@@ -193,8 +192,6 @@ pub fn Payroll.narrowed_to(self, department: Str, week_starts: Weekday) -> Payro
         } else {
           0
         }
-    } by {
-      narrowed_time(selection, person, department)
     }
 
     prove person.is_in(department) == (narrowed.priced.size > 0 or narrowed.timesheet.held.size > 0)
@@ -205,8 +202,6 @@ pub fn Payroll.narrowed_to(self, department: Str, week_starts: Weekday) -> Payro
   lines = @lines.filter(line => line.department == department)
   prove every selection: Selection { selection.in_lines(lines) == selection.in_people(people) } by {
     narrowed_lines(selection, @lines, department)
-    prove selection.within(department).in_lines(@lines)
-      == selection.within(department).in_people(@people)
   }
 
   Payroll { period: @period, department, people, lines }

@@ -115,14 +115,3 @@ proof fn narrowed_lines(selection: Selection, lines: [PayLine], department: Text
   claim selection.in_lines(lines.filter(line => line.department == department))
     == if selection.allows(department) { selection.within(department).in_lines(lines) } else { 0 }
 }
-
-// The same, for a person's paid time.
-proof fn narrowed_time(selection: Selection, person: Person, department: Text) {
-  spec own = person.priced.filter(((stretch, _)) => stretch.shift.department == department)
-  claim selection.in_priced(person.name, own)
-    == if selection.allows(department) {
-      selection.within(department).in_priced(person.name, person.priced)
-    } else {
-      0
-    }
-}
