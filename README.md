@@ -10,7 +10,8 @@ overtime.
       --holidays example/holidays.csv --from 2026-12-28 --to 2027-01-03
 
 That prints [example/report.txt](example/report.txt). Add `--format detail` to see the rate of every
-stretch of time and the reason for it, or `--format csv` for pay lines to import elsewhere.
+stretch of time and the reason for it, or `--format csv` for pay lines to import elsewhere. Add
+`--department NAME` for [one department's report](#one-departments-report).
 
 | Exit code | Meaning |
 |-|-|
@@ -18,6 +19,22 @@ stretch of time and the reason for it, or `--format csv` for pay lines to import
 | 1 | Overlapping shifts are held for review, as in the example. The report marks which totals are incomplete. |
 | 2 | The input was refused, and there's no report. Standard error says what to mend. |
 | 3 | The report couldn't be written. |
+
+## One department's report
+`--department NAME` may be given once, with any format. The name's case and spacing don't matter. The
+report then has just that department's paid time and held shifts, and the people who have either. Their
+rows and the totals add up only that time, and line numbers are still those of the shifts file.
+
+- Each minute is paid as in the whole report, so overtime still counts work in every department.
+- The title ends with the department's name, and "Overtime by department" is left out.
+- "Weekly averages" has the workweeks whose overtime is shown. Each row is still the person's whole
+  workweek, so its hours and straight pay include their work in other departments.
+- The department and the totals are marked incomplete, and the exit code is 1, just when a person who's
+  shown is incomplete. Their held shifts may be in another department, and then aren't listed.
+- A name that no row of the shifts file has is refused. A department whose shifts leave nothing to show
+  gets an empty report.
+- Other refusals and the warnings are still about the whole of the files, so they may name people in
+  other departments.
 
 ## The files
 The CSV files are UTF-8, with a header row. Any of them may also have a `note` column.
@@ -94,12 +111,12 @@ printed. They cover the runs that don't crash.
   payable shifts in the file would give, though only the recent days are looked at. Each minute keeps
   that overtime's rule in its pay line. Any streak that the rules accept is reached by working enough
   days in a row.
-- **The rate.** A minute's base rate is the one in effect for its person, department and workday.
-  Once the files are read, a period is refused only if a minute to be paid or averaged has none. A minute
-  is offered its own overtime and just the premiums whose windows are open. It's paid nothing else and
-  nothing twice, they're combined only if one stack lists them all, and no choice that the rules allow
-  would pay more. Regular time is paid the base rate, premium time more, and overtime at least the
-  base rate plus its multiplier's part above 1, times the base rate or the average.
+- **The rate.** A minute's base rate is the one in effect for its person, department and workday. Once
+  the files are read, working out a period fails only if a minute to be paid or averaged has none. A
+  minute is offered its own overtime and just the premiums whose windows are open. It's paid nothing
+  else and nothing twice, they're combined only if one stack lists them all, and no choice that the
+  rules allow would pay more. Regular time is paid the base rate, premium time more, and overtime at
+  least the base rate plus its multiplier's part above 1, times the base rate or the average.
 - **The average.** With `weighted_average`, a person has one for just the workweeks in which they have
   overtime in the period, and that overtime is priced with it. It counts each of the workweek's minutes
   that isn't held once, at its straight rate, and no others, wherever the period starts and ends. It's
@@ -116,6 +133,11 @@ printed. They cover the runs that don't crash.
 - **Extra cost.** A department's is the sum of what overtime added to its overtime pay lines. For each,
   that's the line's amount, less what its minutes would be paid at the best rates that their premiums
   and the stacks allow, with that sum rounded once. Being overtime never lowers a minute's rate.
+- **One department.** Its part of a period has just its own pay lines, stretches of paid time and held
+  shifts, all of them and unchanged, and just the people who have paid time or a held shift there. So
+  each person's minutes are those that they worked there, in shifts that overlap no other. They're
+  incomplete exactly when they have a held shift in any department. They keep the averages of just the
+  workweeks in which they have overtime there.
 - **Two warnings.** The names to warn of are just those that have no rates, and have time on an earlier
   or later day that counts toward the period. If a premium is on holidays, the years to warn of are just
   those that have no holiday, from the start of the first workday that's checked to the end of the last.
@@ -126,6 +148,8 @@ The terms that these claims use are in [src/specs/](src/specs), and their longer
 ## What's only tested
 - Reading the files, which includes their limits and matching names that are spelled differently.
 - That a department that isn't listed is refused, and that the list changes nothing else.
+- Finding the department that `--department` names, refusing one that no shift has, and printing only
+  its part of the period.
 - Time zones, and so which workday and clock time a minute has.
 - That the earlier days that count go back no further than they need to, so that an old overlap isn't
   held. It's proved that they go back far enough.
@@ -142,6 +166,7 @@ The terms that these claims use are in [src/specs/](src/specs), and their longer
 The path from the files to the CSV, the weekly averages and the summary's totals, marks and shares is
 also compared with a plain model. That uses random rules and shifts of whole hours, under both settings
 of `overtime_rate` and across clock changes in both directions.
+Each department's own report is compared with the model too.
 The same inputs test that a row with no mark keeps its hours and money once the overlaps are mended.
 
 ## What's checked on every run
