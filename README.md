@@ -94,53 +94,53 @@ warning, even the tail of a night shift.
 [NOTES.md](NOTES.md) has the finer rules, which you should check against your own agreements.
 
 ## What's proved
-The proofs start from the shifts, rates, holidays and rules once they've been read, and take each
-minute's workday and clock time as given. They end at the pay lines and totals, before those are
-printed. They cover the runs that don't crash.
+The proofs start once the files have been read, and end before the report is printed. They take each
+minute's workday and clock time as given, and cover the runs that don't crash.
+
+Below, the **days that count** are the period's own, the earlier days that its overtime depends on and,
+with `weighted_average`, the rest of its workweeks. A **pay line** is a row of pay in the CSV.
 
 - **Every minute is counted once.** For each person and department, the pay lines have exactly the
-  minutes that were worked in the period, in shifts that overlap no other. The stretches of time
-  behind them lie inside those shifts, and no two of a person's share a minute.
-- **An overlap is never paid.** It's held if it has time in the period, or on another day that
-  counts toward the period's overtime, and no other shift is held. A person is incomplete exactly
-  when they have a held shift, and a department exactly when such a person has paid or held time in it.
-  For the overtime table, their time on those other days marks a department too.
+  minutes worked in the period, apart from overlapping shifts. All paid time lies inside the person's
+  shifts, and no minute is paid twice.
+- **Overlapping shifts are never paid.** One is held if it has time on a day that counts, and no other
+  shift is held. A person is incomplete exactly when they have a held shift. A department is incomplete
+  exactly when such a person has paid or held time in it. In the overtime table, their work there on
+  any day that counts also marks it.
 - **Overtime.** A minute is overtime exactly when it's past a daily, weekly or consecutive-day
-  threshold, under one rule and at the highest multiplier due. Minutes of daily or consecutive-day
-  overtime never count toward the weekly threshold. The period's overtime is what all of the person's
-  payable shifts in the file would give, though only the recent days are looked at. Each minute keeps
-  that overtime's rule in its pay line. Any streak that the rules accept is reached by working enough
-  days in a row.
-- **The rate.** A minute's base rate is the one in effect for its person, department and workday. Once
-  the files are read, working out a period fails only if a minute to be paid or averaged has none. A
-  minute is offered its own overtime and just the premiums whose windows are open. It's paid nothing
-  else and nothing twice, they're combined only if one stack lists them all, and no choice that the
-  rules allow would pay more. Regular time is paid the base rate, premium time more, and overtime at
-  least the base rate plus its multiplier's part above 1, times the base rate or the average.
-- **The average.** With `weighted_average`, a person has one for just the workweeks in which they have
-  overtime in the period, and that overtime is priced with it. It counts each of the workweek's minutes
-  that isn't held once, at its straight rate, and no others, wherever the period starts and ends. It's
-  rounded once, half up. A minute's category, and the rate of regular and premium time, don't depend on
-  it.
-- **Rounding.** A person's time in one department at the same base rate, under the same overtime rule
-  and with the same raises paid, is gathered into one pay line. Each line's amount is its minutes times
-  its hourly rate, to the nearest cent.
-- **Totals.** Each person's and each department's row has just their own pay lines, with each line's
-  minutes in its own category's column. The totals by person, by department and overall each add up to
-  the pay lines' minutes and cents.
+  threshold. It falls under one rule, at the highest multiplier due, and its pay line has that rule.
+  Daily and consecutive-day overtime never count toward the weekly threshold. No earlier work in the
+  file that could change the period's overtime is missed, unless its shift overlaps another. Any streak
+  that the rules accept can be reached by working enough days in a row.
+- **The rate.** A minute's base rate is the one in effect for its person, department and workday. It's
+  paid the best that its overtime and the premiums for that time allow, and these are combined only if
+  one stack lists them all. Nothing else is added, and nothing is added twice. Regular time is paid the
+  base rate, and premium time more. Overtime at 1.5 times adds at least half of the base rate, or half
+  of the average if that's used, and likewise for other multipliers.
+- **Missing rates.** Working out the pay refuses a run exactly when a minute to be paid or averaged has
+  no rate.
+- **The average.** With `weighted_average`, overtime is priced with the person's average for that
+  workweek. It counts each of the week's minutes that isn't held once, at its straight rate, and no
+  others, wherever the period starts and ends. It's rounded once, half up. It never changes a minute's
+  category, or the rate of regular or premium time.
+- **Rounding.** Each pay line's amount is its minutes times its hourly rate, to the nearest cent. A
+  person's time in one department is gathered into one line if it has the same base rate and overtime
+  rule, and is paid in the same way. That the report then keeps it as one line is only tested.
+- **Totals.** Each person's and each department's row adds up just their own pay lines, with each
+  category in its own column. The totals by person, by department and overall have the same minutes and
+  cents.
 - **Overtime by department.** Each department's daily, weekly and consecutive-day minutes are those of
-  its pay lines. The shares under "Drove" add up to the overtime that was worked.
-- **Extra cost.** A department's is the sum of what overtime added to its overtime pay lines. For each,
-  that's the line's amount, less what its minutes would be paid at the best rates that their premiums
-  and the stacks allow, with that sum rounded once. Being overtime never lowers a minute's rate.
-- **One department.** Its part of a period has just its own pay lines, stretches of paid time and held
-  shifts, all of them and unchanged, and just the people who have paid time or a held shift there. So
-  each person's minutes are those that they worked there, in shifts that overlap no other. They're
-  incomplete exactly when they have a held shift in any department. They keep the averages of just the
-  workweeks in which they have overtime there.
-- **Two warnings.** The names to warn of are just those that have no rates, and have time on an earlier
-  or later day that counts toward the period. If a premium is on holidays, the years to warn of are just
-  those that have no holiday, from the start of the first workday that's checked to the end of the last.
+  its pay lines. The hours under "Drove" add up to the overtime that was worked. How they're divided
+  among the departments is only tested.
+- **Extra cost.** It's the pay for a department's overtime, less the best pay that those minutes would
+  have had without overtime, rounded once for each pay line. Being overtime never lowers a minute's rate.
+- **One department.** Its report has all of its own pay lines, paid time and held shifts, unchanged, and
+  no other department's. It has just the people with paid time or a held shift there, and their averages
+  for just the workweeks in which they have overtime there. Each of those people is incomplete exactly
+  when they have a held shift in any department.
+- **Two warnings.** A name is picked out for a warning exactly when it has no rates, but has work
+  outside the period on a day that counts. If a premium is on holidays, a year that's checked is picked
+  out exactly when the holidays file has no date in it.
 
 The terms that these claims use are in [src/specs/](src/specs), and their longer steps in
 [src/proofs/](src/proofs).
@@ -151,16 +151,13 @@ The terms that these claims use are in [src/specs/](src/specs), and their longer
 - Finding the department that `--department` names, refusing one that no shift has, and printing only
   its part of the period.
 - Time zones, and so which workday and clock time a minute has.
-- That the earlier days that count go back no further than they need to, so that an old overlap isn't
-  held. It's proved that they go back far enough.
-- That a pay line isn't split again when everyone's lines are put together.
+- That the days that count go back no further than they need to, so that an old overlap isn't held.
 - That a minute is paid the same rate when its period is cut in two. The proofs are about one run.
 - That weeks with different averages share a pay line when "Paid as" doesn't show the average.
-- How "Drove" is divided among the departments.
 - Printing the reports and the CSV, with their `INCOMPLETE` marks, the overtime table's total row and
   the order of the weekly averages.
-- For those two warnings, looking a name up in the rates, a date's year, which days are checked for
-  holidays and which line is given.
+- For the two proved warnings: looking a name up in the rates, finding a date's year, choosing which
+  years to check, and the line number that's given.
 - The other warnings, printing any of them, and exit codes.
 
 The path from the files to the CSV, the weekly averages and the summary's totals, marks and shares is
