@@ -67,3 +67,66 @@ These follow README.md and NOTES.md, but each could hurt someone. All but the la
   accents, formulas or control characters. Odd values of `--department`. Full and closed output.
 - A year of 109,500 shifts took 9 seconds. 100,000 copies of a row, 10,080 departments for one person
   and a shift that ends in 9999 were no trouble.
+
+## 2027-01-07, second review, at e5e6bad
+One new bug, which changes a name and no hours or pay. The first review's bug is still there.
+
+### The bug: a department takes a person's spelling, or a person a department's
+The emergency department is "ED", and the kitchen has a cook called Ed.
+
+    rules.json   {"time_zone": "America/Chicago", "week_starts": "monday"}
+
+    rates.csv    person,rate
+                 Ann,20
+                 Ed,20
+
+    shifts.csv   person,department,start,end
+                 Ann,ED,2027-01-04 08:00,2027-01-04 16:00
+                 Ed,Kitchen,2027-01-04 08:00,2027-01-04 16:00
+
+    overtime shifts.csv --rules rules.json --rates rates.csv --from 2027-01-04 --to 2027-01-10 --format csv
+
+- **The right answer** has the pay line `Ann,ED,…`, since that's the department's only spelling. NOTES.md
+  says that names are shown as first spelled, but the cook isn't the department. Hiring him shouldn't
+  change its name in a CSV that another system imports.
+- **The program** prints `Ann,Ed,…`, with exit code 0 and no warning. The report has "Ed" too, and so
+  does the title with `--department ED`, even if `departments` lists "ED".
+- If a rate for the department ED comes before Ed's own, he's the one who's renamed: `ED,Kitchen,…`.
+
+### For the owner to decide
+These are new, and each could hurt someone. All exit with 0, and none has a warning about its cause.
+
+1. **Should a department's rate hide a later, higher general rate?** Ann has 18 in general and 20 in the
+   kitchen, and then a general raise to 25. Her 8 kitchen hours are still paid 160.00, as README.md says.
+2. **Should a premium with no `on`, `from` or `to` get a warning?** `{"name": "holiday", "multiplier": 2}`
+   doubles every day's pay, so an ordinary Monday is 320.00 for 160.00. `--holidays` is accepted, and
+   its dates are never used.
+3. **Should a ditto mark be refused as a name?** A spreadsheet saves one as `""""`, which gets past the
+   check for stray quotes. Without a `departments` list, that shift is paid under a department called
+   `"`, at Ann's general 20 and not the kitchen's 30.
+4. **Should the time zone `EST` be refused, as `CST` is?** It has no summer time. A New York employer
+   who writes it pays 8 hours for 22:00 to 06:00 on the night of 31 October 2026, which lasts 9.
+5. **Are "J. Weiß" and "J. Weiss" one person?** They're taken as one, since ß counts as ss. If they're
+   two, with rates in different departments, and work 40 and 35 hours, J. Weiß is paid for all 75, with
+   35 as overtime. Two people with the very same name are merged too, since there's no id.
+6. **Should "Drove" go back over a whole streak?** With `after_days` of 6 and no weekly reset, Ann works
+   three days in the bar and then seven in the kitchen. The kitchen drove all of the tenth day's overtime,
+   since only the six days before it count. README.md says "the streak that led up to them".
+7. **Should the CSV keep a name that starts with @, + or -?** "@Home" is written as `'@Home`, so that a
+   spreadsheet won't run it, and an import may not know that name. README.md and NOTES.md don't say so.
+
+### What was tried
+This review read the code that isn't proved, and tried what the first one doesn't list.
+
+- 400 random sets of rules and shifts, with up to three tiers a rule, and times in UTC. Cutting every
+  shift in two and shuffling the rows changed neither the CSV nor the summary. Cutting the period changed
+  no minute's rate. The departments' CSVs made up the whole one, which added up to the summary's total.
+- The clock changes of 2024, 2027 and 2045 in 598 time zones, against Python's older data. All of 2024
+  agreed. Later years differ for Havana, as before, and where the program has no more clock changes:
+  Vancouver, Edmonton, Inuvik, Winnipeg and Morocco. Those may be new laws, which couldn't be checked.
+- Times with 24:00, week dates, zone tags, fractions and PM, and the years 0, 1, 1883 and 9999. Rules with
+  nulls, exponents, numbers as strings, a byte-order mark and odd stacks. Other line endings, line numbers
+  after blank lines and long notes, wide characters, odd arguments, and the 23 given cases.
+- Ten years of history took under a second, 20,000 people 7 seconds, and a streak of 366 days 3. Two weeks
+  for 200 people with 40 premiums and 200 stacks took 17. Long rate histories, a period from year 1 to
+  9999 and 100,000 bad rows were no trouble.
