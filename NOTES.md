@@ -1,9 +1,7 @@
 # Notes
 
 ## Open questions
-1. **Should a department's report say why a person is incomplete, when their held shifts are all in
-   other departments?** As asked, it marks the person and exits with 1, but shows none of those shifts.
-   The department's head has to ask for the whole report to see the cause.
+None.
 
 ## What must always hold
 1. Every minute that I worked is counted once, as regular, overtime or premium time.
