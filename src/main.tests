@@ -974,6 +974,26 @@ test "the refusals and the warnings are still about every department" with scena
   })
 }
 
+test "a night shift into the period doesn't end the warning about earlier days" with scenarios {
+  rows = day_shifts("Ann,Kitchen", [7, 8, 9], "08:00", "16:00")
+    + "Bob,Kitchen,2027-01-06 22:00,2027-01-07 06:00\n"
+  lines = """
+    Ann,Kitchen,regular,,,1440,20.00,480.00,complete
+    Bob,Kitchen,regular,,,360,20.00,120.00,complete
+
+    """
+  warnings = """
+    overtime: warning: time outside the period isn't paid here, and is in 1 shift
+    overtime: warning: work from 2027-01-04 on counts toward this period's overtime, but the file has none before 2027-01-07, apart from shifts that run into the period
+
+    """
+  with_rules([`"weekly": [{"after_hours": 40, "multiplier": 1.5}]`], rows, () => {
+    write_file("rates.csv", "person,department,from,rate\nAnn,,,20\nBob,,,20\n")
+    expect run_command("{files} --from 2027-01-07 --to 2027-01-13 --format csv")
+      == CommandResult { stdout: csv_header + lines, stderr: warnings }
+  })
+}
+
 const example = embed "../example/"
 
 // It has every part of every format, so it's also the sample that gets damaged in a thorough run.
