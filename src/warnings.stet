@@ -37,9 +37,30 @@ fn later_days(rules: Rules, period: Period) -> Period? {
 }
 
 fn missing_history(inputs: Inputs, period: Period) -> Text? {
+  spec first = timesheet.first_counted(inputs.rules, period)
+  claim (result is none)
+    == (first == period.first or any shift in inputs.shifts {
+      minutes_in(shift, inputs.rules.calendar, first, period.first - 1) > 0
+        and minutes_in(shift, inputs.rules.calendar, period.first, period.last) == 0
+    })
+
   earlier = try earlier_days(inputs.rules, period)
   if inputs.shifts.any(shift => touches(shift, inputs.rules.calendar, earlier)) { return none }
   "work from {date_of(earlier.first)} on counts toward this period's overtime, but the file has none before {date_of(period.first)}"
+}
+
+// The harm, stated without the days that count: I add the shifts that my period has to pay or hold,
+// and am no longer told that the earlier ones are missing.
+pub proof fn own_shifts_never_end_warning(inputs: Inputs, added: Inputs, period: Period) {
+  require identical(added.rules, inputs.rules)
+  require every shift in added.shifts {
+    inputs.shifts.has(shift)
+      or minutes_in(shift, inputs.rules.calendar, period.first, period.last) > 0
+  }
+
+  claim if missing_history(inputs, period) is not none {
+    missing_history(added, period) is not none
+  }
 }
 
 fn unfinished_week(inputs: Inputs, period: Period) -> Text? {

@@ -86,10 +86,9 @@ fn clock(hour: Int) -> Text {
   "2027-01-{(hour / 24 + 1).zero_pad(2)} {(hour % 24).zero_pad(2)}:00"
 }
 
-test "each name with no rates and other work that counts is given once, and no other" (
-  jobs: List<Job>,
-) {
-  // The period is Thursday the 7th and the 8th, and these first and last days count toward it.
+// Rules, and the first and last days that they count toward a period of Thursday the 7th and the
+// 8th.
+fn each_way_to_count() -> (Rules, Int, Int) {
   (is_weekly, has_streak, is_averaged, counts_from, counts_to) = each(
     (false, false, false, 7, 8),
     (true, false, false, 4, 8),
@@ -97,14 +96,21 @@ test "each name with no rates and other work that counts is given once, and no o
     (false, false, true, 4, 10),
     (true, true, true, 2, 10),
   )
-  day_starts = each(0, 6)
   var rules = if is_averaged { samples.averaged_rules() } else { samples.rules() }
-  rules.calendar.day_starts = day_starts * 60
+  rules.calendar.day_starts = each(0, 6) * 60
   if not is_weekly { rules.thresholds.weekly = [] }
   if has_streak {
     rules.thresholds.consecutive = Streak { after_days: 2, resets_each_week: false, tiers: [] }
   }
 
+  (rules, counts_from, counts_to)
+}
+
+test "each name with no rates and other work that counts is given once, and no other" (
+  jobs: List<Job>,
+) {
+  (rules, counts_from, counts_to) = each_way_to_count()
+  day_starts = rules.calendar.day_starts / 60
   var rows = "", expected = List<Text>(), named = Set<Worker>()
   for at, job in jobs {
     name = job.worker.spelling
@@ -123,6 +129,37 @@ test "each name with no rates and other work that counts is given once, and no o
   given = about(samples.inputs(rows, rules), january(7, 8))
     .filter(warning => warning.contains("no rates"))
   expect given == expected
+}
+
+test "only a shift with earlier time and none in the period ends the warning about earlier days" (
+  drawn: List<Job>,
+) {
+  (rules, counts_from, _) = each_way_to_count()
+  day_starts = rules.calendar.day_starts / 60
+  counting_starts = (counts_from - 1) * 24 + day_starts
+  period_starts = 6 * 24 + day_starts
+
+  // This one ends just as the period starts, or else an hour into it. Its twin has them both held.
+  night = Job { worker: :bo, start: period_starts - 2, length: each(2, 3) }
+  jobs = drawn + List.filled(each(0..3), night)
+  rows = jobs.map(job => {
+    "{job.worker.spelling},Bar,{clock(job.start)},{clock(job.start + job.length)}\n"
+  })
+
+  earlier = jobs.filter(job => {
+    max(job.start, counting_starts) < min(job.start + job.length, period_starts)
+  })
+
+  warning = "work from 2027-01-0{counts_from} on counts toward this period's overtime, but the file has none before 2027-01-07"
+  given = about(samples.inputs(rows.join(""), rules), january(7, 8))
+    .filter(each => each.contains("none before"))
+  if counts_from == 7 or earlier.any(job => job.start + job.length <= period_starts) {
+    expect given.is_empty()
+  } else if earlier.is_empty() {
+    expect given == [warning]
+  } else {
+    expect given == ["{warning}, apart from shifts that run into the period"]
+  }
 }
 
 // Dates at both ends of a year, where a slip of a day would show.
