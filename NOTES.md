@@ -24,6 +24,7 @@ None.
 13. My department's report never shows another department's pay line or held shift.
 14. My department's report has the same pay lines and held shifts for it as the whole report does, and
     marks a person who's shown just when the whole report does.
+15. A shift that's paid or held in my period never ends the warning about missing earlier days.
 
 ## Other rules
 - With `overtime_rate` of `own`, overtime multiplies the rate of the work being done in that minute.
@@ -87,8 +88,10 @@ None.
   `resets_each_week`. Any other rule that can never apply, such as a `daily` tier after 40 hours, is
   taken as written.
 - There's a warning on standard error for a shift of more than 24 hours, which is paid as written,
-  for time outside the period, and for a file with none of the earlier days that the period's overtime
-  depends on. Warnings don't change the exit code.
+  and for time outside the period. Warnings don't change the exit code.
+- There's a warning if the period's overtime depends on earlier days, until some shift has time on them
+  and none in the period. That shift may be held, and so listed for review. If those days have time only
+  in shifts that run into the period, the warning ends "apart from shifts that run into the period".
 - There's one warning for each person who has no row in the rates, but has time on the earlier or
   later days that count toward the period, held or not. It gives the name and its first such line. It
   isn't refused, since they may have left. A person who has rates but no shifts gets no warning.

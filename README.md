@@ -44,6 +44,8 @@ The CSV files are UTF-8, with a header row. Any of them may also have a `note` c
   departments. If the period starts partway through a workweek or a streak of days, include the
   earlier shifts too. They count toward overtime, but only the period's workdays are paid.
   There's a warning if such work is under a name that has no rates, since it may be misspelled.
+  There's also one if no shift has time on those earlier days and none in the period. Anyone's one
+  such row ends it for everyone, so another person's missing days can go unnoticed.
 - **Rates** have `person` and an hourly `rate`, and may have a `department` and a `from` date. A
   department's own rate beats a general one, and then the latest that has begun is used. A person who
   has rates but no shifts gets no warning, so a misspelled name in the rates can go unnoticed.
@@ -138,9 +140,11 @@ with `weighted_average`, the rest of its workweeks. A **pay line** is a row of p
   no other department's. It has just the people with paid time or a held shift there, and their averages
   for just the workweeks in which they have overtime there. Each of those people is incomplete exactly
   when they have a held shift in any department.
-- **Two warnings.** A name is picked out for a warning exactly when it has no rates, but has work
+- **Three warnings.** A name is picked out for a warning exactly when it has no rates, but has work
   outside the period on a day that counts. If a premium is on holidays, a year that's checked is picked
-  out exactly when the holidays file has no date in it.
+  out exactly when the holidays file has no date in it. If earlier days count, there's a warning that
+  they're missing exactly when no shift has time on them and none in the period. So adding shifts that
+  have time in the period never ends it.
 
 The terms that these claims use are in [src/specs/](src/specs), and their longer steps in
 [src/proofs/](src/proofs).
@@ -156,8 +160,8 @@ The terms that these claims use are in [src/specs/](src/specs), and their longer
 - That weeks with different averages share a pay line when "Paid as" doesn't show the average.
 - Printing the reports and the CSV, with their `INCOMPLETE` marks, the overtime table's total row and
   the order of the weekly averages.
-- For the two proved warnings: looking a name up in the rates, finding a date's year, choosing which
-  years to check, and the line number that's given.
+- For the three proved warnings: looking a name up in the rates, finding a date's year, choosing which
+  years to check, their words, and the line number that's given.
 - The other warnings, printing any of them, and exit codes.
 
 The path from the files to the CSV, the weekly averages and the summary's totals, marks and shares is

@@ -36,6 +36,7 @@ fn later_days(rules: Rules, period: Period) -> Period? {
   if last == period.last { none } else { Period { first: period.last + 1, last } }
 }
 
+// A shift that runs into the period is in the file anyway, so it's no sign that earlier ones are.
 fn missing_history(inputs: Inputs, period: Period) -> Text? {
   spec first = timesheet.first_counted(inputs.rules, period)
   claim (result is none)
@@ -45,8 +46,14 @@ fn missing_history(inputs: Inputs, period: Period) -> Text? {
     })
 
   earlier = try earlier_days(inputs.rules, period)
-  if inputs.shifts.any(shift => touches(shift, inputs.rules.calendar, earlier)) { return none }
-  "work from {date_of(earlier.first)} on counts toward this period's overtime, but the file has none before {date_of(period.first)}"
+  var exception = ""
+  for shift in inputs.shifts {
+    if not touches(shift, inputs.rules.calendar, earlier) { continue }
+    if not touches(shift, inputs.rules.calendar, period) { return none }
+    exception = ", apart from shifts that run into the period"
+  }
+
+  "work from {date_of(earlier.first)} on counts toward this period's overtime, but the file has none before {date_of(period.first)}{exception}"
 }
 
 // The harm, stated without the days that count: I add the shifts that my period has to pay or hold,
@@ -58,8 +65,9 @@ pub proof fn own_shifts_never_end_warning(inputs: Inputs, added: Inputs, period:
       or minutes_in(shift, inputs.rules.calendar, period.first, period.last) > 0
   }
 
-  claim if missing_history(inputs, period) is not none {
-    missing_history(added, period) is not none
+  claim if missing_history(inputs, period) returns before
+      and missing_history(added, period) returns after {
+    before is none or after is not none
   }
 }
 
