@@ -994,6 +994,21 @@ test "a night shift into the period doesn't end the warning about earlier days" 
   })
 }
 
+test "a raise isn't lost when its empty department holds an invisible character" with scenarios {
+  with_rules([], day_shifts("Ann,Kitchen", [4], "08:00", "16:00"), () => {
+    write_file("rates.csv", "person,department,from,rate\nAnn,,,20\nAnn,\u{200b},2027-01-01,25\n")
+    expect run_command("{first_week} --format csv")
+      == CommandResult { stdout: csv_header + "Ann,Kitchen,regular,,,480,25.00,200.00,complete\n" }
+  })
+}
+
+test "a shift whose department is an invisible character is refused as blank" with scenarios {
+  with_shifts(day_shifts("Ann,\u{200b}", [4], "08:00", "16:00"), () => {
+    expect run_command("{first_week} --format csv")
+      == refused("overtime: shifts.csv: line 2: department is blank\n")
+  })
+}
+
 const example = embed "../example/"
 
 // It has every part of every format, so it's also the sample that gets damaged in a thorough run.
