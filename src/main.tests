@@ -1009,6 +1009,58 @@ test "a shift whose department is an invisible character is refused as blank" wi
   })
 }
 
+// Each place in the files that has a name.
+table NameCell     | file: Str    | column: Str {
+  rate_person      | "rates.csv"  | "person"
+  rate_department  | "rates.csv"  | "department"
+  shift_person     | "shifts.csv" | "person"
+  shift_department | "shifts.csv" | "department"
+}
+
+// Line 3 of each file is for Ann in the Bar on `date`, except that `place` holds `cell`.
+fn run_with_cell(place: NameCell, cell: Str, date: Str) -> CommandResult {
+  var cells: List<Text> = ["Ann", "Bar", "Ann", "Bar"]
+  cells[Int(place)] = "\"{cell.replace(`"`, `""`)}\""
+  write_file("rates.csv", "person,department,from,rate\nAnn,,,20\n{cells[..2].join(",")},{date},25")
+  rows = day_shifts("Ann,Bar", [4]) + "{cells[2..].join(",")},{date} 09:00,{date} 17:00"
+  write_file("shifts.csv", "person,department,start,end\n{rows}")
+  run_command("{first_week} --format csv")
+}
+
+table Unseen         | character: Str {
+  space              | " "
+  tab                | "\t"
+  no_break_space     | "\u{a0}"
+  wide_space         | "\u{3000}"
+  soft_hyphen        | "\u{ad}"
+  zero_width_space   | "\u{200b}"
+  direction_mark     | "\u{200e}"
+  byte_order_mark    | "\u{feff}"
+  variation_selector | "\u{fe0f}"
+  hangul_filler      | "\u{3164}"  // Unicode calls this a letter.
+  language_tag       | "\u{e0001}"
+}
+
+type Padding = List<Unseen> where it.size <= 4
+
+test "a name that shows nothing is blank, wherever it is" (padding: Padding) with scenarios {
+  set_time_limit(120s)
+  place = each(NameCell.all)
+  lines = """
+    Ann,Bar,regular,,,480,20.00,160.00,complete
+    Ann,Bar,regular,,,480,25.00,200.00,complete
+
+    """
+  with_rules(if each(false, true) { [two_departments] } else { [] }, "", () => {
+    result = run_with_cell(place, padding.map(unseen => unseen.character).join(""), "2027-01-05")
+    if place is :rate_department {
+      expect result == CommandResult { stdout: csv_header + lines }
+    } else {
+      expect result == refused("overtime: {place.file}: line 3: {place.column} is blank\n")
+    }
+  })
+}
+
 const example = embed "../example/"
 
 // It has every part of every format, so it's also the sample that gets damaged in a thorough run.
