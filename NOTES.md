@@ -69,6 +69,9 @@ None.
   That's checked last, so any other refusal is given in its place.
 - Names that differ only in case, spacing or invisible characters are the same, and are shown as they
   were first spelled. The Turkish ı and İ don't match I and i.
+- A person or department of only spaces and invisible characters is blank. A rate with a blank
+  department is a general one, and any other blank name is refused. The invisible characters are those
+  that Unicode calls default ignorable, such as U+200B.
 - These refuse the whole run: a shift to be paid that has no rate, two rates for the same work, an
   unknown column or rule, a time with seconds, and a time that the clocks skipped. A time that they
   repeated needs its UTC offset, as in `01:30-08:00`. An offset has to be `Z`, `+00:00` or the zone's

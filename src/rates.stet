@@ -58,8 +58,8 @@ fn read_rate(cell: Str) -> Rate? {
 pub fn parse(text: Str, edit names: Names) -> Rates {
   var by_person = Map<Text, List<Entry>>()
   sheet.each_row(text, ["person", "rate"], ["department", "from"], row => {
-    person = names.spelling(row.required("person"))
-    department = row.optional("department").map(name => names.department(name))
+    person = names.spelling(row.required_name("person"))
+    department = row.optional_name("department").map(name => names.department(name))
     from = row.optional("from").map(cell => sheet.read_day("from", cell))
     cell = row.required("rate")
     rate = read_rate(cell)

@@ -20,9 +20,23 @@ pub fn Row.optional(self, column: Str) -> Str? {
   if cell.is_empty() { none } else { cell }
 }
 
-pub fn Row.required(self, column: Str) -> Str {
-  @optional(column) else fail BadRow { reason: "{column} is blank" }
+pub fn Row.required(self, column: Str) -> Str { @optional(column) else fail blank_cell(column) }
+
+// A person or a department is also blank if it shows nothing.
+pub fn Row.optional_name(self, column: Str) -> Str? {
+  cell = try @optional(column)
+  if cell.chars.any(char => is_visible(char)) { cell } else { none }
 }
+
+pub fn Row.required_name(self, column: Str) -> Str {
+  @optional_name(column) else fail blank_cell(column)
+}
+
+fn is_visible(char: Char) -> Bool {
+  not char.is_space() and not unicode.is_default_ignorable(char)
+}
+
+fn blank_cell(column: Str) -> BadRow { BadRow { reason: "{column} is blank" } }
 
 pub fn bad_cell(column: Str, cell: Str, reason: Str) -> BadRow {
   BadRow { reason: "{column} \"{cell}\" {reason}" }
