@@ -1061,6 +1061,25 @@ test "a name that shows nothing is blank, wherever it is" (padding: Padding) wit
   })
 }
 
+test "a ditto mark isn't taken for a department" with scenarios {
+  rows =
+    day_shifts("Ann,Kitchen", [4], "08:00", "16:00") + day_shifts(`Ann,""""`, [5], "08:00", "16:00")
+  with_rules([], rows, () => {
+    write_file("rates.csv", "person,department,from,rate\nAnn,,,20\nAnn,Kitchen,,30\n")
+    expect run_command("{first_week} --format csv")
+      == refused("overtime: shifts.csv: line 3: department \"\"\" has no letter or digit\n")
+  })
+}
+
+test "a dash isn't taken for a rate's department, even if it's listed" with scenarios {
+  rows = day_shifts("Ann,Kitchen", [4], "08:00", "16:00")
+  with_rules([`"departments": ["Kitchen", "-"]`], rows, () => {
+    write_file("rates.csv", "person,department,from,rate\nAnn,,,20\nAnn,-,2027-01-01,25\n")
+    expect run_command("{first_week} --format csv")
+      == refused("overtime: rates.csv: line 3: department \"-\" has no letter or digit\n")
+  })
+}
+
 const example = embed "../example/"
 
 // It has every part of every format, so it's also the sample that gets damaged in a thorough run.
