@@ -1080,6 +1080,53 @@ test "a dash isn't taken for a rate's department, even if it's listed" with scen
   })
 }
 
+table Sign        | written: Str | is_letter_or_digit: Bool {
+  quote           | `"`          | false
+  curly_quote     | "”"          | false
+  ditto           | "\u{3003}"   | false
+  modifier_quote  | "\u{2ba}"    | false
+  dash            | "-"          | false
+  long_vowel_dash | "\u{30fc}"   | false
+  at_sign         | "@"          | false
+  accent          | "\u{301}"    | false
+  emoji           | "🍳"         | false
+  empty_braille   | "\u{2800}"   | false
+  latin           | "x"          | true
+  cyrillic        | "Ж"          | true
+  han             | "厨"         | true
+  digit           | "1"          | true
+  arabic_digit    | "\u{663}"    | true
+  roman_numeral   | "Ⅳ"          | true
+}
+
+type Signs = List<Sign> where 1 <= it.size <= 3
+
+test "a name is refused just when it has no visible letter or digit, whatever its date" (
+  signs: Signs,
+  has_filler: Bool,
+  is_listed: Bool,
+  is_in_period: Bool,
+) with scenarios {
+  set_time_limit(120s)
+  place = each(NameCell.all)
+  cell = signs.map(sign => sign.written).join("")
+    + if has_filler { Unseen.hangul_filler.character } else { "" }
+  list = "\"departments\": [\"Bar\", \"{cell.replace(`"`, `\"`)}\"]"
+  with_rules(if is_listed { [list] } else { [] }, "", () => {
+    result = run_with_cell(place, cell, if is_in_period { "2027-01-05" } else { "2020-01-05" })
+    if not signs.any(sign => sign.is_letter_or_digit) {
+      expect result == refused(
+        "overtime: {place.file}: line 3: {place.column} \"{cell}\" has no letter or digit\n"
+      )
+    } else if place is :shift_person and is_in_period {
+      expect result
+        == refused("overtime: shifts.csv: line 3: {cell} has no rate for this shift in Bar\n")
+    } else {
+      expect result.exit_code == 0
+    }
+  })
+}
+
 const example = embed "../example/"
 
 // It has every part of every format, so it's also the sample that gets damaged in a thorough run.

@@ -7,7 +7,7 @@ import ./premiums { Holidays }
 import ./pricing { Average, Hourly, Money, Rate, Stack, Uplift }
 import ./rates { Rates }
 import ./rulebook { Rules }
-import ./sheet { Invalid }
+import ./sheet { Invalid, Name }
 import ./shifts { Shift }
 import ./timesheet { Scope, Stretch, Timesheet }
 
@@ -23,8 +23,8 @@ pub data Terms { base: Rate, overtime: Rule?, paid: List<Uplift>, hourly: Hourly
 // All of the time that a person worked in one department on the same terms. Pay is rounded here and
 // nowhere else, so it doesn't depend on how the time was cut into shifts.
 pub data PayLine {
-  person: Text,
-  department: Text,
+  person: Name,
+  department: Name,
   terms: Terms,
   minutes: Size,
   pay: Money,
@@ -32,7 +32,7 @@ pub data PayLine {
 }
 
 pub data Person {
-  name: Text,
+  name: Name,
   is_complete: Bool,  // whether none of their shifts is held, in any department
   timesheet: Timesheet,
   averages: Averages,
@@ -79,8 +79,8 @@ pub fn Terms.paid_as(self) -> Text {
 }
 
 fn PayLine.new(
-  person: Str,
-  department: Str,
+  person: Name,
+  department: Name,
   terms: Terms,
   minutes: Size,
   without_overtime: Money,
@@ -274,7 +274,7 @@ fn pay_lines(person: Person, stacks: [Stack]) -> List<PayLine> {
   // Time that's paid alike isn't split between lines, so it's rounded once.
   claim result.all_distinct(line => line.as_shown())
 
-  var minutes_by_kind = Map<(Text, Terms), Size>()
+  var minutes_by_kind = Map<(Name, Terms), Size>()
   for (stretch, terms) in person.priced {
     minutes_by_kind.get_or_insert((stretch.shift.department, terms), 0) += stretch.minutes
   }

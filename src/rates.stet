@@ -1,10 +1,10 @@
 // The pay rates file.
 import ./calendar { Day }
 import ./pricing { Rate }
-import ./sheet { Names }
+import ./sheet { Name, Names }
 
 // Without a department it's for any department, and without `from` it has always been in effect.
-data Entry { department: Text?, from: Day?, rate: Rate }
+data Entry { department: Name?, from: Day?, rate: Rate }
 
 pub type Rates { by_person: Map<Text, List<Entry>> }
 

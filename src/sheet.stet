@@ -96,10 +96,22 @@ pub fn each_row(text: Str, required: [Str], optional: [Str], handle: fn(Row) fai
   if not problems.is_empty() { fail Invalid { problems } }
 }
 
+// Unicode calls some marks letters, such as the quote mark U+02BA, but puts them in no script.
+fn is_letter_or_digit(char: Char) -> Bool {
+  match unicode.category(char) {
+    :modifier_letter => unicode.script(char) is not :common
+    :decimal_number | :letter_number | :other_number => true
+    else => unicode.is_letter(char)
+  }
+}
+
+// A person or a department. A ditto mark or a dash isn't one.
+pub type Name = Text where it.chars.any(char => is_visible(char) and is_letter_or_digit(char))
+
 // Gives each person or department one spelling, the first that was seen, so that "ann  lee" can't
 // escape the overtime and the overlaps of "Ann Lee".
 pub type Names {
-  spellings: Map<Text, Text>,
+  spellings: Map<Text, Name>,
   listed_departments: Set<Text>?,  // These are keys, so the list has no say in the spelling.
 }
 
@@ -119,12 +131,12 @@ pub fn key_of(name: Str) -> Text {
   unicode.name_key(single_spaced(visible))
 }
 
-pub fn Names.spelling(edit self, name: Str) -> Text {
+pub fn Names.spelling(edit self, name: Str) -> Name {
   @spellings.get_or_insert(key_of(name), single_spaced(name))
 }
 
 // The same for a department, which is refused if there's a list that doesn't have it.
-pub fn Names.department(edit self, name: Str) -> Text {
+pub fn Names.department(edit self, name: Str) -> Name {
   if @listed_departments is some(listed) and not listed.has(key_of(name)) {
     fail bad_cell("department", name, "isn't listed in the rules")
   }

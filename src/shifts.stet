@@ -1,9 +1,9 @@
 // The shifts file.
 import ./calendar { Calendar, Instant }
-import ./sheet { Names, Row }
+import ./sheet { Name, Names, Row }
 
 // It includes the minute at `start`, and not the one at `end`.
-pub data Shift { line: Int, person: Text, department: Text, start: Instant, end: Instant }
+pub data Shift { line: Int, person: Name, department: Name, start: Instant, end: Instant }
   where start < end
 
 fn read_time(row: Row, column: Str, calendar: Calendar) -> Instant {

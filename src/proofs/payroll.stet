@@ -27,7 +27,7 @@ proof fn priced_minutes(inputs: Inputs, period: Period, person: Person, departme
       })
 }
 
-spec fn Selection.in_kinds(self, person: Str, kinds: [MapEntry<(Text, Terms), Size>]) -> Int {
+spec fn Selection.in_kinds(self, person: Str, kinds: [MapEntry<(Name, Terms), Size>]) -> Int {
   kinds.sum(kind => if @has(person, kind.key.0, kind.key.1) { kind.value } else { 0 })
 }
 
