@@ -25,6 +25,7 @@ None.
 14. My department's report has the same pay lines and held shifts for it as the whole report does, and
     marks a person who's shown just when the whole report does.
 15. A shift that's paid or held in my period never ends the warning about missing earlier days.
+16. Every person and department in a report has a visible letter or digit in its name.
 
 ## Other rules
 - With `overtime_rate` of `own`, overtime multiplies the rate of the work being done in that minute.
@@ -72,6 +73,9 @@ None.
 - A person or department of only spaces and invisible characters is blank. A rate with a blank
   department is a general one, and any other blank name is refused. The invisible characters are those
   that Unicode calls default ignorable, such as U+200B.
+- A name's letter or digit may be any numeral, such as Ⅳ or ①. Symbols and emoji don't count, and nor
+  do the marks that Unicode calls letters but puts in no script, such as the quote mark U+02BA. An entry
+  of `departments` with no letter or digit isn't refused, but any row that uses it is.
 - These refuse the whole run: a shift to be paid that has no rate, two rates for the same work, an
   unknown column or rule, a time with seconds, and a time that the clocks skipped. A time that they
   repeated needs its UTC offset, as in `01:30-08:00`. An offset has to be `Z`, `+00:00` or the zone's

@@ -53,6 +53,10 @@ The CSV files are UTF-8, with a header row. Any of them may also have a `note` c
   then a warning for each year of the period in which the file has no date, but a single missing
   holiday goes unnoticed. If the last workday runs into 1 January, that year is checked too.
 
+A person or department that isn't blank needs a visible letter or digit, of any script. So a ditto mark
+or a dash refuses the run, whatever its row's date and even if `departments` lists it. A word such as
+"same" is still taken for a name.
+
 The **rules** are JSON, and [example/rules.json](example/rules.json) has every field. Only the first
 two are required.
 
@@ -151,6 +155,7 @@ The terms that these claims use are in [src/specs/](src/specs), and their longer
 
 ## What's only tested
 - Reading the files, which includes their limits and matching names that are spelled differently.
+- Which names are blank, and which characters are visible letters or digits.
 - That a department that isn't listed is refused, and that the list changes nothing else.
 - Finding the department that `--department` names, refusing one that no shift has, and printing only
   its part of the period.
@@ -171,6 +176,9 @@ Each department's own report is compared with the model too.
 The same inputs test that a row with no mark keeps its hours and money once the overlaps are mended.
 
 ## What's checked on every run
+Each name is checked for a visible letter or digit as it's read, and a shift or a pay line can hold no
+other name.
+
 A run stops, with no report, if a person's workdays go backward, if a clock is a day or more from UTC,
 or if a sum is too large to hold. The first two are also tested at each clock change from 1800 to 2040,
 in every time zone.

@@ -23,17 +23,14 @@ pub fn Row.optional(self, column: Str) -> Str? {
 pub fn Row.required(self, column: Str) -> Str { @optional(column) else fail blank_cell(column) }
 
 // A person or a department is also blank if it shows nothing.
-pub fn Row.optional_name(self, column: Str) -> Str? {
+pub fn Row.optional_name(self, column: Str) -> Name? {
   cell = try @optional(column)
-  if cell.chars.any(char => is_visible(char)) { cell } else { none }
+  if not cell.chars.any(char => is_visible(char)) { return none }
+  Name.of(cell) else fail bad_cell(column, cell, "has no letter or digit")
 }
 
-pub fn Row.required_name(self, column: Str) -> Str {
+pub fn Row.required_name(self, column: Str) -> Name {
   @optional_name(column) else fail blank_cell(column)
-}
-
-fn is_visible(char: Char) -> Bool {
-  not char.is_space() and not unicode.is_default_ignorable(char)
 }
 
 fn blank_cell(column: Str) -> BadRow { BadRow { reason: "{column} is blank" } }
@@ -96,6 +93,10 @@ pub fn each_row(text: Str, required: [Str], optional: [Str], handle: fn(Row) fai
   if not problems.is_empty() { fail Invalid { problems } }
 }
 
+fn is_visible(char: Char) -> Bool {
+  not char.is_space() and not unicode.is_default_ignorable(char)
+}
+
 // Unicode calls some marks letters, such as the quote mark U+02BA, but puts them in no script.
 fn is_letter_or_digit(char: Char) -> Bool {
   match unicode.category(char) {
@@ -131,12 +132,13 @@ pub fn key_of(name: Str) -> Text {
   unicode.name_key(single_spaced(visible))
 }
 
-pub fn Names.spelling(edit self, name: Str) -> Name {
-  @spellings.get_or_insert(key_of(name), single_spaced(name))
+pub fn Names.spelling(edit self, name: Name) -> Name {
+  spaced = Name.of(single_spaced(name)) else panic("spacing keeps every letter and digit")
+  @spellings.get_or_insert(key_of(name), spaced)
 }
 
 // The same for a department, which is refused if there's a list that doesn't have it.
-pub fn Names.department(edit self, name: Str) -> Name {
+pub fn Names.department(edit self, name: Name) -> Name {
   if @listed_departments is some(listed) and not listed.has(key_of(name)) {
     fail bad_cell("department", name, "isn't listed in the rules")
   }
