@@ -1127,6 +1127,20 @@ test "a name is refused just when it has no visible letter or digit, whatever it
   })
 }
 
+test "the time zone EST is refused, and New York's night is paid in full" with scenarios {
+  command = "{files} --from 2026-10-26 --to 2026-11-01 --format csv"
+  with_shifts("Ann,Kitchen,2026-10-31 22:00,2026-11-01 06:00\n", () => {
+    write_file("rules.json", `{"time_zone": "America/New_York", "week_starts": "monday"}`)
+    expect run_command(command)
+      == CommandResult { stdout: csv_header + "Ann,Kitchen,regular,,,540,20.00,180.00,complete\n" }
+
+    name = each("CST", "EST", "MST", "GMT")
+    write_file("rules.json", "\{\"time_zone\": \"{name}\", \"week_starts\": \"monday\"}")
+    expect run_command(command)
+      == refused("overtime: rules.json: \"{name}\" isn't a time zone such as America/Chicago\n")
+  })
+}
+
 const example = embed "../example/"
 
 // It has every part of every format, so it's also the sample that gets damaged in a thorough run.
