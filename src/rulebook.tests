@@ -108,3 +108,27 @@ test "the time zone has to exist" {
     problems: [`"Mars" isn't a time zone such as America/Chicago`],
   }
 }
+
+// Someone in New York may write EST, since that's what their clocks are called in winter.
+test "a zone is refused just when it's named for a place's clocks, but misses their changes" {
+  seasons = [1_799_000_000, 1_814_000_000].map(at => Moment.from_seconds(at))  // in 2027
+  var steady = List<Text>(), seasonal_names = Set<Text>()
+  for name in tzdata.names() {
+    zone = tzdata.load(name) else panic("it's listed")
+    if zone.offset_at(seasons[0]).seconds == zone.offset_at(seasons[1]).seconds {
+      steady.push(name)
+    } else {
+      seasonal_names.extend(seasons.map(season => zone.format("%Z", season)))
+    }
+  }
+
+  var refused = List<Text>()
+  for name in tzdata.names() {
+    _ = parse("\{\"time_zone\": \"{name}\", \"week_starts\": \"monday\"}") catch _ {
+      refused.push(name)
+    }
+  }
+
+  // The owner keeps HST, which is right for Hawaii, though not for the Aleutians.
+  expect refused == steady.filter(name => seasonal_names.has(name) and name != "HST")
+}
