@@ -1,7 +1,9 @@
 # Notes
 
 ## Open questions
-None.
+1. **Should the time zone `HST` be refused, as `EST` is?** It's accepted, and is right for Hawaii. But
+   it's also what the clocks in the Aleutians (`America/Adak`) are called in winter, and those change.
+   An employer there who wrote it would pay an hour too little or too much on two nights a year.
 
 ## What must always hold
 1. Every minute that I worked is counted once, as regular, overtime or premium time.

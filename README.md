@@ -62,7 +62,7 @@ two are required.
 
 | Field | Meaning |
 |-|-|
-| `time_zone` | Such as `America/Chicago`. A night when the clocks change is paid for its real length. |
+| `time_zone` | Such as `America/Chicago`. A night when the clocks change is paid for its real length. Name a place, since a fixed offset such as `Etc/GMT+5` has no summer time. `EST`, `MST` and `GMT` are refused, as `CST` is. |
 | `week_starts` | The workweek's first day, such as `monday`. |
 | `day_starts` | When a workday starts, by default `00:00`. A shift that crosses it is split between two workdays, so a later time keeps night shifts whole. |
 | `daily`, `weekly` | Lists of tiers. Time past a tier's `after_hours` is paid at its `multiplier`. |
@@ -159,7 +159,7 @@ The terms that these claims use are in [src/specs/](src/specs), and their longer
 - That a department that isn't listed is refused, and that the list changes nothing else.
 - Finding the department that `--department` names, refusing one that no shift has, and printing only
   its part of the period.
-- Time zones, and so which workday and clock time a minute has.
+- Time zones: which are refused, and which workday and clock time a minute has.
 - That the days that count go back no further than they need to, so that an old overlap isn't held.
 - That a minute is paid the same rate when its period is cut in two. The proofs are about one run.
 - That weeks with different averages share a pay line when "Paid as" doesn't show the average.

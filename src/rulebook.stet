@@ -2,6 +2,7 @@
 import json { Json }
 import time { TimeOfDay }
 import tzdata
+import zone { Zone }
 import ./calendar { Calendar, MinuteOfDay, Weekday }
 import ./overtime { Multiplier, Streak, Thresholds, Tier }
 import ./premiums { Occasion, Premium }
@@ -107,12 +108,17 @@ fn describe(error: json.Error, text: Str) -> Text {
   "line {text.bytes.first_items(offset).count(byte => byte == '\n') + 1}: {message}"
 }
 
+// These three read as the time in New York, Denver and London, but have no summer time.
+fn load_zone(name: Str) -> Zone? {
+  if name is "EST" | "MST" | "GMT" { none } else { tzdata.load(name) }
+}
+
 pub fn parse(text: Str) -> Rules {
   written = json.decode_strict<WrittenRules>(text) catch e {
     fail Invalid { problems: [describe(e, text)] }
   }
 
-  zone = tzdata.load(written.time_zone) else fail Invalid {
+  zone = load_zone(written.time_zone) else fail Invalid {
     problems: ["\"{written.time_zone}\" isn't a time zone such as America/Chicago"],
   }
 

@@ -114,11 +114,11 @@ test "a zone is refused just when it's named for a place's clocks, but misses th
   seasons = [1_799_000_000, 1_814_000_000].map(at => Moment.from_seconds(at))  // in 2027
   var steady = List<Text>(), seasonal_names = Set<Text>()
   for name in tzdata.names() {
-    zone = tzdata.load(name) else panic("it's listed")
-    if zone.offset_at(seasons[0]).seconds == zone.offset_at(seasons[1]).seconds {
+    clocks = tzdata.load(name) else panic("it's listed")
+    if clocks.offset_at(seasons[0]).seconds == clocks.offset_at(seasons[1]).seconds {
       steady.push(name)
     } else {
-      seasonal_names.extend(seasons.map(season => zone.format("%Z", season)))
+      seasonal_names.extend(seasons.map(season => clocks.format("%Z", season)))
     }
   }
 
