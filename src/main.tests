@@ -1141,6 +1141,42 @@ test "the time zone EST is refused, and New York's night is paid in full" with s
   })
 }
 
+test "hiring Ed doesn't rename the department ED" with scenarios {
+  rows = day_shifts("Ann,ED", [4], "08:00", "16:00") + day_shifts("Ed,101", [4], "08:00", "16:00")
+  lines = """
+    Ann,ED,regular,,,480,20.00,160.00,complete
+    Ed,101,regular,,,480,18.00,144.00,complete
+
+    """
+  with_rules([], rows, () => {
+    write_file("rates.csv", "person,department,from,rate\nAnn,,,20\nEd,,,18\n")
+    expect run_command("{first_week} --format csv") == CommandResult { stdout: csv_header + lines }
+  })
+}
+
+test "a rate for the department ED doesn't rename Ed" with scenarios {
+  rows = day_shifts("Ann,ED", [4], "08:00", "16:00") + day_shifts("Ed,ED", [5], "08:00", "12:00")
+  expected = """
+    Hours and overtime, 2027-01-04 to 2027-01-10, ED
+
+    By person
+           Regular  Overtime  Premium  All hours  Gross pay
+    Ann       8:00      0:00     0:00       8:00     160.00
+    Ed        4:00      0:00     0:00       4:00      72.00
+    Total    12:00      0:00     0:00      12:00     232.00
+
+    By department
+           Regular  Overtime  Premium  All hours  Gross pay
+    ED       12:00      0:00     0:00      12:00     232.00
+    Total    12:00      0:00     0:00      12:00     232.00
+
+    """
+  with_rules([], rows, () => {
+    write_file("rates.csv", "person,department,from,rate\nAnn,ED,,20\nEd,,,18\n")
+    expect run_command("{first_week} --department ed") == CommandResult { stdout: expected }
+  })
+}
+
 const example = embed "../example/"
 
 // It has every part of every format, so it's also the sample that gets damaged in a thorough run.
