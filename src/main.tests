@@ -1177,6 +1177,72 @@ test "a rate for the department ED doesn't rename Ed" with scenarios {
   })
 }
 
+// Any of these may be a person or a department. Those with the same `number` differ only in case.
+table Namesake | written: Str | number: Int {
+  al           | "Al"         | 0
+  al_upper     | "AL"         | 0
+  ed           | "Ed"         | 1
+  ed_upper     | "ED"         | 1
+  ed_lower     | "ed"         | 1
+}
+
+data Pairing { person: Namesake, department: Namesake, is_general: Bool }
+type Pairings = List<Pairing> where 1 <= it.size <= 3
+
+// With `is_coded`, people are called P0 and P1, and departments D0 and D1.
+fn Namesake.cell(self, kind: Str, is_coded: Bool) -> Text {
+  if is_coded { "{kind}{@number}" } else { @written }
+}
+
+// The first shift is before the period, the next has overtime, and the last is held.
+fn run_with_namesakes(
+  rated: [Pairing],
+  worked: [Pairing],
+  format: Str,
+  is_narrowed: Bool,
+  is_coded: Bool,
+) -> CommandResult {
+  var rates_csv = "person,department,rate\n", shifts_csv = "person,department,start,end\n"
+  for row in rated {
+    department = if row.is_general { "" } else { row.department.cell("D", is_coded) }
+    rates_csv.add("{row.person.cell("P", is_coded)},{department},20\n")
+  }
+
+  days: List<List<Int>> = [[4], [5], [6, 6]]
+  for at, row in worked {
+    who = "{row.person.cell("P", is_coded)},{row.department.cell("D", is_coded)}"
+    shifts_csv.add(day_shifts(who, days[at], "08:00", "18:00"))
+  }
+
+  write_file("rates.csv", rates_csv)
+  write_file("shifts.csv", shifts_csv)
+  department = worked[worked.size - 1].department.cell("D", is_coded)
+  only = if is_narrowed { " --department {department}" } else { "" }
+  run_command("{files} --from 2027-01-05 --to 2027-01-10 --format {format}{only}")
+}
+
+test "each person and each department is shown as first spelled, whatever the others are called" (
+  rated: Pairings,
+  worked: Pairings,
+) with scenarios {
+  set_time_limit(120s)
+  (format, is_narrowed) = each(("detail", false), ("detail", true), ("csv", false))
+  with_shifts("", () => {
+    var expected = run_with_namesakes(rated, worked, format, is_narrowed, true)
+
+    // Each code is replaced at its first row, which leaves none for a later spelling.
+    for at, row in rated + worked {
+      for (kind, name) in [("P", row.person), ("D", row.department)] {
+        if kind == "D" and at < rated.size and row.is_general { continue }
+        expected.stdout = expected.stdout.replace(name.cell(kind, true), name.written)
+        expected.stderr = expected.stderr.replace(name.cell(kind, true), name.written)
+      }
+    }
+
+    expect run_with_namesakes(rated, worked, format, is_narrowed, false) == expected
+  })
+}
+
 const example = embed "../example/"
 
 // It has every part of every format, so it's also the sample that gets damaged in a thorough run.
