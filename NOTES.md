@@ -28,6 +28,7 @@
     marks a person who's shown just when the whole report does.
 15. A shift that's paid or held in my period never ends the warning about missing earlier days.
 16. Every person and department in a report has a visible letter or digit in its name.
+17. A person's name never changes how a department's is shown, or the other way round.
 
 ## Other rules
 - With `overtime_rate` of `own`, overtime multiplies the rate of the work being done in that minute.
@@ -71,7 +72,8 @@
 - A `--department` that's only in the rates or in `departments` is refused, like any that no shift has.
   That's checked last, so any other refusal is given in its place.
 - Names that differ only in case, spacing or invisible characters are the same, and are shown as they
-  were first spelled. The Turkish ı and İ don't match I and i.
+  were first spelled. The rates are read before the shifts, and people are spelled separately from
+  departments. The Turkish ı and İ don't match I and i.
 - A person or department of only spaces and invisible characters is blank. A rate with a blank
   department is a general one, and any other blank name is refused. The invisible characters are those
   that Unicode calls default ignorable, such as U+200B.

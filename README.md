@@ -156,6 +156,7 @@ The terms that these claims use are in [src/specs/](src/specs), and their longer
 ## What's only tested
 - Reading the files, which includes their limits and matching names that are spelled differently.
 - Which names are blank, and which characters are visible letters or digits.
+- That each person and each department is shown as first spelled, even if they share a name.
 - That a department that isn't listed is refused, and that the list changes nothing else.
 - Finding the department that `--department` names, refusing one that no shift has, and printing only
   its part of the period.

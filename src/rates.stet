@@ -58,7 +58,7 @@ fn read_rate(cell: Str) -> Rate? {
 pub fn parse(text: Str, edit names: Names) -> Rates {
   var by_person = Map<Text, List<Entry>>()
   sheet.each_row(text, ["person", "rate"], ["department", "from"], row => {
-    person = names.spelling(row.required_name("person"))
+    person = names.person(row.required_name("person"))
     department = row.optional_name("department").map(name => names.department(name))
     from = row.optional("from").map(cell => sheet.read_day("from", cell))
     cell = row.required("rate")

@@ -109,17 +109,22 @@ fn is_letter_or_digit(char: Char) -> Bool {
 // A person or a department. A ditto mark or a dash isn't one.
 pub type Name = Text where it.chars.any(char => is_visible(char) and is_letter_or_digit(char))
 
+// Each name's first spelling, by its key.
+type Spellings = Map<Text, Name>
+
 // Gives each person or department one spelling, the first that was seen, so that "ann  lee" can't
 // escape the overtime and the overlaps of "Ann Lee".
 pub type Names {
-  spellings: Map<Text, Name>,
+  people: Spellings,
+  departments: Spellings,          // A department isn't the person whose name it has.
   listed_departments: Set<Text>?,  // These are keys, so the list has no say in the spelling.
 }
 
 // Without a list of departments, any is allowed.
 pub fn Names.new(departments: [Text]? = none) -> Names {
   Names {
-    spellings: Map(),
+    people: Map(),
+    departments: Map(),
     listed_departments: departments.map(listed => Set.of(listed.map(name => key_of(name)))),
   }
 }
@@ -132,16 +137,18 @@ pub fn key_of(name: Str) -> Text {
   unicode.name_key(single_spaced(visible))
 }
 
-pub fn Names.spelling(edit self, name: Name) -> Name {
+fn first_spelling(edit spellings: Spellings, name: Name) -> Name {
   spaced = Name.of(single_spaced(name)) else panic("spacing keeps every letter and digit")
-  @spellings.get_or_insert(key_of(name), spaced)
+  spellings.get_or_insert(key_of(name), spaced)
 }
 
-// The same for a department, which is refused if there's a list that doesn't have it.
+pub fn Names.person(edit self, name: Name) -> Name { first_spelling(edit @people, name) }
+
+// It's refused if there's a list that doesn't have it.
 pub fn Names.department(edit self, name: Name) -> Name {
   if @listed_departments is some(listed) and not listed.has(key_of(name)) {
     fail bad_cell("department", name, "isn't listed in the rules")
   }
 
-  @spelling(name)
+  first_spelling(edit @departments, name)
 }

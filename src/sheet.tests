@@ -60,7 +60,7 @@ test "a note may have several lines, or many commas" {
 
 test "a name keeps its first spelling" {
   var names = Names.new()
-  expect names.spelling("Zoë  Lee") == "Zoë Lee"
-  expect names.spelling(each("ZOË LEE", "zoe\u{308}\u{a0}lee")) == "Zoë Lee"
-  expect names.spelling("Zoe Lee") == "Zoe Lee"
+  expect names.person("Zoë  Lee") == "Zoë Lee"
+  expect names.person(each("ZOË LEE", "zoe\u{308}\u{a0}lee")) == "Zoë Lee"
+  expect names.person("Zoe Lee") == "Zoe Lee"
 }

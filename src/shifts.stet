@@ -14,7 +14,7 @@ fn read_time(row: Row, column: Str, calendar: Calendar) -> Instant {
 pub fn parse(text: Str, calendar: Calendar, edit names: Names) -> List<Shift> {
   var shifts = List<Shift>()
   sheet.each_row(text, ["person", "department", "start", "end"], [], row => {
-    person = names.spelling(row.required_name("person"))
+    person = names.person(row.required_name("person"))
     department = names.department(row.required_name("department"))
     start = read_time(row, "start", calendar)
     end = read_time(row, "end", calendar)
