@@ -379,6 +379,8 @@ pub fn work_out(inputs: Inputs, period: Period) -> Payroll {
 
   var people = List<Person>(), unpriced = Map<Int, Shift>()
   by_person = inputs.shifts.group_by(shift => shift.person)
+  prove every shift in inputs.shifts { by_person.has(shift.person) }
+  prove every who: Text { by_person.has(who) or inputs.shifts_of(who).size == 0 }
   for name, own in by_person {
     invariant unpriced.is_empty() or inputs.lacks_rate(period)
     invariant if unpriced.is_empty() {
