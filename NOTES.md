@@ -1,10 +1,5 @@
 # Notes
 
-## Open questions
-1. **Should the time zone `HST` be refused, as `EST` is?** It's accepted, and is right for Hawaii. But
-   it's also what the clocks in the Aleutians (`America/Adak`) are called in winter, and those change.
-   An employer there who wrote it would pay an hour too little or too much on two nights a year.
-
 ## What must always hold
 1. Every minute that I worked is counted once, as regular, overtime or premium time.
 2. A minute that's paid as daily overtime never counts again toward weekly overtime.

@@ -62,7 +62,7 @@ two are required.
 
 | Field | Meaning |
 |-|-|
-| `time_zone` | Such as `America/Chicago`. A night when the clocks change is paid for its real length. Name a place, since a fixed offset such as `Etc/GMT+5` has no summer time. `EST`, `MST` and `GMT` are refused, as `CST` is. |
+| `time_zone` | Such as `America/Chicago`. A night when the clocks change is paid for its real length. Name a place, since a fixed offset such as `Etc/GMT+5` has no summer time. `EST`, `MST` and `GMT` are refused, as `CST` is. `HST` is accepted and is right for Hawaii, but the Aleutians need `America/Adak`. |
 | `week_starts` | The workweek's first day, such as `monday`. |
 | `day_starts` | When a workday starts, by default `00:00`. A shift that crosses it is split between two workdays, so a later time keeps night shifts whole. |
 | `daily`, `weekly` | Lists of tiers. Time past a tier's `after_hours` is paid at its `multiplier`. |
