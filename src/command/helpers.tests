@@ -47,6 +47,11 @@ pub fn rules_with(fields: [Str]) -> Text {
   "\{{(required + fields).join(", ")}}"
 }
 
+pub const after_eight_hours: Str = `"daily": [{"after_hours": 8, "multiplier": 1.5}]`
+pub const after_forty_hours: Str = `"weekly": [{"after_hours": 40, "multiplier": 1.5}]`
+
+pub fn refused(stderr: Str) -> CommandResult { CommandResult { exit_code: 2, stderr } }
+
 pub const csv_header: Str =
   "person,department,category,overtime_rule,paid_as,minutes,hourly_rate,pay,status\n"
 
