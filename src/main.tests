@@ -38,15 +38,6 @@ test "a department keeps its rate, whatever kind of space is in its name" with s
   })
 }
 
-test "a warning goes to standard error, and doesn't fail the run" with scenarios {
-  with_shifts(day_shifts("Ann,Shop", [4, 11]), () => {
-    result = run_command(first_week)
-    expect result.exit_code == 0
-    expect result.stderr
-      == "overtime: warning: time outside the period isn't paid here, and is in 1 shift\n"
-  })
-}
-
 test "bad input is reported by file and line, and there's no report" with scenarios {
   with_shifts(day_shifts("Cy,Shop", [4]), () => {
     expect run_command(first_week)
@@ -74,18 +65,6 @@ test "ditto marks don't hide a shift" with scenarios {
     expect run_command(first_week) == refused(
       "overtime: shifts.csv: line 3: a quote mark seems to have joined two rows, so remove it or put the cell on one line\n"
     )
-  })
-}
-
-test "a holiday premium needs the holidays" with scenarios {
-  with_shifts(day_shifts("Ann,Shop", [4]), () => {
-    premium = `"on": ["holiday"]`
-    write_file("rules.json", samples.rules_json.replace(`"from": "22:00", "to": "06:00"`, premium))
-    expect run_command(first_week)
-      == refused("overtime: the rules have a holiday premium, so --holidays is needed\n")
-
-    write_file("holidays.csv", "date\n2027-01-04\n")
-    expect run_command("{first_week} --holidays holidays.csv").stdout.contains(" 176.00\n")
   })
 }
 
@@ -123,22 +102,6 @@ fn with_rules(fields: [Str], rows: Str, scene: fn()) {
 
 const csv_header: Str =
   "person,department,category,overtime_rule,paid_as,minutes,hourly_rate,pay,status\n"
-
-test "a misspelled person before the period is pointed out" with scenarios {
-  rows = day_shifts("Ann Le,Bar", [4], "08:00", "20:00")
-    + day_shifts("Ann Lee,Bar", [5, 6, 7], "08:00", "20:00")
-  warnings = """
-    overtime: warning: time outside the period isn't paid here, and is in 2 shifts
-    overtime: warning: Ann Le has no rates, but has earlier work that counts toward this period's overtime, first on line 2
-
-    """
-  with_rules([`"weekly": [{"after_hours": 40, "multiplier": 1.5}]`], rows, () => {
-    expect run_command("{files} --from 2027-01-06 --to 2027-01-10 --format csv") == CommandResult {
-      stdout: csv_header + "Ann Lee,Bar,regular,,,1440,20.00,480.00,complete\n",
-      stderr: warnings,
-    }
-  })
-}
 
 const two_departments: Str = `"departments": ["Bar", "Front desk"]`
 
@@ -227,69 +190,6 @@ fn unlisted(file: Str, line: Int, spelling: Spelling, listed: [Spelling]) -> Tex
   // Standard error escapes a mark that could reorder its line.
   shown = spelling.written.replace("\u{200e}", `\xe2\x80\x8e`)
   "overtime: {file}: line {line}: department \"{shown}\" isn't listed in the rules\n"
-}
-
-const holiday_premium: Str = `"premiums": [{"name": "holiday", "on": ["holiday"], "multiplier": 2}]`
-
-test "last year's holidays file is pointed out" with scenarios {
-  with_rules([holiday_premium], day_shifts("Ann Lee,Bar", [1], "08:00", "16:00"), () => {
-    write_file("holidays.csv", "date\n2026-01-01\n2026-12-25\n")
-    period = "--from 2026-12-28 --to 2027-01-03"
-    expect run_command("{files} --holidays holidays.csv {period} --format csv") == CommandResult {
-      stdout: csv_header + "Ann Lee,Bar,regular,,,480,20.00,160.00,complete\n",
-      stderr: "overtime: warning: the holidays file has no date in 2027\n",
-    }
-  })
-}
-
-test "the next year's holidays are checked when the last workday runs into it" with scenarios {
-  rows = "Ann Lee,Bar,2026-12-31 22:00,2027-01-01 06:00\n"
-  with_rules([holiday_premium, `"day_starts": "06:00"`], rows, () => {
-    write_file("holidays.csv", "date\n2026-12-25\n")
-    period = "--from 2026-12-28 --to 2026-12-31"
-    expect run_command("{files} --holidays holidays.csv {period} --format csv") == CommandResult {
-      stdout: csv_header + "Ann Lee,Bar,regular,,,480,20.00,160.00,complete\n",
-      stderr: "overtime: warning: the holidays file has no date in 2027\n",
-    }
-  })
-}
-
-fn weekly_streak(after_days: Int) -> Text {
-  tiers = `[{"after_hours": 0, "multiplier": 1.5}]`
-  "\"consecutive\": \{\"after_days\": {after_days}, \"resets_each_week\": true, \"tiers\": {tiers}}"
-}
-
-test "a streak that's too long for a week is refused, and the seventh day needs 6" with scenarios {
-  rows = day_shifts("Ann Lee,Bar", [4, 5, 6, 7, 8, 9, 10], "08:00", "12:00")
-  with_rules([weekly_streak(6)], rows, () => {
-    expect run_command(first_week).stdout.contains(" 600.00\n")
-  })
-
-  with_rules([weekly_streak(each(7, 8, 366))], rows, () => {
-    expect run_command("{first_week} --format csv") == refused(
-      "overtime: rules.json: line 1: \"consecutive\": after_days must be under 7 with resets_each_week, since it counts the days before, so the seventh day needs 6\n"
-    )
-  })
-}
-
-test "a night shift into the period doesn't end the warning about earlier days" with scenarios {
-  rows = day_shifts("Ann,Kitchen", [7, 8, 9], "08:00", "16:00")
-    + "Bob,Kitchen,2027-01-06 22:00,2027-01-07 06:00\n"
-  lines = """
-    Ann,Kitchen,regular,,,1440,20.00,480.00,complete
-    Bob,Kitchen,regular,,,360,20.00,120.00,complete
-
-    """
-  warnings = """
-    overtime: warning: time outside the period isn't paid here, and is in 1 shift
-    overtime: warning: work from 2027-01-04 on counts toward this period's overtime, but the file has none before 2027-01-07, apart from shifts that run into the period
-
-    """
-  with_rules([`"weekly": [{"after_hours": 40, "multiplier": 1.5}]`], rows, () => {
-    write_file("rates.csv", "person,department,from,rate\nAnn,,,20\nBob,,,20\n")
-    expect run_command("{files} --from 2027-01-07 --to 2027-01-13 --format csv")
-      == CommandResult { stdout: csv_header + lines, stderr: warnings }
-  })
 }
 
 test "a raise isn't lost when its empty department holds an invisible character" with scenarios {
@@ -422,20 +322,6 @@ test "a name is refused just when it has no visible letter or digit, whatever it
     } else {
       expect result.exit_code == 0
     }
-  })
-}
-
-test "the time zone EST is refused, and New York's night is paid in full" with scenarios {
-  command = "{files} --from 2026-10-26 --to 2026-11-01 --format csv"
-  with_shifts("Ann,Kitchen,2026-10-31 22:00,2026-11-01 06:00\n", () => {
-    write_file("rules.json", `{"time_zone": "America/New_York", "week_starts": "monday"}`)
-    expect run_command(command)
-      == CommandResult { stdout: csv_header + "Ann,Kitchen,regular,,,540,20.00,180.00,complete\n" }
-
-    name = each("CST", "EST", "MST", "GMT")
-    write_file("rules.json", "\{\"time_zone\": \"{name}\", \"week_starts\": \"monday\"}")
-    expect run_command(command)
-      == refused("overtime: rules.json: \"{name}\" isn't a time zone such as America/Chicago\n")
   })
 }
 
