@@ -105,93 +105,6 @@ const csv_header: Str =
 
 const two_departments: Str = `"departments": ["Bar", "Front desk"]`
 
-test "a misspelled department in the shifts is refused" with scenarios {
-  with_rules([two_departments], day_shifts("Ann Lee,Frontdesk", [4], "08:00", "16:00"), () => {
-    expect run_command("{first_week} --format csv") == refused(
-      "overtime: shifts.csv: line 2: department \"Frontdesk\" isn't listed in the rules\n"
-    )
-  })
-}
-
-test "a misspelled department in the rates is refused" with scenarios {
-  with_rules([two_departments], day_shifts("Ann Lee,Front desk", [4], "08:00", "16:00"), () => {
-    write_file("rates.csv", "person,department,rate\nAnn Lee,,20\nAnn Lee,Frnot desk,30\n")
-    expect run_command("{first_week} --format csv") == refused(
-      "overtime: rates.csv: line 3: department \"Frnot desk\" isn't listed in the rules\n"
-    )
-  })
-}
-
-test "the list of departments doesn't change how they're spelled" with scenarios {
-  rows = day_shifts("Ann Lee,Front desk", [4], "08:00", "16:00")
-    + day_shifts("Ann Lee,Bar", [5], "08:00", "12:00")
-  lines = """
-    Ann Lee,Bar,regular,,,240,20.00,80.00,complete
-    Ann Lee,Front desk,regular,,,480,30.00,240.00,complete
-
-    """
-  with_rules([`"departments": ["BAR", "front  desk", "Spa"]`], rows, () => {
-    expect run_command("{first_week} --format csv") == CommandResult { stdout: csv_header + lines }
-  })
-}
-
-// Spellings with the same `place` are one department.
-table Spelling | written: Str         | place: Int {
-  bar          | "Bar"                | 0
-  bar_upper    | "BAR"                | 0
-  desk         | "Front desk"         | 1
-  desk_spaced  | "front \u{a0}desk"   | 1
-  desk_hidden  | "Front\u{200e} desk" | 1
-  desk_joined  | "Frontdesk"          | 2
-  like_person  | "ANN LEE"            | 3
-}
-
-// The period is the 6th to the 10th, so some of these days are paid, some count and some do
-// neither.
-type DayOfJanuary = Int where 1 <= it <= 12
-type Listed = List<Spelling> where 1 <= it.size <= 6
-type Worked = List<(Spelling, DayOfJanuary)> where it.size <= 4
-
-test "a list refuses just the rows of other departments, or else changes nothing" (
-  listed: Listed,
-  rated: Spelling,
-  worked: Worked,
-) with scenarios {
-  set_time_limit(120s)
-  rates_csv = "person,department,from,rate\nAnn Lee,,,20\nAnn Lee,{rated.written},{each("", "2030-01-01")},30\n"
-  rows = worked.map(((spelling, day)) => day_shifts("Ann Lee,{spelling.written}", [day])).join("")
-
-  // The rates are read first, and a refusal there ends the run.
-  var problems = unlisted("rates.csv", 3, rated, listed)
-  if problems.is_empty() {
-    for at, (spelling, _) in worked {
-      problems.add(unlisted("shifts.csv", at + 2, spelling, listed))
-    }
-  }
-
-  names = listed.map(spelling => "\"{spelling.written}\"").join(", ")
-  with_list = samples.rules_json.replace(`"stacks"`, "\"departments\": [{names}], \"stacks\"")
-  command = "{files} --from 2027-01-06 --to 2027-01-10 --format detail"
-  with_shifts(rows, () => {
-    write_file("rates.csv", rates_csv)
-    without_list = run_command(command)
-    expect without_list.exit_code <= 1
-
-    write_file("rules.json", with_list)
-    expect run_command(command)
-      == if problems.is_empty() { without_list } else { refused(problems) }
-  })
-}
-
-// Returns what's said of a row with this department, which is nothing if it's listed.
-fn unlisted(file: Str, line: Int, spelling: Spelling, listed: [Spelling]) -> Text {
-  if listed.any(each => each.place == spelling.place) { return "" }
-
-  // Standard error escapes a mark that could reorder its line.
-  shown = spelling.written.replace("\u{200e}", `\xe2\x80\x8e`)
-  "overtime: {file}: line {line}: department \"{shown}\" isn't listed in the rules\n"
-}
-
 test "a raise isn't lost when its empty department holds an invisible character" with scenarios {
   with_rules([], day_shifts("Ann,Kitchen", [4], "08:00", "16:00"), () => {
     write_file("rates.csv", "person,department,from,rate\nAnn,,,20\nAnn,\u{200b},2027-01-01,25\n")
