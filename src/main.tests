@@ -1,68 +1,49 @@
-// These tests run the real main on a simulated machine.
-import server/scenarios { CommandResult, read_file, run_command, start_command, write_file }
+// The command line, the refusal of files, and lost output. The other tests of main are in command/.
+import server/scenarios { read_file, run_command, start_command, write_file }
+import ./command/helpers { Files, first_week, refused, sample_files }
 import ./samples { day_shifts }
 
-const files = "shifts.csv --rules rules.json --rates rates.csv"
-const first_week = "{files} --from 2027-01-04 --to 2027-01-10"
-
-fn with_shifts(rows: Str, scene: fn()) {
-  scenarios.run(main, autostart: false, () => {
-    write_file("rules.json", samples.rules_json)
-    write_file("rates.csv", samples.rates_csv)
-    write_file("shifts.csv", "person,department,start,end\n{rows}")
-    scene()
-  })
+test "the period can't end before it starts" with scenarios {
+  files = sample_files("")
+  result = files.run("--from 2027-01-10 --to 2027-01-04")
+  expect result.exit_code == 2 and result.stderr.contains("--from is after --to")
 }
 
-fn refused(stderr: Str) -> CommandResult { CommandResult { exit_code: 2, stderr } }
+test "a second rates file is refused, and doesn't replace the first" with scenarios {
+  files = sample_files("")
+  result = files.run("{first_week} --rates rates.csv")
+  expect result.exit_code == 2 and result.stdout == "" and result.stderr.contains("--rates")
+}
 
 test "bad input is reported by file and line, and there's no report" with scenarios {
-  with_shifts(day_shifts("Cy,Shop", [4]), () => {
-    expect run_command(first_week)
-      == refused("overtime: shifts.csv: line 2: Cy has no rate for this shift in Shop\n")
+  var files = sample_files(day_shifts("Cy,Shop", [4]))
+  expect files.run(first_week)
+    == refused("overtime: shifts.csv: line 2: Cy has no rate for this shift in Shop\n")
 
-    write_file("rates.csv", "person,rate\nAnn,\n,20\n")
-    expect run_command(first_week) == refused(
-      "overtime: rates.csv: line 2: rate is blank\novertime: rates.csv: line 3: person is blank\n"
-    )
+  files.rates = "person,rate\nAnn,\n,20\n"
+  expect files.run(first_week) == refused(
+    "overtime: rates.csv: line 2: rate is blank\novertime: rates.csv: line 3: person is blank\n"
+  )
 
-    expect run_command("{first_week} --holidays gone.csv")
-      == refused("overtime: gone.csv: no such file or folder\n")
-  })
+  expect files.run("{first_week} --holidays gone.csv")
+    == refused("overtime: gone.csv: no such file or folder\n")
 }
 
 test "ditto marks don't hide a shift" with scenarios {
-  shifts_csv = `
-    person,department,start,end,note
+  rows = `
     Ann,Shop,2027-01-04 09:00,2027-01-04 17:00,covering for Bo
     Ann,Shop,2027-01-05 09:00,2027-01-05 17:00,"
     Ann,Shop,2027-01-06 09:00,2027-01-06 17:00,"
     `
-  with_shifts("", () => {
-    write_file("shifts.csv", shifts_csv)
-    expect run_command(first_week) == refused(
-      "overtime: shifts.csv: line 3: a quote mark seems to have joined two rows, so remove it or put the cell on one line\n"
-    )
-  })
-}
-
-test "the period can't end before it starts" with scenarios {
-  with_shifts("", () => {
-    result = run_command("{files} --from 2027-01-10 --to 2027-01-04")
-    expect result.exit_code == 2 and result.stderr.contains("--from is after --to")
-  })
-}
-
-test "a second rates file is refused, and doesn't replace the first" with scenarios {
-  with_shifts("", () => {
-    result = run_command("{first_week} --rates rates.csv")
-    expect result.exit_code == 2 and result.stdout == "" and result.stderr.contains("--rates")
-  })
+  files = Files { ..sample_files(rows), shifts_header: "person,department,start,end,note" }
+  expect files.run(first_week) == refused(
+    "overtime: shifts.csv: line 3: a quote mark seems to have joined two rows, so remove it or put the cell on one line\n"
+  )
 }
 
 test "a report that can't be written isn't a success" with scenarios {
-  with_shifts("", () => {
-    process = start_command(first_week)
+  sample_files("").on_machine(arguments => {
+    process = start_command("{arguments} {first_week}")
     process.close_output()
     expect process.wait_for_exit(1m) == 3
   })
@@ -74,7 +55,8 @@ const example = embed "../example/"
 test "the example in README.md" with scenarios {
   scenarios.run(main, autostart: false, () => {
     for (name, bytes) in example { write_file(name, bytes) }
-    result = run_command("{files} --holidays holidays.csv --from 2026-12-28 --to 2027-01-03")
+    files = "shifts.csv --rules rules.json --rates rates.csv --holidays holidays.csv"
+    result = run_command("{files} --from 2026-12-28 --to 2027-01-03")
     expect result.exit_code == 1
     expect result.stdout == read_file("report.txt")
     expect not result.stderr.contains("warning")
