@@ -2,11 +2,10 @@
 import server/scenarios { CommandResult }
 import ../samples { day_shifts }
 import ./helpers {
-  Files, after_eight_hours, after_forty_hours, csv_header, first_week, refused, rules_with,
-  sample_files,
+  Files, after_eight_hours, after_forty_hours, at_average, csv_header, first_week, refused,
+  rules_with, sample_files,
 }
 
-const at_average: Str = `"overtime_rate": "weighted_average"`
 const rates_csv: Str = "person,department,rate\nAnn Lee,,15\nAnn Lee,Front desk,30\nBob Ray,,18\n"
 
 test "forty hours at 30 and then eight at 15 pay 1,430 at the average" with scenarios {
@@ -230,6 +229,23 @@ test "earlier time in an average is refused if it has no rate" with scenarios {
 
   expect files.run("--from 2027-01-06 --to 2027-01-10 --format csv")
     == refused("overtime: shifts.csv: line 3: Ann Lee has no rate for this shift in Kitchen\n")
+}
+
+test "one person's missing rate doesn't hide that of another's average" with scenarios {
+  files = Files {
+    rules: rules_with([after_eight_hours, at_average]),
+    rates: "person,department,from,rate\nAnn,,2027-01-06,20\n",
+    shifts: day_shifts("Abe,Kitchen", [6], "08:00", "16:00")
+      + day_shifts("Ann,Kitchen", [6], "08:00", "18:00")
+      + day_shifts("Ann,Kitchen", [4], "08:00", "16:00"),
+  }
+
+  problems = """
+    overtime: shifts.csv: line 2: Abe has no rate for this shift in Kitchen
+    overtime: shifts.csv: line 4: Ann has no rate for this shift in Kitchen
+
+    """
+  expect files.run("--from 2027-01-06 --to 2027-01-10 --format csv") == refused(problems)
 }
 
 test "an unfinished week is paid at the average so far, with a warning" with scenarios {

@@ -49,6 +49,7 @@ pub fn rules_with(fields: [Str]) -> Text {
 
 pub const after_eight_hours: Str = `"daily": [{"after_hours": 8, "multiplier": 1.5}]`
 pub const after_forty_hours: Str = `"weekly": [{"after_hours": 40, "multiplier": 1.5}]`
+pub const at_average: Str = `"overtime_rate": "weighted_average"`
 
 pub fn refused(stderr: Str) -> CommandResult { CommandResult { exit_code: 2, stderr } }
 

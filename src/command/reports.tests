@@ -1,7 +1,9 @@
 // The summary, the detail and the CSV, and their marks for overlaps.
 import server/scenarios { CommandResult }
 import ../samples { day_shifts }
-import ./helpers { Files, csv_header, first_week, held_notice, rules_with, sample_files }
+import ./helpers {
+  Files, after_forty_hours, csv_header, first_week, held_notice, rules_with, sample_files,
+}
 
 test "a complete period" with scenarios {
   rows = day_shifts("Bo,Bar", [4], "21:00", "23:15") + day_shifts("Ann,Shop", [4], "09:00", "19:00")
@@ -144,6 +146,47 @@ test "an overlap marks a department that only drove overtime from before the per
   summary = files.run("--from 2027-01-09 --to 2027-01-10").stdout
   expect summary.lines().filter(line => line.starts_with("Shop"))
     == ["Shop    0:00    0:00         0:00        0.00   6:40    83%  INCOMPLETE"]
+}
+
+test "a department that only drove overtime is marked in that table alone" with scenarios {
+  rows = day_shifts("Ann,Shop", [4, 5, 6, 7, 8], "08:00", "16:00")
+    + day_shifts("Ann,Bar", [9, 10], "08:00", "16:00")
+    + day_shifts("Ann,Bar", [10], "15:00", "18:00")
+  expected = """
+    Hours and overtime, 2027-01-09 to 2027-01-10
+
+    By person
+           Regular  Overtime  Premium  All hours  Gross pay
+    Ann       0:00      8:00     0:00       8:00     240.00  INCOMPLETE
+    Total     0:00      8:00     0:00       8:00     240.00  INCOMPLETE
+
+    By department
+           Regular  Overtime  Premium  All hours  Gross pay
+    Bar       0:00      8:00     0:00       8:00     240.00  INCOMPLETE
+    Total     0:00      8:00     0:00       8:00     240.00  INCOMPLETE
+
+    Overtime by department
+           Daily  Weekly  Consecutive  Extra cost  Drove  Share
+    Shop    0:00    0:00         0:00        0.00   6:40    83%  INCOMPLETE
+    Bar     0:00    8:00         0:00       80.00   1:20    17%  INCOMPLETE
+    Total   0:00    8:00         0:00       80.00   8:00   100%  INCOMPLETE
+    "Drove" shares each person's overtime out by the hours that led up to it.
+
+    Held for review, and not counted above
+    Line  Person  Department  Start             End               Overlaps
+       8  Ann     Bar         2027-01-10 08:00  2027-01-10 16:00  line 9
+       9  Ann     Bar         2027-01-10 15:00  2027-01-10 18:00  line 8
+
+    """
+  files = Files {
+    rules: rules_with([after_forty_hours]),
+    rates: "person,department,from,rate\nAnn,,,20\n",
+    shifts: rows,
+  }
+
+  result = files.run("--from 2027-01-09 --to 2027-01-10 --format summary")
+  expect result.stdout == expected
+  expect result.exit_code == 1
 }
 
 test "overlaps exit with 1 in every format, however many people have them" with scenarios {

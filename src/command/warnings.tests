@@ -1,7 +1,10 @@
 // Warnings go to standard error, and leave the report and the exit code as they are.
 import server/scenarios { CommandResult }
 import ../samples { day_shifts }
-import ./helpers { Files, after_forty_hours, csv_header, first_week, rules_with, sample_files }
+import ./helpers {
+  Files, after_eight_hours, after_forty_hours, at_average, csv_header, first_week, rules_with,
+  sample_files,
+}
 
 const holiday_premium: Str = `"premiums": [{"name": "holiday", "on": ["holiday"], "multiplier": 2}]`
 
@@ -54,6 +57,29 @@ test "a misspelled person before the period is pointed out" with scenarios {
     stdout: csv_header + "Ann Lee,Bar,regular,,,1440,20.00,480.00,complete\n",
     stderr: warnings,
   }
+}
+
+test "a misspelled person after the period is pointed out, if there's an average" with scenarios {
+  rows =
+    day_shifts("Ann,Kitchen", [4], "08:00", "18:00") + day_shifts("Anne,Bar", [8], "08:00", "16:00")
+  lines = """
+    Ann,Kitchen,regular,,,480,20.00,160.00,complete
+    Ann,Kitchen,overtime,daily,overtime x1.5 of 20.00,120,30.00,60.00,complete
+
+    """
+  warnings = """
+    overtime: warning: time outside the period isn't paid here, and is in 1 shift
+    overtime: warning: Anne has no rates, but has later work that counts toward this period's overtime, first on line 3
+
+    """
+  files = Files {
+    rules: rules_with([after_eight_hours, at_average]),
+    rates: "person,department,from,rate\nAnn,,,20\nAnn,Bar,,29\n",
+    shifts: rows,
+  }
+
+  expect files.run("--from 2027-01-04 --to 2027-01-06 --format csv")
+    == CommandResult { stdout: csv_header + lines, stderr: warnings }
 }
 
 test "last year's holidays file is pointed out" with scenarios {
