@@ -107,6 +107,11 @@ fn random_world(edit rng: Rng, is_averaged: Bool) -> World {
 
 fn World.date(self, day: Int) -> Text { "{@place.month}-{(day + 1).zero_pad(2)}" }
 
+// Counts from 1970, and not from the month's first day.
+fn World.day_number(self, day: Int) -> Int {
+  (time.Date.parse(@date(0)) else panic("it's a date")).day_number() + day
+}
+
 fn World.wall(self, at: Int) -> Int {
   if at < @place.changes_at { at } else { at + @place.jump }
 }
@@ -169,12 +174,7 @@ fn World.work_out(self) -> Payroll {
     ),
   }
 
-  period = Period {
-    first: sheet.read_day("from", @date(@first)),
-    last: sheet.read_day("to", @date(@last)),
-  }
-
-  payroll.work_out(inputs, period)
+  payroll.work_out(inputs, Period { first: @day_number(@first), last: @day_number(@last) })
 }
 
 // Returns the minutes that the program's CSV has for each kind of line.
@@ -504,7 +504,7 @@ fn World.expected_averages(self, history: [Hour]) -> List<Text> {
   var rows = List<Text>()
   for hour in @paid(history) {
     if not @is_averaged or hour.rule == "" { continue }
-    began = sheet.read_day("date", @date(0)) + @week_of(hour.day) * 7 - 7 + @week_start
+    began = @day_number(@week_of(hour.day) * 7 - 7 + @week_start)
     straight = @straight_rates(hour.person, hour.day)
     figures = "{straight.size}:00 {as_money(straight.sum() / 10_000)} {as_rate(mean(straight))}"
     _ = rows.push_unique("{hour.person} {time.Date.from_day_number(began)} {figures}")
