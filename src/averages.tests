@@ -1,6 +1,6 @@
+import ./names { Names }
 import ./payroll
 import ./samples { averaged_rules, day_shifts, january }
-import ./sheet { Invalid, Names }
 
 // Describes each of the only person's averages.
 fn describe(rows: Str, period: Period, rules: Rules) -> List<Text> {

@@ -5,12 +5,13 @@ import system
 import time
 import ./calendar { Period }
 import ./export
+import ./invalid { Invalid }
+import ./names { Names }
 import ./payroll { Inputs, Payroll }
 import ./premiums { Holidays }
 import ./rates
 import ./report
 import ./rulebook { Rules }
-import ./sheet { Invalid, Names }
 import ./shifts
 import ./warnings
 

@@ -5,12 +5,12 @@ import random { Rng }
 import time
 import ./calendar { Period }
 import ./export
+import ./names { Names }
 import ./payroll { Inputs, Payroll, Terms }
 import ./premiums
 import ./rates
 import ./report
 import ./rulebook
-import ./sheet { Names }
 import ./shifts
 
 // Each month begins on a Thursday. The clocks move by `jump` hours, `changes_at` hours into it.

@@ -1,13 +1,14 @@
 // Works out a pay period: what each person is paid for each stretch of their time.
 import ./averages { Averages }
 import ./calendar { Day, Period, Weekday, week_of }
+import ./invalid { Invalid }
+import ./names { Name }
 import ./overlaps { is_overlapping, overlap }
 import ./overtime { Rule }
 import ./premiums { Holidays }
 import ./pricing { Average, Hourly, Money, Rate, Stack, Uplift }
 import ./rates { Rates }
 import ./rulebook { Rules }
-import ./sheet { Invalid, Name }
 import ./shifts { Shift }
 import ./timesheet { Scope, Stretch, Timesheet }
 

@@ -1,3 +1,5 @@
+import ./invalid { Invalid }
+
 const thursday = 0
 const friday = 1
 const saturday = 2
@@ -33,7 +35,7 @@ test "each weekday is itself" {
 }
 
 test "a holiday has to be a date" {
-  expect parse_holidays("date\n25/12/2027") fails sheet.Invalid {
+  expect parse_holidays("date\n25/12/2027") fails Invalid {
     problems: [`line 2: date "25/12/2027" isn't a date such as 2027-01-04`],
   }
 }

@@ -1,7 +1,8 @@
 // The pay rates file.
 import ./calendar { Day }
+import ./names { Name, Names }
 import ./pricing { Rate }
-import ./sheet { Name, Names }
+import ./sheet
 
 // Without a department it's for any department, and without `from` it has always been in effect.
 data Entry { department: Name?, from: Day?, rate: Rate }
@@ -58,8 +59,8 @@ fn read_rate(cell: Str) -> Rate? {
 pub fn parse(text: Str, edit names: Names) -> Rates {
   var by_person = Map<Text, List<Entry>>()
   sheet.each_row(text, ["person", "rate"], ["department", "from"], row => {
-    person = names.person(row.required_name("person"))
-    department = row.optional_name("department").map(name => names.department(name))
+    person = row.person(edit names)
+    department = row.optional_department(edit names)
     from = row.optional("from").map(cell => sheet.read_day("from", cell))
     cell = row.required("rate")
     rate = read_rate(cell)

@@ -1,3 +1,5 @@
+import ./invalid { Invalid }
+
 fn parse_rows(rows: Str) -> Rates {
   var names = Names.new()
   parse("person,department,from,rate\n{rows}", edit names)
@@ -21,7 +23,7 @@ test "the rate is the department's own if it has one, and the latest that has be
 
 test "a rate has to be a plain number in range" {
   cell = each("-1", "$20", "1.23E+05", "1000001", "20.00001", ".")
-  expect parse_rows("Ann,,,{cell}") fails sheet.Invalid {
+  expect parse_rows("Ann,,,{cell}") fails Invalid {
     problems: ["line 2: rate \"{cell}\" isn't a number from 0 to 1000000 with up to 4 places"],
   }
 }
@@ -29,7 +31,7 @@ test "a rate has to be a plain number in range" {
 test "two rates for the same work are refused" {
   from = each("", "2027-01-04")
   (department, again) = each(("Bar", "bar"), ("", ""))
-  expect parse_rows("Ann,{department},{from},20\nANN,{again},{from},21") fails sheet.Invalid {
+  expect parse_rows("Ann,{department},{from},20\nANN,{again},{from},21") fails Invalid {
     problems: ["line 3: Ann already has a rate with this department and date"],
   }
 }

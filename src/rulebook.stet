@@ -4,10 +4,11 @@ import time { TimeOfDay }
 import tzdata
 import zone { Zone }
 import ./calendar { Calendar, MinuteOfDay, Weekday }
+import ./invalid { Invalid }
+import ./names { shows_nothing }
 import ./overtime { Multiplier, Streak, Thresholds, Tier }
 import ./premiums { Occasion, Premium }
 import ./pricing { Rate, Stack, Uplift }
-import ./sheet { Invalid }
 
 // What a stack calls overtime of any kind.
 pub const overtime_name = "overtime"
@@ -31,7 +32,7 @@ pub fn Rules.has_holiday_premium(self) -> Bool {
 type ClockTime = TimeOfDay where it.second == 0 and it.ms == 0, "must be a whole minute"
 type Occasions = List<Occasion> where not it.is_empty(), "can't be empty"
 type PremiumName = Text where not it.is_blank(), "can't be blank"
-pub type DepartmentName = Text where not sheet.key_of(it).is_empty(), "can't be blank"
+pub type DepartmentName = Text where not shows_nothing(it), "can't be blank"
 pub type Departments = List<DepartmentName> where not it.is_empty(), "can't be empty"
 
 const midnight = TimeOfDay { hour: 0, minute: 0, second: 0, ms: 0 }

@@ -1,10 +1,10 @@
 // Inputs that several modules' tests use.
 import time
 import ./calendar { Period }
+import ./names { Names }
 import ./payroll { Inputs }
 import ./rates
 import ./rulebook { Rules }
-import ./sheet { Names }
 import ./shifts
 
 pub const rules_json: Str = `

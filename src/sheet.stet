@@ -3,9 +3,8 @@ import csv
 import time
 import unicode
 import ./calendar { Day }
-
-// What's wrong with an input file.
-pub data Invalid { problems: List<Text> }
+import ./invalid { Invalid }
+import ./names { Name, Names, shows_nothing }
 
 pub data BadRow { reason: Text }
 
@@ -23,14 +22,23 @@ pub fn Row.optional(self, column: Str) -> Str? {
 pub fn Row.required(self, column: Str) -> Str { @optional(column) else fail blank_cell(column) }
 
 // A person or a department is also blank if it shows nothing.
-pub fn Row.optional_name(self, column: Str) -> Name? {
+fn Row.name(self, column: Str) -> Name? {
   cell = try @optional(column)
-  if not cell.chars.any(char => is_visible(char)) { return none }
+  if shows_nothing(cell) { return none }
   Name.of(cell) else fail bad_cell(column, cell, "has no letter or digit")
 }
 
-pub fn Row.required_name(self, column: Str) -> Name {
-  @optional_name(column) else fail blank_cell(column)
+pub fn Row.person(self, edit names: Names) -> Name {
+  names.person(@name("person") else fail blank_cell("person"))
+}
+
+pub fn Row.optional_department(self, edit names: Names) -> Name? {
+  name = try @name("department")
+  names.department(name) else fail bad_cell("department", name, "isn't listed in the rules")
+}
+
+pub fn Row.department(self, edit names: Names) -> Name {
+  @optional_department(edit names) else fail blank_cell("department")
 }
 
 fn blank_cell(column: Str) -> BadRow { BadRow { reason: "{column} is blank" } }
@@ -91,64 +99,4 @@ pub fn each_row(text: Str, required: [Str], optional: [Str], handle: fn(Row) fai
   }
 
   if not problems.is_empty() { fail Invalid { problems } }
-}
-
-fn is_visible(char: Char) -> Bool {
-  not char.is_space() and not unicode.is_default_ignorable(char)
-}
-
-// Unicode calls some marks letters, such as the quote mark U+02BA, but puts them in no script.
-fn is_letter_or_digit(char: Char) -> Bool {
-  match unicode.category(char) {
-    :modifier_letter => unicode.script(char) is not :common
-    :decimal_number | :letter_number | :other_number => true
-    else => unicode.is_letter(char)
-  }
-}
-
-// A person or a department. A ditto mark or a dash isn't one.
-pub type Name = Text where it.chars.any(char => is_visible(char) and is_letter_or_digit(char))
-
-// Each name's first spelling, by its key.
-type Spellings = Map<Text, Name>
-
-// Gives each person or department one spelling, the first that was seen, so that "ann  lee" can't
-// escape the overtime and the overlaps of "Ann Lee".
-pub type Names {
-  people: Spellings,
-  departments: Spellings,          // A department isn't the person whose name it has.
-  listed_departments: Set<Text>?,  // These are keys, so the list has no say in the spelling.
-}
-
-// Without a list of departments, any is allowed.
-pub fn Names.new(departments: [Text]? = none) -> Names {
-  Names {
-    people: Map(),
-    departments: Map(),
-    listed_departments: departments.map(listed => Set.of(listed.map(name => key_of(name)))),
-  }
-}
-
-fn single_spaced(name: Str) -> Text { unicode.words(name).join(" ") }
-
-// Two names are the same if their keys are, and a name that shows nothing has an empty key.
-pub fn key_of(name: Str) -> Text {
-  visible = unicode.split_where(name, char => unicode.is_default_ignorable(char)).join("")
-  unicode.name_key(single_spaced(visible))
-}
-
-fn first_spelling(edit spellings: Spellings, name: Name) -> Name {
-  spaced = Name.of(single_spaced(name)) else panic("spacing keeps every letter and digit")
-  spellings.get_or_insert(key_of(name), spaced)
-}
-
-pub fn Names.person(edit self, name: Name) -> Name { first_spelling(edit @people, name) }
-
-// It's refused if there's a list that doesn't have it.
-pub fn Names.department(edit self, name: Name) -> Name {
-  if @listed_departments is some(listed) and not listed.has(key_of(name)) {
-    fail bad_cell("department", name, "isn't listed in the rules")
-  }
-
-  first_spelling(edit @departments, name)
 }

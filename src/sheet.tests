@@ -57,10 +57,3 @@ test "wherever quote marks stray, each row is read or the file is refused" {
 test "a note may have several lines, or many commas" {
   expect rows_of("name,size,note\nAnn,1,\"late,\nagain\"\nBo,2,\"a, b, c\"") == "2:Ann/1 4:Bo/2"
 }
-
-test "a name keeps its first spelling" {
-  var names = Names.new()
-  expect names.person("Zoë  Lee") == "Zoë Lee"
-  expect names.person(each("ZOË LEE", "zoe\u{308}\u{a0}lee")) == "Zoë Lee"
-  expect names.person("Zoe Lee") == "Zoe Lee"
-}

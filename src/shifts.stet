@@ -1,6 +1,7 @@
 // The shifts file.
 import ./calendar { Calendar, Instant }
-import ./sheet { Name, Names, Row }
+import ./names { Name, Names, key_of }
+import ./sheet { Row }
 
 // It includes the minute at `start`, and not the one at `end`.
 pub data Shift { line: Int, person: Name, department: Name, start: Instant, end: Instant }
@@ -14,8 +15,8 @@ fn read_time(row: Row, column: Str, calendar: Calendar) -> Instant {
 pub fn parse(text: Str, calendar: Calendar, edit names: Names) -> List<Shift> {
   var shifts = List<Shift>()
   sheet.each_row(text, ["person", "department", "start", "end"], [], row => {
-    person = names.person(row.required_name("person"))
-    department = names.department(row.required_name("department"))
+    person = row.person(edit names)
+    department = row.department(edit names)
     start = read_time(row, "start", calendar)
     end = read_time(row, "end", calendar)
     if end <= start {
@@ -30,6 +31,6 @@ pub fn parse(text: Str, calendar: Calendar, edit names: Names) -> List<Shift> {
 
 // The department's name as the shifts spell it, if any of them is in it.
 pub fn find_department(shifts: [Shift], name: Str) -> Text? {
-  key = sheet.key_of(name)
-  shifts.first_where(shift => sheet.key_of(shift.department) == key)?.department
+  key = key_of(name)
+  shifts.first_where(shift => key_of(shift.department) == key)?.department
 }

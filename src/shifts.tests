@@ -1,4 +1,5 @@
 import zone
+import ./invalid { Invalid }
 
 fn parse_rows(rows: Str) -> List<Shift> {
   var names = Names.new()
@@ -18,7 +19,7 @@ test "every bad shift is reported" {
     Ann,Bar,2027-01-04 22:00,
     Ann,Bar,10pm,2027-01-05 06:00
     """
-  expect parse_rows(rows) fails sheet.Invalid {
+  expect parse_rows(rows) fails Invalid {
     problems: [
       "line 2: the shift has to end after it starts",
       "line 3: the shift has to end after it starts",

@@ -1,6 +1,6 @@
+import ./names { Names }
 import ./overtime { Streak }
 import ./samples { day_shifts, january }
-import ./sheet { Names }
 
 // Describes each stretch, and then each held shift.
 fn timesheet(rows: Str, period: Period, rules: Rules) -> List<Text> {
