@@ -46,7 +46,7 @@ pub fn touches(shift: Shift, calendar: Calendar, days: Period) -> Bool {
 }
 
 // The days whose rates and premiums can change the period's pay.
-pub fn priced_days(rules: Rules, period: Period) -> Period {
+pub fn paid_or_averaged_days(rules: Rules, period: Period) -> Period {
   week_starts = rules.thresholds.week_starts
   match rules.overtime_rate {
     :own => period
@@ -62,7 +62,7 @@ pub fn counted_days(rules: Rules, period: Period) -> Period {
   claim result.first == first_counted(rules, period) and result.last == last_counted(rules, period)
   claim result.first <= period.first and period.last <= result.last
 
-  priced = priced_days(rules, period)
+  priced = paid_or_averaged_days(rules, period)
   Period { ..priced, first: min(priced.first, rules.thresholds.looks_back_to(period.first)) }
 }
 

@@ -1,11 +1,22 @@
 // Points out input that's allowed, but would give the wrong pay if it were a slip.
+// Each kind of warning has a function, which returns its messages.
 import ./calendar { Calendar, Day, Period, date_of, minutes_per_day }
 import ./payroll { Inputs }
 import ./rulebook { Rules }
 import ./shifts { Shift }
 import ./timesheet { minutes_in, touches }
 
-fn long_shifts(inputs: Inputs, counted: Period) -> List<Text> {
+pub fn about(inputs: Inputs, period: Period) -> List<Text> {
+  long_shifts(inputs, period)
+    + unpaid_shifts(inputs, period)
+    + missing_history(inputs, period)
+    + unfinished_week(inputs, period)
+    + unknown_people(inputs, period)
+    + missing_holidays(inputs, period)
+}
+
+fn long_shifts(inputs: Inputs, period: Period) -> List<Text> {
+  counted = timesheet.counted_days(inputs.rules, period)
   inputs.shifts
     .filter(shift => shift.end - shift.start > minutes_per_day)
     .filter(shift => touches(shift, inputs.rules.calendar, counted))
@@ -13,15 +24,15 @@ fn long_shifts(inputs: Inputs, counted: Period) -> List<Text> {
 }
 
 // A shift with a mistyped date would otherwise go unpaid without a word.
-fn unpaid_shifts(inputs: Inputs, period: Period) -> Text? {
+fn unpaid_shifts(inputs: Inputs, period: Period) -> List<Text> {
   calendar = inputs.rules.calendar
   outside = inputs.shifts.count(shift => {
     not period.has(calendar.workday_at(shift.start))
       or not period.has(calendar.workday_at(shift.end - 1))
   })
 
-  if outside == 0 { return none }
-  "time outside the period isn't paid here, and is in {outside.with_noun("shift", "shifts")}"
+  if outside == 0 { return [] }
+  ["time outside the period isn't paid here, and is in {outside.with_noun("shift", "shifts")}"]
 }
 
 // The days before the period that count toward its overtime, if there are any.
@@ -36,24 +47,36 @@ fn later_days(rules: Rules, period: Period) -> Period? {
   if last == period.last { none } else { Period { first: period.last + 1, last } }
 }
 
-// A shift that runs into the period is in the file anyway, so it's no sign that earlier ones are.
-fn missing_history(inputs: Inputs, period: Period) -> Text? {
+// What the file has on the earlier days. A shift that runs into the period is in the file anyway,
+// so it's no sign that earlier ones are.
+type History = present | only_into_period | absent
+
+fn history_in(shifts: [Shift], calendar: Calendar, earlier: Period, period: Period) -> History {
+  var history = History.absent
+  for shift in shifts {
+    if not touches(shift, calendar, earlier) { continue }
+    if not touches(shift, calendar, period) { return :present }
+    history = :only_into_period
+  }
+
+  history
+}
+
+fn missing_history(inputs: Inputs, period: Period) -> List<Text> {
   spec first = timesheet.first_counted(inputs.rules, period)
-  claim (result is none)
+  claim result.is_empty()
     == (first == period.first or any shift in inputs.shifts {
       minutes_in(shift, inputs.rules.calendar, first, period.first - 1) > 0
         and minutes_in(shift, inputs.rules.calendar, period.first, period.last) == 0
     })
 
-  earlier = try earlier_days(inputs.rules, period)
-  var exception = ""
-  for shift in inputs.shifts {
-    if not touches(shift, inputs.rules.calendar, earlier) { continue }
-    if not touches(shift, inputs.rules.calendar, period) { return none }
-    exception = ", apart from shifts that run into the period"
+  earlier = earlier_days(inputs.rules, period) else return []
+  warning = "work from {date_of(earlier.first)} on counts toward this period's overtime, but the file has none before {date_of(period.first)}"
+  match history_in(inputs.shifts, inputs.rules.calendar, earlier, period) {
+    :present => []
+    :only_into_period => ["{warning}, apart from shifts that run into the period"]
+    :absent => [warning]
   }
-
-  "work from {date_of(earlier.first)} on counts toward this period's overtime, but the file has none before {date_of(period.first)}{exception}"
 }
 
 // The harm, stated without the days that count: I add the shifts that my period has to pay or hold,
@@ -67,30 +90,28 @@ pub proof fn own_shifts_never_end_warning(inputs: Inputs, added: Inputs, period:
 
   claim if missing_history(inputs, period) returns before
       and missing_history(added, period) returns after {
-    before is none or after is not none
+    before.is_empty() or not after.is_empty()
   }
 }
 
-fn unfinished_week(inputs: Inputs, period: Period) -> Text? {
-  later = try later_days(inputs.rules, period)
-  if inputs.shifts.any(shift => touches(shift, inputs.rules.calendar, later)) { return none }
-  "the averages may change, since the workweek runs to {date_of(later.last)} and the file has no work on its remaining days"
+fn unfinished_week(inputs: Inputs, period: Period) -> List<Text> {
+  later = later_days(inputs.rules, period) else return []
+  if inputs.shifts.any(shift => touches(shift, inputs.rules.calendar, later)) { return [] }
+  [
+    "the averages may change, since the workweek runs to {date_of(later.last)} and the file has no work on its remaining days",
+  ]
 }
 
 type Side = earlier | later
 
 // Which side of the period has time from this shift that counts toward it.
-fn counted_side(shift: Shift, rules: Rules, period: Period) -> Side? {
-  if earlier_days(rules, period) is some(days) and touches(shift, rules.calendar, days) {
-    return :earlier
-  }
-
-  later = try later_days(rules, period)
-  if touches(shift, rules.calendar, later) { :later } else { none }
+fn counted_side(shift: Shift, calendar: Calendar, earlier: Period?, later: Period?) -> Side? {
+  if earlier is some(days) and touches(shift, calendar, days) { return :earlier }
+  if touches(shift, calendar, try later) { :later } else { none }
 }
 
-// Work outside the period may need no rate, so a misspelled name would take it out of its person's
-// overtime or average. Returns each name that has such work and no rates, with its first line.
+// Returns each name that has no rates but has work outside the period that counts toward it, with
+// the first such line.
 fn names_without_rates(inputs: Inputs, period: Period) -> Map<Text, (Int, Side)> {
   spec first = timesheet.first_counted(inputs.rules, period)
   spec last = timesheet.last_counted(inputs.rules, period)
@@ -103,10 +124,12 @@ fn names_without_rates(inputs: Inputs, period: Period) -> Map<Text, (Int, Side)>
       })
   }
 
+  earlier = earlier_days(inputs.rules, period)
+  later = later_days(inputs.rules, period)
   var lines = Map<Text, (Int, Side)>()
   for shift in inputs.shifts {
     if not inputs.rates.has(shift.person)
-        and counted_side(shift, inputs.rules, period) is some(side) {
+        and counted_side(shift, inputs.rules.calendar, earlier, later) is some(side) {
       _ = lines.get_or_insert(shift.person, (shift.line, side))
     }
   }
@@ -114,26 +137,33 @@ fn names_without_rates(inputs: Inputs, period: Period) -> Map<Text, (Int, Side)>
   lines
 }
 
+// Work outside the period may need no rate, so a misspelled name would take it out of its person's
+// overtime or average.
+fn unknown_people(inputs: Inputs, period: Period) -> List<Text> {
+  names_without_rates(inputs, period).map((name, (line, side)) => {
+    "{name} has no rates, but has {side.name} work that counts toward this period's overtime, first on line {line}"
+  })
+}
+
 // The year in which a workday ends. One that starts after midnight runs into the next date.
 fn closing_year(calendar: Calendar, day: Day) -> Int {
   date_of(if calendar.day_starts > 0 { day + 1 } else { day }).year
 }
 
-// Last year's holidays file would otherwise leave every holiday unpaid.
-fn years_without_holidays(inputs: Inputs, period: Period) -> List<Int> {
-  spec last_date = if inputs.rules.calendar.day_starts == 0 { period.last } else { period.last + 1 }
+fn years_without_holidays(inputs: Inputs, days: Period) -> List<Int> {
+  spec last_date = if inputs.rules.calendar.day_starts == 0 { days.last } else { days.last + 1 }
   claim every year: Int {
     result.has(year)
       == ((any premium in inputs.rules.premiums { premium.on.has(:holiday) })
-        and date_of(period.first).year <= year <= date_of(last_date).year
+        and date_of(days.first).year <= year <= date_of(last_date).year
         and every day in inputs.holidays { date_of(day).year != year })
   }
 
   var missing = List<Int>()
   if not inputs.rules.has_holiday_premium() { return missing }
   covered = Set.of(inputs.holidays.map(day => date_of(day).year))
-  first = date_of(period.first).year
-  for year in first..closing_year(inputs.rules.calendar, period.last) + 1 {
+  first = date_of(days.first).year
+  for year in first..closing_year(inputs.rules.calendar, days.last) + 1 {
     invariant every done: Int {
       missing.has(done) == (first <= done < year and not covered.has(done))
     }
@@ -144,21 +174,8 @@ fn years_without_holidays(inputs: Inputs, period: Period) -> List<Int> {
   missing
 }
 
-pub fn about(inputs: Inputs, period: Period) -> List<Text> {
-  counted = timesheet.counted_days(inputs.rules, period)
-  var warnings = long_shifts(inputs, counted)
-  if unpaid_shifts(inputs, period) is some(warning) { warnings.push(warning) }
-  if missing_history(inputs, period) is some(warning) { warnings.push(warning) }
-  if unfinished_week(inputs, period) is some(warning) { warnings.push(warning) }
-  for name, (line, side) in names_without_rates(inputs, period) {
-    warnings.push(
-      "{name} has no rates, but has {side.name} work that counts toward this period's overtime, first on line {line}"
-    )
-  }
-
-  for year in years_without_holidays(inputs, timesheet.priced_days(inputs.rules, period)) {
-    warnings.push("the holidays file has no date in {year}")
-  }
-
-  warnings
+// Last year's holidays file would otherwise leave every holiday unpaid.
+fn missing_holidays(inputs: Inputs, period: Period) -> List<Text> {
+  days = timesheet.paid_or_averaged_days(inputs.rules, period)
+  years_without_holidays(inputs, days).map(year => "the holidays file has no date in {year}")
 }
