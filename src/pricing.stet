@@ -1,6 +1,8 @@
 // Decides what a minute is paid, and which of its premiums stack.
 import ./overtime { Multiplier }
 
+part specs/pricing, proofs/pricing
+
 pub type Amount = Decimal(4)
 pub type Rate = Amount where 0 <= it <= 1_000_000, "must be 0 to 1,000,000"
 pub type Average = Amount where it >= 0  // It includes premiums, so it may be above any Rate.
@@ -21,23 +23,6 @@ pub data Uplift {
 // The names of uplifts that may be paid together.
 pub type Stack = List<Text>
 
-pub spec fn exact_hourly(base: Rate, uplifts: [Uplift]) -> Int {
-  (base.units + uplifts.sum(uplift => uplift.per_hour.units)) * (
-    one + uplifts.sum(uplift => part_of_own(uplift))
-  ) + uplifts.sum(uplift => added_by_average(uplift))
-}
-
-spec fn part_of_own(uplift: Uplift) -> Int {
-  if uplift.average is none { uplift.multiplier.units - one } else { 0 }
-}
-
-spec fn added_by_average(uplift: Uplift) -> Int {
-  claim result >= 0
-
-  average = uplift.average else return 0
-  average.units * (uplift.multiplier.units - one)
-}
-
 // Amounts per hour join the base rate. Then each multiplier adds its part above 1, times that rate
 // or its average.
 pub fn hourly(base: Rate, uplifts: [Uplift]) -> Hourly {
@@ -53,42 +38,6 @@ pub fn hourly(base: Rate, uplifts: [Uplift]) -> Hourly {
   })
 
   Hourly.units(rate * multiplier + by_average)
-}
-
-pub spec fn may_stack(stacks: [Stack], uplifts: [Uplift]) -> Bool {
-  uplifts.size <= 1 or any stack in stacks { uplifts.all(uplift => stack.has(uplift.name)) }
-}
-
-spec fn stacked_hourly(base: Rate, offered: [Uplift], stack: [Text]) -> Int {
-  exact_hourly(base, offered.filter(uplift => stack.has(uplift.name)))
-}
-
-// Whether `paid` is the choice from `offered` that pays most, of those that may be paid together.
-pub spec fn is_best(base: Rate, offered: [Uplift], stacks: [Stack], paid: [Uplift]) -> Bool {
-  pays = exact_hourly(base, paid)
-  (every uplift in paid { offered.has(uplift) })
-    and (every uplift in paid {
-      paid.count(each => each == uplift) <= offered.count(each => each == uplift)
-    })
-    and may_stack(stacks, paid)
-    and (every uplift in offered { pays >= exact_hourly(base, [uplift]) })
-    and (every stack in stacks { pays >= stacked_hourly(base, offered, stack) })
-    and pays >= base.units * one
-    and (paid.size == 0 or pays > base.units * one)  // Time is premium only if it's paid more.
-}
-
-spec fn highest(floor: Int, rates: [Int]) -> Int {
-  claim floor <= result and every rate in rates { rate <= result }
-  claim result == floor or rates.has(result)
-
-  last = rates.last() else return floor
-  max(highest(floor, rates[..rates.size - 1]), last)
-}
-
-// The most that an hour can be paid: at the base rate, with one uplift, or with one stack of them.
-pub spec fn best_hourly(base: Rate, offered: [Uplift], stacks: [Stack]) -> Int {
-  singly = highest(base.units * one, offered.map(uplift => exact_hourly(base, [uplift])))
-  highest(singly, stacks.map(stack => stacked_hourly(base, offered, stack)))
 }
 
 // Chooses the uplifts that pay most, out of those that apply to a minute and may be paid together.
@@ -119,71 +68,6 @@ pub fn best_uplifts(base: Rate, offered: [Uplift], stacks: [Stack]) -> List<Upli
   }
 
   best
-}
-
-// The harm, stated without the search: that some choice which the rules allow would have paid more.
-pub proof fn no_choice_pays_more(
-  base: Rate,
-  offered: [Uplift],
-  stacks: [Stack],
-  paid: [Uplift],
-  is_chosen: fn(Uplift) -> Bool,
-) {
-  spec chosen = offered.filter(is_chosen)
-
-  require is_best(base, offered, stacks, paid), may_stack(stacks, chosen)
-
-  claim exact_hourly(base, paid) >= exact_hourly(base, chosen)
-
-  if chosen.size == 1 { prove identical(chosen, [chosen[0]]) }
-  if stacks.first_where(stack => chosen.all(uplift => stack.has(uplift.name))) is some(stack) {
-    more_pays_more(base, offered, is_chosen, uplift => stack.has(uplift.name))
-  }
-}
-
-proof fn more_pays_more(
-  base: Rate,
-  offered: [Uplift],
-  fewer: fn(Uplift) -> Bool,
-  more: fn(Uplift) -> Bool,
-) {
-  require every uplift in offered { more(uplift) or not fewer(uplift) }
-
-  claim exact_hourly(base, offered.filter(fewer)) <= exact_hourly(base, offered.filter(more))
-
-  // Each of the rate's three sums can only grow.
-  prove 0
-    <= offered.filter(fewer).sum(uplift => uplift.per_hour.units)
-    <= offered.filter(more).sum(uplift => uplift.per_hour.units)
-  prove 0
-    <= offered.filter(fewer).sum(uplift => part_of_own(uplift))
-    <= offered.filter(more).sum(uplift => part_of_own(uplift))
-  prove offered.filter(fewer).sum(uplift => added_by_average(uplift))
-    <= offered.filter(more).sum(uplift => added_by_average(uplift))
-}
-
-// The best choice with `extra` on offer pays at least as much as the best without it.
-pub proof fn extra_never_pays_less(
-  base: Rate,
-  extra: Uplift,
-  offered: [Uplift],
-  stacks: [Stack],
-  paid: [Uplift],
-) {
-  require is_best(base, [extra] + offered, stacks, paid)
-
-  claim exact_hourly(base, paid) >= best_hourly(base, offered, stacks)
-
-  prove every stack in stacks {
-    stacked_hourly(base, [extra] + offered, stack) >= stacked_hourly(base, offered, stack)
-  } by {
-    spec others = offered.filter(uplift => stack.has(uplift.name))
-    prove identical(
-      ([extra] + offered).filter(uplift => stack.has(uplift.name)),
-      if stack.has(extra.name) { [extra] + others } else { others },
-    )
-    prove exact_hourly(base, [extra] + others) >= exact_hourly(base, others)
-  }
 }
 
 // Shows cents, and any further places that aren't zero.
