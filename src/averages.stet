@@ -4,6 +4,7 @@ import ./pricing { Average, Hourly, Money, Rate, Stack, Uplift }
 import ./rates { Rates }
 import ./rulebook { Rules }
 import ./shifts { Shift }
+import ./specs/units { is_nearest_cent, is_nearest_mean }
 import ./timesheet { Stretch }
 
 part specs/averages

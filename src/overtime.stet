@@ -3,11 +3,10 @@ import ./calendar { Day, Period, Weekday, week_of }
 
 part proofs/look_back
 
-pub type Factor = Decimal(4)
-pub type Multiplier = Factor where 1 <= it <= 100, "must be 1 to 100"
-pub type Hours = Decimal(2)
+pub type Multiplier = Decimal(4) where 1 <= it <= 100, "must be 1 to 100"
 
-pub type Threshold = Hours
+// It's in hours, and a step of 0.05 is three minutes.
+pub type Threshold = Decimal(2)
   where 0 <= it <= 168 and it.units % 5 == 0, "must be 0 to 168 hours, in whole minutes"
 
 // Time past `after_hours` is paid at `multiplier` times the rate.

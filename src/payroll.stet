@@ -10,6 +10,7 @@ import ./pricing { Average, Hourly, Money, Rate, Stack, Uplift }
 import ./rates { Rates }
 import ./rulebook { Rules }
 import ./shifts { Shift }
+import ./specs/units { as_hourly, is_nearest_cent, times_one }
 import ./timesheet { Scope, Stretch, Timesheet }
 
 part specs/payroll, proofs/payroll
@@ -212,8 +213,8 @@ fn terms_of(stretch: Stretch, base: Rate, average: Average?, rules: Rules) -> Te
   claim result.base == base and is_price_of(stretch, average, rules.stacks, result)
 
   // Time that's reported as regular is paid the base rate, and premium time is paid more.
-  claim if result.category() is :regular { result.hourly.units == base.units * 10_000 }
-  claim if result.category() is :premium { result.hourly.units > base.units * 10_000 }
+  claim if result.category() is :regular { result.hourly.units == as_hourly(base) }
+  claim if result.category() is :premium { result.hourly.units > as_hourly(base) }
 
   claim pricing.may_stack(rules.stacks, result.paid)
   claim result.hourly.units == pricing.exact_hourly(base, result.paid)
@@ -221,10 +222,10 @@ fn terms_of(stretch: Stretch, base: Rate, average: Average?, rules: Rules) -> Te
     result.hourly.units >= pricing.exact_hourly(base, [premium])
   }
 
-  claim result.hourly.units >= base.units * 10_000
+  claim result.hourly.units >= as_hourly(base)
   claim if stretch.overtime is some(due) {
     result.hourly.units
-      >= base.units * 10_000 + (average?.units else base.units) * (due.multiplier.units - 10_000)
+      >= as_hourly(base) + (average?.units else base.units) * (due.multiplier.units - times_one)
   }
 
   // Time that isn't overtime is paid the same, whatever the average.

@@ -1,5 +1,6 @@
 // Decides what a minute is paid, and which of its premiums stack.
 import ./overtime { Multiplier }
+import ./specs/units { as_hourly, is_nearest_cent, is_nearest_mean, times_one }
 
 part specs/pricing, proofs/pricing
 
@@ -9,7 +10,10 @@ pub type Average = Amount where it >= 0  // It includes premiums, so it may be a
 pub type Hourly = Decimal(8)             // An Amount times a multiplier, with nothing rounded.
 pub type Money = Decimal(2)
 
-const one = 10_000  // The units in a multiplier of 1.
+// These are for the code alone. The claims have their own, in specs/units.stet.
+const unit_multiplier = 10_000  // The units in a multiplier of 1.
+const hourly_cent = 1_000_000   // The units in an Hourly of 0.01.
+const minutes_per_hour = 60
 
 // Something that raises the base rate, which is overtime or a premium.
 pub data Uplift {
@@ -27,14 +31,18 @@ pub type Stack = List<Text>
 // or its average.
 pub fn hourly(base: Rate, uplifts: [Uplift]) -> Hourly {
   claim result.units == exact_hourly(base, uplifts)
-  claim result.units >= base.units * one
+  claim result.units >= as_hourly(base)
 
   rate = base.units + uplifts.sum(uplift => uplift.per_hour.units)
-  multiplier = one
-    + uplifts.sum(uplift => if uplift.average is none { uplift.multiplier.units - one } else { 0 })
+  multiplier = unit_multiplier + uplifts.sum(uplift => if uplift.average is none {
+    uplift.multiplier.units - unit_multiplier
+  } else {
+    0
+  })
+
   by_average = uplifts.sum(uplift => {
     average = uplift.average else return 0
-    average.units * (uplift.multiplier.units - one)
+    average.units * (uplift.multiplier.units - unit_multiplier)
   })
 
   Hourly.units(rate * multiplier + by_average)
@@ -48,7 +56,7 @@ pub fn best_uplifts(base: Rate, offered: [Uplift], stacks: [Stack]) -> List<Upli
   var best = List<Uplift>()
   for at, uplift in offered {
     invariant best.size <= 1 and every paid in best { offered.has(paid) }
-    invariant best.size == 0 or exact_hourly(base, best) > base.units * one
+    invariant best.size == 0 or exact_hourly(base, best) > as_hourly(base)
     invariant every paid in best {
       best.count(each => each == paid) <= offered.count(each => each == paid)
     }
@@ -73,14 +81,16 @@ pub fn best_uplifts(base: Rate, offered: [Uplift], stacks: [Stack]) -> List<Upli
 // Shows cents, and any further places that aren't zero.
 pub fn rate_text(rate: Hourly) -> Text {
   in_cents = Money.from_decimal(rate, :down) else panic("dropping places makes room")
-  if in_cents.units * 1_000_000 == rate.units {
+  if in_cents.units * hourly_cent == rate.units {
     in_cents.text()
   } else {
     rate.text().without_trailing_zeros()
   }
 }
 
-pub fn average_text(average: Average) -> Text { rate_text(Hourly.units(average.units * one)) }
+pub fn average_text(average: Average) -> Text {
+  rate_text(Hourly.units(average.units * unit_multiplier))
+}
 
 // The mean rate of these minutes, to four places. Half rounds up.
 pub fn average_of(times: [(Size, Hourly)]) -> Average {
@@ -89,9 +99,9 @@ pub fn average_of(times: [(Size, Hourly)]) -> Average {
 
   spec count = times.sum(((minutes, _)) => minutes)
   spec total = times.sum(((minutes, rate)) => i128(rate.units) * minutes)
-  claim -5000 * count < result.units * one * count - total <= 5000 * count
+  claim is_nearest_mean(result, total, count)
 
-  divisor = i128(times.sum(((minutes, _)) => minutes)) * one
+  divisor = i128(times.sum(((minutes, _)) => minutes)) * unit_multiplier
   exact = times.sum(((minutes, rate)) => i128(rate.units) * minutes)
   Amount.units(Int((exact + divisor / 2) / divisor))
 }
@@ -100,8 +110,7 @@ pub fn average_of(times: [(Size, Hourly)]) -> Average {
 pub fn pay_for(minutes: Size, rate: Hourly) -> Money {
   require rate >= 0
 
-  // A cent is a million of Hourly's units, and an hour is 60 minutes.
-  claim -30_000_000 < result.units * 60_000_000 - rate.units * minutes <= 30_000_000
+  claim is_nearest_cent(result.units, rate.units * minutes)
 
   nearest_cent(i128(rate.units) * minutes)
 }
@@ -110,12 +119,13 @@ pub fn pay_for(minutes: Size, rate: Hourly) -> Money {
 pub fn pay_for_all(times: [(Size, Hourly)]) -> Money {
   require every (_, rate) in times { rate >= 0 }
 
-  claim -30_000_000
-    < result.units * 60_000_000 - times.sum(((minutes, rate)) => i128(rate.units) * minutes)
-    <= 30_000_000
+  claim is_nearest_cent(result.units, times.sum(((minutes, rate)) => i128(rate.units) * minutes))
 
   nearest_cent(times.sum(((minutes, rate)) => i128(rate.units) * minutes))
 }
 
 // Takes minutes times Hourly's units.
-fn nearest_cent(exact: i128) -> Money { Money.units(Int((exact + 30_000_000) / 60_000_000)) }
+fn nearest_cent(exact: i128) -> Money {
+  cent = hourly_cent * minutes_per_hour
+  Money.units(Int((exact + cent / 2) / cent))
+}

@@ -52,8 +52,8 @@ pub spec fn WeeklyAverage.is_mean_of(
   exact = stretches.sum(stretch => straight_hourly(name, stretch, rates, stacks) * stretch.minutes)
   (every stretch in stretches { not is_unrated(name, stretch, rates) })
     and @minutes == stretches.sum(stretch => stretch.minutes)
-    and -5000 * @minutes < @rate.units * 10_000 * @minutes - exact <= 5000 * @minutes
-    and -30_000_000 < @straight_pay.units * 60_000_000 - exact <= 30_000_000
+    and is_nearest_mean(@rate, exact, @minutes)
+    and is_nearest_cent(@straight_pay.units, exact)
 }
 
 // Whether just the workweeks that need an average have one, and each is that of its own time.

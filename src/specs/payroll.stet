@@ -34,7 +34,7 @@ pub spec fn Selection.in_people(self, people: [Person]) -> Int {
 
 // Whether the line's pay is its minutes times its hourly rate, to the nearest cent.
 pub spec fn PayLine.is_rounded(self) -> Bool {
-  -30_000_000 < @pay.units * 60_000_000 - @terms.hourly.units * @minutes <= 30_000_000
+  is_nearest_cent(@pay.units, @terms.hourly.units * @minutes)
 }
 
 // Whether `cents` is what this time would be paid at the best rates that its premiums and the
@@ -45,7 +45,7 @@ spec fn is_pay_without_overtime(cents: Int, priced: [(Stretch, Terms)], stacks: 
     pricing.best_hourly(terms.base, stretch.premiums, stacks) * stretch.minutes
   })
 
-  -30_000_000 < cents * 60_000_000 - exact <= 30_000_000
+  is_nearest_cent(cents, exact)
 }
 
 // The time that belongs in one of the person's pay lines.

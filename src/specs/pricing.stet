@@ -3,19 +3,19 @@ part of pricing
 
 pub spec fn exact_hourly(base: Rate, uplifts: [Uplift]) -> Int {
   (base.units + uplifts.sum(uplift => uplift.per_hour.units)) * (
-    one + uplifts.sum(uplift => part_of_own(uplift))
+    times_one + uplifts.sum(uplift => part_of_own(uplift))
   ) + uplifts.sum(uplift => added_by_average(uplift))
 }
 
 spec fn part_of_own(uplift: Uplift) -> Int {
-  if uplift.average is none { uplift.multiplier.units - one } else { 0 }
+  if uplift.average is none { uplift.multiplier.units - times_one } else { 0 }
 }
 
 spec fn added_by_average(uplift: Uplift) -> Int {
   claim result >= 0
 
   average = uplift.average else return 0
-  average.units * (uplift.multiplier.units - one)
+  average.units * (uplift.multiplier.units - times_one)
 }
 
 pub spec fn may_stack(stacks: [Stack], uplifts: [Uplift]) -> Bool {
@@ -36,8 +36,8 @@ pub spec fn is_best(base: Rate, offered: [Uplift], stacks: [Stack], paid: [Uplif
     and may_stack(stacks, paid)
     and (every uplift in offered { pays >= exact_hourly(base, [uplift]) })
     and (every stack in stacks { pays >= stacked_hourly(base, offered, stack) })
-    and pays >= base.units * one
-    and (paid.size == 0 or pays > base.units * one)  // Time is premium only if it's paid more.
+    and pays >= as_hourly(base)
+    and (paid.size == 0 or pays > as_hourly(base))  // Time is premium only if it's paid more.
 }
 
 spec fn highest(floor: Int, rates: [Int]) -> Int {
@@ -50,6 +50,6 @@ spec fn highest(floor: Int, rates: [Int]) -> Int {
 
 // The most that an hour can be paid: at the base rate, with one uplift, or with one stack of them.
 pub spec fn best_hourly(base: Rate, offered: [Uplift], stacks: [Stack]) -> Int {
-  singly = highest(base.units * one, offered.map(uplift => exact_hourly(base, [uplift])))
+  singly = highest(as_hourly(base), offered.map(uplift => exact_hourly(base, [uplift])))
   highest(singly, stacks.map(stack => stacked_hourly(base, offered, stack)))
 }
