@@ -1,5 +1,6 @@
 // The pay lines as CSV, for a spreadsheet or a payroll system.
 import csv
+import ./marks
 import ./payroll { Payroll }
 import ./pricing { Money }
 
@@ -19,7 +20,7 @@ data Row {
 Row is csv.Csv
 
 pub fn pay_lines(payroll: Payroll) -> Text {
-  incomplete = payroll.incomplete_people()
+  incomplete = marks.incomplete_people(payroll)
   var rows = payroll.lines.map(line => Row {
     person: line.person,
     department: line.department,

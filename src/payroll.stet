@@ -106,47 +106,6 @@ pub fn Payroll.is_complete(self) -> Bool {
   @people.all(person => person.is_complete)
 }
 
-pub fn Payroll.incomplete_people(self) -> Set<Text> {
-  claim every name: Text { result.has(name) == is_incomplete(@people, name) }
-
-  Set.of(@people.filter_map(person => if person.is_complete { none } else { person.name }))
-}
-
-// Mending a held shift can move overtime to any other department in which its person worked.
-pub fn Payroll.incomplete_departments(self) -> Set<Text> {
-  claim every department: Text {
-    result.has(department)
-      == any person in @people { not person.is_complete and person.is_in(department) }
-  }
-
-  var departments = Set<Text>()
-  for person in @people {
-    if person.is_complete { continue }
-    departments.extend(person.timesheet.held.map(held => held.shift.department))
-    departments.extend(person.priced.map(((stretch, _)) => stretch.shift.department))
-  }
-
-  departments
-}
-
-// It can also change what a department drove, which goes by work outside the period too.
-pub fn Payroll.incomplete_drivers(self) -> Set<Text> {
-  claim every department: Text {
-    result.has(department) == any person in @people {
-      not person.is_complete and person.has_counted_time_in(department)
-    }
-  }
-
-  var departments = Set<Text>()
-  for person in @people {
-    if person.is_complete { continue }
-    departments.extend(person.timesheet.held.map(held => held.shift.department))
-    departments.extend(person.timesheet.stretches.map(stretch => stretch.shift.department))
-  }
-
-  departments
-}
-
 // An average is kept whole, or else dropped if none of its week's overtime is left.
 fn Person.narrowed_to(self, department: Str, week_starts: Weekday) -> Person {
   claim result.is_part_of(self, department, week_starts) and result.is_only_in(department)

@@ -1,3 +1,4 @@
+import ./marks
 import ./samples { day_shifts, january }
 
 fn first_week(rows: Str) -> Payroll {
@@ -128,7 +129,8 @@ test "a department has only its own held shifts, but its people stay incomplete"
   expect narrowed.people.size == 1
   expect narrowed.people[0].timesheet.held.map(held => held.shift.line) == held_lines
   expect narrowed.is_complete() == not marked
-  expect narrowed.incomplete_departments().keys().join(" ") == if marked { department } else { "" }
+  expect marks.incomplete_departments(narrowed, :paid).keys().join(" ")
+    == if marked { department } else { "" }
 }
 
 test "a department has the whole average of each week in which it has overtime" {

@@ -2,6 +2,7 @@
 import unicode { Align }
 import ./calendar { Calendar, date_of }
 import ./drivers { Driver }
+import ./marks
 import ./overtime { Thresholds }
 import ./payroll { Payroll, Terms }
 import ./pricing
@@ -67,7 +68,7 @@ fn overtime_section(payroll: Payroll, thresholds: Thresholds) -> Text {
   if ranked.is_empty() { return "\nNone of these hours are overtime.\n" }
 
   total = drivers.total(ranked)
-  incomplete = payroll.incomplete_drivers()
+  incomplete = marks.incomplete_departments(payroll, :counted)
   var rows: List<List<Text>> = [
     ["", "Daily", "Weekly", "Consecutive", "Extra cost", "Drove", "Share"],
   ]
@@ -110,8 +111,8 @@ fn title_line(payroll: Payroll) -> Text {
 
 pub fn summary(payroll: Payroll, rules: Rules) -> Text {
   title_line(payroll)
-    + totals_section(payroll, :person, payroll.incomplete_people())
-    + totals_section(payroll, :department, payroll.incomplete_departments())
+    + totals_section(payroll, :person, marks.incomplete_people(payroll))
+    + totals_section(payroll, :department, marks.incomplete_departments(payroll, :paid))
     + overtime_section(payroll, rules.thresholds)
     + held_section(payroll, rules.calendar)
 }
