@@ -3,6 +3,7 @@ import csv
 import ./marks
 import ./payroll { Payroll }
 import ./pricing { Money }
+import ./wording
 
 // A held shift has a row with no minutes or pay, so that a person with nothing else still appears.
 data Row {
@@ -26,9 +27,9 @@ pub fn pay_lines(payroll: Payroll) -> Text {
     department: line.department,
     category: line.terms.category().name,
     overtime_rule: line.terms.overtime?.name else "",
-    paid_as: line.terms.paid_as(),
+    paid_as: wording.paid_as(line.terms.paid),
     minutes: line.minutes,
-    hourly_rate: pricing.rate_text(line.terms.hourly),
+    hourly_rate: wording.rate_text(line.terms.hourly),
     pay: line.pay,
     status: if incomplete.has(line.person) { "incomplete" } else { "complete" },
   })

@@ -61,25 +61,6 @@ pub fn Terms.category(self) -> Category {
   if @overtime is not none { :overtime } else if @paid.is_empty() { :regular } else { :premium }
 }
 
-// For example, "overtime x1.5 & night +2", or with an average, "overtime x1.5 of 27.50".
-pub fn Terms.paid_as(self) -> Text {
-  @paid
-    .map(uplift => {
-      var text = uplift.name
-      if uplift.per_hour > 0 {
-        text.add(" +{uplift.per_hour.text().without_trailing_zeros()}")
-      }
-
-      if uplift.multiplier > 1 {
-        text.add(" x{uplift.multiplier.text().without_trailing_zeros()}")
-        if uplift.average is some(average) { text.add(" of {pricing.average_text(average)}") }
-      }
-
-      text
-    })
-    .join(" & ")
-}
-
 fn PayLine.new(
   person: Name,
   department: Name,

@@ -1,5 +1,6 @@
 import ./marks
 import ./samples { day_shifts, january }
+import ./wording
 
 fn first_week(rows: Str) -> Payroll {
   work_out(samples.inputs(rows, samples.rules()), january(4, 10))
@@ -80,7 +81,7 @@ test "weeks with different averages share a pay line unless Paid as shows them" 
 fn overtime_lines(rows: Str, rules: Rules) -> List<Text> {
   work_out(samples.inputs(rows, rules), january(4, 17)).lines
     .filter(line => line.terms.overtime is not none)
-    .map(line => "{line.minutes}m {line.terms.paid_as()}")
+    .map(line => "{line.minutes}m {wording.paid_as(line.terms.paid)}")
 }
 
 test "an overlap makes only that person incomplete, and two people may work at once" {

@@ -11,8 +11,8 @@ pub type Hourly = Decimal(8)             // An Amount times a multiplier, with n
 pub type Money = Decimal(2)
 
 // These are for the code alone. The claims have their own, in specs/units.stet.
-const unit_multiplier = 10_000  // The units in a multiplier of 1.
-const hourly_cent = 1_000_000   // The units in an Hourly of 0.01.
+pub const unit_multiplier = 10_000  // The units in a multiplier of 1.
+pub const hourly_cent = 1_000_000   // The units in an Hourly of 0.01.
 const minutes_per_hour = 60
 
 // Something that raises the base rate, which is overtime or a premium.
@@ -76,20 +76,6 @@ pub fn best_uplifts(base: Rate, offered: [Uplift], stacks: [Stack]) -> List<Upli
   }
 
   best
-}
-
-// Shows cents, and any further places that aren't zero.
-pub fn rate_text(rate: Hourly) -> Text {
-  in_cents = Money.from_decimal(rate, :down) else panic("dropping places makes room")
-  if in_cents.units * hourly_cent == rate.units {
-    in_cents.text()
-  } else {
-    rate.text().without_trailing_zeros()
-  }
-}
-
-pub fn average_text(average: Average) -> Text {
-  rate_text(Hourly.units(average.units * unit_multiplier))
 }
 
 // The mean rate of these minutes, to four places. Half rounds up.

@@ -5,9 +5,9 @@ import ./drivers { Driver }
 import ./marks
 import ./overtime { Thresholds }
 import ./payroll { Payroll, Terms }
-import ./pricing
 import ./rulebook { Rules }
 import ./totals { Grouping, Totals }
+import ./wording
 
 // Hours and minutes, since rounded decimal hours wouldn't add up.
 fn hours(minutes: Int) -> Text {
@@ -124,7 +124,7 @@ fn terms_cells(terms: Terms) -> List<Text> {
     terms.category().name
   }
 
-  [pricing.rate_text(terms.hourly), category, terms.paid_as()]
+  [wording.rate_text(terms.hourly), category, wording.paid_as(terms.paid)]
 }
 
 fn averages_section(payroll: Payroll) -> Text {
@@ -138,7 +138,7 @@ fn averages_section(payroll: Payroll) -> Text {
         "{date_of(week)}",
         hours(average.minutes),
         average.straight_pay.text().with_commas(),
-        pricing.average_text(average.rate),
+        wording.average_text(average.rate),
       ])
     }
   }
