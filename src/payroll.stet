@@ -13,7 +13,7 @@ import ./shifts { Shift }
 import ./specs/units { as_hourly, is_nearest_cent, times_one }
 import ./timesheet { Scope, Stretch, Timesheet }
 
-part specs/payroll, proofs/payroll
+part narrowing, specs/payroll, proofs/harms, proofs/payroll
 
 pub data Inputs { rules: Rules, rates: Rates, holidays: Holidays, shifts: List<Shift> }
 
@@ -85,68 +85,6 @@ pub fn Payroll.is_complete(self) -> Bool {
   }
 
   @people.all(person => person.is_complete)
-}
-
-// An average is kept whole, or else dropped if none of its week's overtime is left.
-fn Person.narrowed_to(self, department: Str, week_starts: Weekday) -> Person {
-  claim result.is_part_of(self, department, week_starts) and result.is_only_in(department)
-
-  priced = @priced.filter(((stretch, _)) => stretch.shift.department == department)
-  overtime_weeks = Set.of(priced.filter_map(((stretch, terms)) => {
-    if terms.overtime is none { none } else { week_of(stretch.day, week_starts) }
-  }))
-
-  Person {
-    name: @name,
-    is_complete: @is_complete,
-    timesheet: Timesheet {
-      stretches: @timesheet.stretches.filter(stretch => stretch.shift.department == department),
-      held: @timesheet.held.filter(held => held.shift.department == department),
-    },
-    averages: @averages.filter((week, _) => overtime_weeks.has(week)),
-    priced,
-  }
-}
-
-// One department's part of the payroll. Nothing is priced again, since overtime, averages and
-// overlaps go by a person's work in every department.
-pub fn Payroll.narrowed_to(self, department: Str, week_starts: Weekday) -> Payroll {
-  claim result.period == @period and result.department == department
-  claim identical(result.lines, @lines.filter(line => line.department == department))
-  claim are_parts_of(result.people, @people, department, week_starts)
-
-  var people = List<Person>()
-  for at, person in @people {
-    invariant every selection: Selection {
-      selection.in_people(people)
-        == if selection.allows(department) {
-          selection.within(department).in_people(@people[..at])
-        } else {
-          0
-        }
-    }
-
-    narrowed = person.narrowed_to(department, week_starts)
-    prove every selection: Selection {
-      selection.in_priced(narrowed.name, narrowed.priced)
-        == if selection.allows(department) {
-          selection.within(department).in_priced(person.name, person.priced)
-        } else {
-          0
-        }
-    }
-
-    prove person.is_in(department) == (narrowed.priced.size > 0 or narrowed.timesheet.held.size > 0)
-    if narrowed.priced.is_empty() and narrowed.timesheet.held.is_empty() { continue }
-    people.push(narrowed)
-  }
-
-  lines = @lines.filter(line => line.department == department)
-  prove every selection: Selection { selection.in_lines(lines) == selection.in_people(people) } by {
-    narrowed_lines(selection, @lines, department)
-  }
-
-  Payroll { period: @period, department, people, lines }
 }
 
 fn terms_of(stretch: Stretch, base: Rate, average: Average?, rules: Rules) -> Terms {
@@ -379,88 +317,4 @@ pub fn work_out(inputs: Inputs, period: Period) -> Payroll {
 
   people.sort_by(person => person.name.lower_ascii())
   Payroll(period, people, inputs.rules.stacks)
-}
-
-// The harm, stated without the days that count: an overlap in the period that nobody is told of.
-pub proof fn no_overlap_is_missed(
-  inputs: Inputs,
-  period: Period,
-  one: Size,
-  other: Size,
-  instant: Int,
-) {
-  require one < inputs.shifts.size, other < inputs.shifts.size, one != other
-
-  spec a = inputs.shifts[one]
-  spec b = inputs.shifts[other]
-
-  require a.person == b.person, a.start < b.end, b.start < a.end
-  require a.start <= instant < a.end,
-    inputs.rules.calendar.falls_in(instant, period.first, period.last)
-
-  claim if work_out(inputs, period) returns payroll {
-    is_incomplete(payroll.people, a.person) and every person in payroll.people {
-      every (stretch, _) in person.priced { stretch.shift != a and stretch.shift != b }
-    }
-  }
-
-  two_overlap(inputs, one, other)
-  spec first = timesheet.first_counted(inputs.rules, period)
-  spec last = timesheet.last_counted(inputs.rules, period)
-  prove inputs.rules.calendar.falls_in(range_list(a.start, a.end)[instant - a.start], first, last)
-  prove timesheet.minutes_in(a, inputs.rules.calendar, first, last) > 0
-  if work_out(inputs, period) returns payroll {
-    prove every person in payroll.people {
-      every (stretch, _) in person.priced { stretch.shift != a and stretch.shift != b }
-    } by {
-      overlaps_are_unpaid(inputs, period, person)
-    }
-  }
-}
-
-// The harm, stated without the days that count: an average that misses some of my workweek because
-// of where the period was cut, or that has a held minute or another week's.
-pub proof fn average_has_whole_week(inputs: Inputs, period: Period, person: Person, week: Period) {
-  require person.is_right(inputs, period), week.last == week.first + 6
-
-  claim if person.averages.get(week.first) is some(average) {
-    average.minutes == inputs.minutes_due(week, person.name, none)
-  }
-
-  if not person.averages.has(week.first) { return }
-  spec rules = inputs.rules
-  spec stretches = person.timesheet.stretches
-  spec scope = Scope { days: week, department: none }
-  prove averages.needs_average(stretches, rules, period, week.first)
-  prove timesheet.first_counted(rules, period) <= week.first
-    and week.last <= timesheet.last_counted(rules, period)
-  prove timesheet.count_stretches(stretches, scope) == inputs.minutes_due(week, person.name, none)
-
-  prove averages.in_week(stretches, rules, week.first).sum(stretch => stretch.minutes)
-    == timesheet.count_stretches(stretches, scope)
-}
-
-// The harm, stated from the shifts: a department's head signs off hours that aren't those worked
-// there, or takes them for complete while someone's overlap elsewhere could still change them.
-pub proof fn department_is_not_misled(
-  inputs: Inputs,
-  period: Period,
-  department: Text,
-  name: Text,
-) {
-  claim if work_out(inputs, period) returns whole
-      and whole.narrowed_to(department, inputs.rules.thresholds.week_starts) returns shown {
-    Selection { person: name }.in_lines(shown.lines) == inputs.minutes_due(period, name, department)
-      and if shown.people.any(person => person.name == name) {
-        is_incomplete(shown.people, name) == inputs.has_overlap(period, name)
-      }
-  }
-
-  if work_out(inputs, period) returns whole {
-    prove every person in whole.people {
-      person.is_complete == not inputs.has_overlap(period, person.name)
-    } by {
-      complete_unless_overlapping(inputs, period, person)
-    }
-  }
 }
