@@ -6,12 +6,13 @@ import time
 import ./calendar { Period }
 import ./export
 import ./names { Names }
-import ./payroll { Inputs, Payroll, Terms }
+import ./payroll { Inputs, Payroll }
 import ./premiums
 import ./rates
 import ./report
 import ./rulebook
 import ./shifts
+import ./terms { Terms }
 
 // Each month begins on a Thursday. The clocks move by `jump` hours, `changes_at` hours into it.
 table Place | zone: Str             | month: Str | behind_utc: Int | changes_at: Int | jump: Int {

@@ -10,17 +10,13 @@ import ./pricing { Average, Hourly, Money, Rate, Stack, Uplift }
 import ./rates { Rates }
 import ./rulebook { Rules }
 import ./shifts { Shift }
-import ./specs/units { as_hourly, is_nearest_cent, times_one }
+import ./specs/units { is_nearest_cent }
+import ./terms { Terms, is_pay_without_overtime, is_price_of, pay_without_overtime, terms_of }
 import ./timesheet { Scope, Stretch, Timesheet }
 
 part narrowing, specs/payroll, proofs/harms, proofs/payroll
 
 pub data Inputs { rules: Rules, rates: Rates, holidays: Holidays, shifts: List<Shift> }
-
-pub type Category = regular | overtime | premium
-
-// How a minute is paid. A difference here makes another pay line, so it has nothing that's unpaid.
-pub data Terms { base: Rate, overtime: Rule?, paid: List<Uplift>, hourly: Hourly }
 
 // All of the time that a person worked in one department on the same terms. Pay is rounded here and
 // nowhere else, so it doesn't depend on how the time was cut into shifts.
@@ -57,10 +53,6 @@ pub type Payroll {
       and every person in @people { person.is_only_in(only) }
   }
 
-pub fn Terms.category(self) -> Category {
-  if @overtime is not none { :overtime } else if @paid.is_empty() { :regular } else { :premium }
-}
-
 fn PayLine.new(
   person: Name,
   department: Name,
@@ -85,62 +77,6 @@ pub fn Payroll.is_complete(self) -> Bool {
   }
 
   @people.all(person => person.is_complete)
-}
-
-fn terms_of(stretch: Stretch, base: Rate, average: Average?, rules: Rules) -> Terms {
-  claim result.base == base and is_price_of(stretch, average, rules.stacks, result)
-
-  // Time that's reported as regular is paid the base rate, and premium time is paid more.
-  claim if result.category() is :regular { result.hourly.units == as_hourly(base) }
-  claim if result.category() is :premium { result.hourly.units > as_hourly(base) }
-
-  claim pricing.may_stack(rules.stacks, result.paid)
-  claim result.hourly.units == pricing.exact_hourly(base, result.paid)
-  claim every premium in stretch.premiums {
-    result.hourly.units >= pricing.exact_hourly(base, [premium])
-  }
-
-  claim result.hourly.units >= as_hourly(base)
-  claim if stretch.overtime is some(due) {
-    result.hourly.units
-      >= as_hourly(base) + (average?.units else base.units) * (due.multiplier.units - times_one)
-  }
-
-  // Time that isn't overtime is paid the same, whatever the average.
-  claim if stretch.overtime is none {
-    result.hourly.units == pricing.best_hourly(base, stretch.premiums, rules.stacks)
-  }
-
-  // Being overtime never lowers what a minute is paid.
-  claim result.hourly.units >= pricing.best_hourly(base, stretch.premiums, rules.stacks)
-
-  var offered = List<Uplift>()
-  if stretch.overtime is some(due) {
-    // At a multiplier of 1 the average is neither paid nor shown, so it mustn't split a pay line.
-    offered.push(Uplift {
-      name: rulebook.overtime_name,
-      multiplier: due.multiplier,
-      average: if due.multiplier > 1 { average } else { none },
-    })
-  }
-
-  offered.extend(stretch.premiums)
-  paid = pricing.best_uplifts(base, offered, rules.stacks)
-  if stretch.overtime is not none {
-    proof pricing.extra_never_pays_less(base, offered[0], stretch.premiums, rules.stacks, paid)
-  }
-
-  Terms { base, overtime: stretch.overtime?.rule, paid, hourly: pricing.hourly(base, paid) }
-}
-
-// What this time would be paid if none of it were overtime.
-fn pay_without_overtime(priced: [(Stretch, Terms)], stacks: [Stack]) -> Money {
-  claim is_pay_without_overtime(result.units, priced, stacks)
-
-  pricing.pay_for_all(priced.map(((stretch, terms)) => {
-    paid = pricing.best_uplifts(terms.base, stretch.premiums, stacks)
-    (stretch.minutes, pricing.hourly(terms.base, paid))
-  }))
 }
 
 fn pay_lines(person: Person, stacks: [Stack]) -> List<PayLine> {

@@ -4,8 +4,9 @@ import ./calendar { Calendar, date_of }
 import ./drivers { Driver }
 import ./marks
 import ./overtime { Thresholds }
-import ./payroll { Payroll, Terms }
+import ./payroll { Payroll }
 import ./rulebook { Rules }
+import ./terms { Terms }
 import ./totals { Grouping, Totals }
 import ./wording
 

@@ -1,6 +1,7 @@
 // Adds up pay lines.
-import ./payroll { Category, PayLine }
+import ./payroll { PayLine }
 import ./pricing { Money }
+import ./terms { Category }
 
 // The first three are minutes.
 pub data Totals { regular: Int = 0, overtime: Int = 0, premium: Int = 0, pay: Money = 0 }

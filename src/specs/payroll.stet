@@ -37,17 +37,6 @@ pub spec fn PayLine.is_rounded(self) -> Bool {
   is_nearest_cent(@pay.units, @terms.hourly.units * @minutes)
 }
 
-// Whether `cents` is what this time would be paid at the best rates that its premiums and the
-// stacks allow, with no overtime and with the sum rounded once.
-spec fn is_pay_without_overtime(cents: Int, priced: [(Stretch, Terms)], stacks: [Stack]) -> Bool {
-  opaque
-  exact = priced.sum(((stretch, terms)) => {
-    pricing.best_hourly(terms.base, stretch.premiums, stacks) * stretch.minutes
-  })
-
-  is_nearest_cent(cents, exact)
-}
-
 // The time that belongs in one of the person's pay lines.
 spec fn Person.priced_at(self, department: Str, terms: Terms) -> [(Stretch, Terms)] {
   @priced.filter(((stretch, own)) => stretch.shift.department == department and own == terms)
@@ -64,20 +53,6 @@ spec fn PayLine.has_extra_for(self, person: Person, stacks: [Stack]) -> Bool {
 // field of Terms can't split a line unnoticed.
 spec fn PayLine.as_shown(self) -> (Text, Rate, Rule?, List<Uplift>, Hourly) {
   (@department, @terms.base, @terms.overtime, @terms.paid, @terms.hourly)
-}
-
-// What may raise a stretch's pay, which is its overtime and its premiums.
-spec fn offered_for(stretch: Stretch, average: Average?) -> [Uplift] {
-  due = stretch.overtime else return stretch.premiums
-  if due.multiplier == 1 { return [Uplift { name: "overtime" }] + stretch.premiums }
-  [Uplift { name: "overtime", multiplier: due.multiplier, average }] + stretch.premiums
-}
-
-// Whether `terms` have the stretch's overtime rule, and pay just the best that it's offered.
-spec fn is_price_of(stretch: Stretch, average: Average?, stacks: [Stack], terms: Terms) -> Bool {
-  terms.overtime == stretch.overtime?.rule
-    and pricing.is_best(terms.base, offered_for(stretch, average), stacks, terms.paid)
-    and terms.hourly.units == pricing.exact_hourly(terms.base, terms.paid)
 }
 
 pub spec fn Inputs.shifts_of(self, name: Str) -> [Shift] {
