@@ -4,7 +4,8 @@
 // be the one that took them there. So it's also shared out by the hours that led up to it.
 import ./calendar { Day, week_of }
 import ./overtime { Rule, Thresholds }
-import ./payroll { PayLine, Payroll, Person, Selection }
+import ./pay_lines { PayLine, Selection }
+import ./payroll { Payroll, Person, selected_minutes }
 import ./pricing { Money }
 import ./timesheet { Stretch }
 
@@ -125,7 +126,7 @@ pub fn ranked(payroll: Payroll, thresholds: Thresholds) -> List<(Text, Driver)> 
   var drivers = charge(payroll.lines)
   spec charged = drivers
   for at, person in payroll.people {
-    invariant has_shared(charged, drivers, any_overtime.in_people(payroll.people[..at]))
+    invariant has_shared(charged, drivers, selected_minutes(any_overtime, payroll.people[..at]))
 
     share_out(edit drivers, person, thresholds)
   }

@@ -32,9 +32,9 @@ pub fn Payroll.narrowed_to(self, department: Str, week_starts: Weekday) -> Payro
   var people = List<Person>()
   for at, person in @people {
     invariant every selection: Selection {
-      selection.in_people(people)
+      selected_minutes(selection, people)
         == if selection.allows(department) {
-          selection.within(department).in_people(@people[..at])
+          selected_minutes(selection.within(department), @people[..at])
         } else {
           0
         }
@@ -56,7 +56,9 @@ pub fn Payroll.narrowed_to(self, department: Str, week_starts: Weekday) -> Payro
   }
 
   lines = @lines.filter(line => line.department == department)
-  prove every selection: Selection { selection.in_lines(lines) == selection.in_people(people) } by {
+  prove every selection: Selection {
+    selection.in_lines(lines) == selected_minutes(selection, people)
+  } by {
     narrowed_lines(selection, @lines, department)
   }
 

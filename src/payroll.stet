@@ -4,30 +4,18 @@ import ./calendar { Day, Period, Weekday, week_of }
 import ./invalid { Invalid }
 import ./names { Name }
 import ./overlaps { is_overlapping, overlap }
-import ./overtime { Rule }
+import ./pay_lines { PayLine, Selection }
 import ./premiums { Holidays }
-import ./pricing { Average, Hourly, Money, Rate, Stack, Uplift }
+import ./pricing { Average, Stack }
 import ./rates { Rates }
 import ./rulebook { Rules }
 import ./shifts { Shift }
-import ./specs/units { is_nearest_cent }
-import ./terms { Terms, is_pay_without_overtime, is_price_of, pay_without_overtime, terms_of }
+import ./terms { Terms, is_price_of, terms_of }
 import ./timesheet { Scope, Stretch, Timesheet }
 
 part narrowing, specs/payroll, proofs/harms, proofs/payroll
 
 pub data Inputs { rules: Rules, rates: Rates, holidays: Holidays, shifts: List<Shift> }
-
-// All of the time that a person worked in one department on the same terms. Pay is rounded here and
-// nowhere else, so it doesn't depend on how the time was cut into shifts.
-pub data PayLine {
-  person: Name,
-  department: Name,
-  terms: Terms,
-  minutes: Size,
-  pay: Money,
-  overtime_extra: Money,  // the part of `pay` that's there only because the time was overtime
-}
 
 pub data Person {
   name: Name,
@@ -44,7 +32,9 @@ pub type Payroll {
   pub readonly lines: List<PayLine>,
 }
   // Each priced minute is in the pay lines once, under its own person, department and terms.
-  claim every selection: Selection { selection.in_lines(@lines) == selection.in_people(@people) }
+  claim every selection: Selection {
+    selection.in_lines(@lines) == selected_minutes(selection, @people)
+  }
   claim every line in @lines { line.is_rounded() }
 
   // A department's payroll has no other department's pay line, paid time or held shift.
@@ -52,22 +42,6 @@ pub type Payroll {
     (every line in @lines { line.department == only })
       and every person in @people { person.is_only_in(only) }
   }
-
-fn PayLine.new(
-  person: Name,
-  department: Name,
-  terms: Terms,
-  minutes: Size,
-  without_overtime: Money,
-) -> PayLine {
-  claim result.person == person and result.department == department
-  claim result.minutes == minutes and result.terms == terms
-  claim result.pay == pricing.pay_for(minutes, terms.hourly) and result.is_rounded()
-  claim result.overtime_extra == result.pay - without_overtime
-
-  pay = pricing.pay_for(minutes, terms.hourly)
-  PayLine { person, department, terms, minutes, pay, overtime_extra: pay - without_overtime }
-}
 
 pub fn Payroll.is_complete(self) -> Bool {
   claim result == not any name: Text { is_incomplete(@people, name) }
@@ -79,51 +53,17 @@ pub fn Payroll.is_complete(self) -> Bool {
   @people.all(person => person.is_complete)
 }
 
-fn pay_lines(person: Person, stacks: [Stack]) -> List<PayLine> {
-  claim every selection: Selection {
-    selection.in_lines(result) == selection.in_priced(person.name, person.priced)
-  }
-
-  claim every line in result { line.is_rounded() }
-  claim every line in result { line.has_extra_for(person, stacks) }
-
-  // Time that's paid alike isn't split between lines, so it's rounded once.
-  claim result.all_distinct(line => line.as_shown())
-
-  var minutes_by_kind = Map<(Name, Terms), Size>()
-  for (stretch, terms) in person.priced {
-    minutes_by_kind.get_or_insert((stretch.shift.department, terms), 0) += stretch.minutes
-  }
-
-  prove every selection: Selection {
-    selection.in_kinds(person.name, minutes_by_kind.entry_list())
-      == selection.in_priced(person.name, person.priced)
-  }
-
-  priced_by_kind = person.priced.group_by(((stretch, terms)) => (stretch.shift.department, terms))
-  var lines = List<PayLine>()
-  for (department, terms), minutes in minutes_by_kind {
-    invariant every line in lines { not _rest.has((line.department, line.terms)) }
-    invariant lines.all_distinct(line => line.as_shown())
-
-    priced = priced_by_kind.get((department, terms)) else panic("both have the same kinds")
-    prove identical(priced, person.priced_at(department, terms))
-    lines.push(
-      PayLine(person.name, department, terms, minutes, pay_without_overtime(priced, stacks))
-    )
-  }
-
-  lines.sorted_by(line => (line.department[..], Int(line.terms.category()), line.terms.hourly))
-}
-
 fn Payroll.new(period: Period, take people: List<Person>, stacks: [Stack]) -> Payroll {
   claim result.period == period and result.department is none and identical(result.people, people)
   claim every line in result.lines {
-    any person in people { line.has_extra_for(person, stacks) }
+    any person in people { line.has_extra_for(person.name, person.priced, stacks) }
   }
 
   var lines = List<PayLine>()
-  for person in people { lines.append(pay_lines(person, stacks)) }
+  for person in people {
+    lines.append(pay_lines.gather(person.name, person.priced, stacks))
+  }
+
   Payroll { period, department: none, people, lines }
 }
 
@@ -189,7 +129,9 @@ pub fn work_out(inputs: Inputs, period: Period) -> Payroll {
   // had.
   claim if succeeds {
     every line in result.lines {
-      any person in result.people { line.has_extra_for(person, inputs.rules.stacks) }
+      any person in result.people {
+        line.has_extra_for(person.name, person.priced, inputs.rules.stacks)
+      }
     }
   }
 
@@ -205,7 +147,7 @@ pub fn work_out(inputs: Inputs, period: Period) -> Payroll {
 
     invariant if unpriced.is_empty() {
       every who: Text, department: Text? {
-        Selection { person: who, department }.in_people(people)
+        selected_minutes(Selection { person: who, department }, people)
           == if _rest.has(who) { 0 } else { inputs.minutes_due(period, who, department) }
       }
     }

@@ -1,4 +1,5 @@
 import ./marks
+import ./pricing { Uplift }
 import ./samples { day_shifts, january }
 import ./wording
 

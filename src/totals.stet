@@ -1,5 +1,5 @@
 // Adds up pay lines.
-import ./payroll { PayLine }
+import ./pay_lines { PayLine }
 import ./pricing { Money }
 import ./terms { Category }
 

@@ -1,3 +1,4 @@
+import ./payroll
 import ./samples { day_shifts, january }
 
 test "the same lines are added up by person and by department" {

@@ -27,10 +27,6 @@ proof fn priced_minutes(inputs: Inputs, period: Period, person: Person, departme
       })
 }
 
-spec fn Selection.in_kinds(self, person: Str, kinds: [MapEntry<(Name, Terms), Size>]) -> Int {
-  kinds.sum(kind => if @has(person, kind.key.0, kind.key.1) { kind.value } else { 0 })
-}
-
 proof fn held_if_overlapping(inputs: Inputs, period: Period, name: Str, built: Timesheet) {
   require built.is_right(inputs.shifts_of(name), inputs.rules, inputs.holidays, period)
 
@@ -103,12 +99,6 @@ proof fn complete_unless_overlapping(inputs: Inputs, period: Period, person: Per
 
   held_if_overlapping(inputs, period, person.name, person.timesheet)
 }
-
-spec fn Selection.allows(self, department: Str) -> Bool {
-  @department is none or @department == department
-}
-
-spec fn Selection.within(self, department: Text) -> Selection { Selection { ..self, department } }
 
 // Picking from one department's lines is picking from all of them, within that department.
 proof fn narrowed_lines(selection: Selection, lines: [PayLine], department: Text) {

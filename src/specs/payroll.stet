@@ -1,58 +1,8 @@
 // The terms in which a payroll's claims are stated. None of this runs.
 part of payroll
 
-// A way to pick out some of the paid time. A field that's none picks any.
-pub data Selection {
-  person: Text? = none,
-  department: Text? = none,
-  terms: Terms? = none,
-  only_overtime: Bool = false,
-}
-
-pub spec fn Selection.has(self, person: Str, department: Str, terms: Terms) -> Bool {
-  (@person is none or @person == person)
-    and (@department is none or @department == department)
-    and (@terms is none or @terms == terms)
-    and (terms.overtime is not none or not @only_overtime)
-}
-
-pub spec fn Selection.in_lines(self, lines: [PayLine]) -> Int {
-  lines.sum(line => if @has(line.person, line.department, line.terms) { line.minutes } else { 0 })
-}
-
-pub spec fn Selection.in_priced(self, person: Str, priced: [(Stretch, Terms)]) -> Int {
-  priced.sum(((stretch, terms)) => if @has(person, stretch.shift.department, terms) {
-    stretch.minutes
-  } else {
-    0
-  })
-}
-
-pub spec fn Selection.in_people(self, people: [Person]) -> Int {
-  people.sum(person => @in_priced(person.name, person.priced))
-}
-
-// Whether the line's pay is its minutes times its hourly rate, to the nearest cent.
-pub spec fn PayLine.is_rounded(self) -> Bool {
-  is_nearest_cent(@pay.units, @terms.hourly.units * @minutes)
-}
-
-// The time that belongs in one of the person's pay lines.
-spec fn Person.priced_at(self, department: Str, terms: Terms) -> [(Stretch, Terms)] {
-  @priced.filter(((stretch, own)) => stretch.shift.department == department and own == terms)
-}
-
-// Whether the line's extra is its pay, less the pay without overtime of just its own time.
-spec fn PayLine.has_extra_for(self, person: Person, stacks: [Stack]) -> Bool {
-  own = person.priced_at(@department, @terms)
-  @person == person.name
-    and is_pay_without_overtime(@pay.units - @overtime_extra.units, own, stacks)
-}
-
-// What tells one of a person's lines from another on a payslip. It's spelled out, so that a new
-// field of Terms can't split a line unnoticed.
-spec fn PayLine.as_shown(self) -> (Text, Rate, Rule?, List<Uplift>, Hourly) {
-  (@department, @terms.base, @terms.overtime, @terms.paid, @terms.hourly)
+pub spec fn selected_minutes(selection: Selection, people: [Person]) -> Int {
+  people.sum(person => selection.in_priced(person.name, person.priced))
 }
 
 pub spec fn Inputs.shifts_of(self, name: Str) -> [Shift] {
