@@ -1,13 +1,13 @@
 // Works out a person's average rate for each workweek in which their overtime needs one.
-import ./calendar { Period, week_of }
+import ./base_rates { are_rated, is_unrated }
+import ./calendar { Day, Period, week_of }
 import ./pricing { Average, Hourly, Money, Rate, Stack, Uplift }
 import ./rates { Rates }
 import ./rulebook { Rules }
-import ./shifts { Shift }
 import ./specs/units { is_nearest_cent, is_nearest_mean }
 import ./timesheet { Stretch }
 
-part specs/averages
+part specs/averages, proofs/averages
 
 // `straight_pay` is only for show. The rate comes from that sum before it's rounded.
 pub data WeeklyAverage { minutes: Size, straight_pay: Money, rate: Average }
@@ -23,39 +23,28 @@ fn straight_rate(base: Rate, premiums: [Uplift], stacks: [Stack]) -> Hourly {
   pricing.hourly(base, pricing.best_uplifts(base, counted, stacks))
 }
 
-// There's no average once a shift is unpriced, since the run will be refused.
-fn average_over(
-  name: Str,
-  stretches: [Stretch],
-  rates: Rates,
-  stacks: [Stack],
-  edit unpriced: Map<Int, Shift>,
-) -> WeeklyAverage? {
-  claim (result is not none) == unpriced.is_empty()
-  claim unpriced.is_empty()
-    == ((old unpriced).is_empty()
-      and not stretches.any(stretch => is_unrated(name, stretch, rates)))
-  claim if result is some(average) { average.is_mean_of(name, stretches, rates, stacks) }
+// The first day of each workweek that needs an average.
+pub fn weeks_needed(stretches: [Stretch], rules: Rules, period: Period) -> Set<Int> {
+  claim every week: Int {
+    result.has(week) == needs_average(stretches, rules, period, week)
+  }
 
-  var times = List<(Size, Hourly)>()
-  for at, stretch in stretches {
-    invariant unpriced.is_empty()
-      == ((old unpriced).is_empty()
-        and not stretches[..at].any(done => is_unrated(name, done, rates)))
-    invariant if unpriced.is_empty() {
-      times.sum(((minutes, _)) => minutes) == stretches[..at].sum(done => done.minutes)
-        and times.sum(((minutes, rate)) => i128(rate.units) * minutes)
-          == stretches[..at].sum(done => straight_hourly(name, done, rates, stacks) * done.minutes)
-    }
-
-    if rates.find(name, stretch.shift.department, stretch.day) is some(base) {
-      times.push((stretch.minutes, straight_rate(base, stretch.premiums, stacks)))
-    } else {
-      unpriced[stretch.shift.line] = stretch.shift
+  var weeks = Set<Int>()
+  if rules.overtime_rate is :own { return weeks }
+  for stretch in stretches {
+    if period.has(stretch.day) and stretch.overtime is not none {
+      _ = weeks.add(week_of(stretch.day, rules.thresholds.week_starts))
     }
   }
 
-  if not unpriced.is_empty() { return none }
+  weeks
+}
+
+fn average_over(rated: [(Stretch, Rate)], stacks: [Stack]) -> WeeklyAverage {
+  claim result.is_mean_at(rated, stacks)
+
+  times =
+    rated.map(((stretch, base)) => (stretch.minutes, straight_rate(base, stretch.premiums, stacks)))
   WeeklyAverage {
     minutes: times.sum(((minutes, _)) => minutes),
     straight_pay: pricing.pay_for_all(times),
@@ -63,48 +52,16 @@ fn average_over(
   }
 }
 
-// A shift that has no rate for some of an average's time goes in `unpriced`, by its line.
-pub fn by_week(
-  name: Str,
-  stretches: [Stretch],
-  rules: Rules,
-  rates: Rates,
-  period: Period,
-  edit unpriced: Map<Int, Shift>,
-) -> Averages {
-  claim if unpriced.is_empty() {
-    (old unpriced).is_empty() and are_averages_of(name, stretches, rules, rates, period, result)
-  }
-
-  spec is_spoiled =
-    stretches.any(stretch => spoils_average(name, stretches, rules, rates, period, stretch))
-  claim unpriced.is_empty() or not (old unpriced).is_empty() or is_spoiled
+// `rated` has all of the person's time in these workweeks, and may have more.
+pub fn by_week(rated: [(Stretch, Rate)], weeks: Set<Int>, rules: Rules) -> Averages {
+  claim are_means_at(rated, weeks, rules, result)
 
   var averages = Averages()
-  if rules.overtime_rate is :own { return averages }
-
-  weeks = stretches.group_by(stretch => week_of(stretch.day, rules.thresholds.week_starts))
-  for week, worked in weeks {
-    invariant unpriced.is_empty() or not (old unpriced).is_empty() or is_spoiled
-    invariant if unpriced.is_empty() {
-      (old unpriced).is_empty() and every done: Int {
-        averages.has(done)
-          == (not _rest.has(done) and needs_average(stretches, rules, period, done))
-      }
-    }
-
-    invariant every done, average in averages {
-      average.is_mean_of(name, in_week(stretches, rules, done), rates, rules.stacks)
-    }
-
-    prove identical(worked, in_week(stretches, rules, week))
-    if not worked.any(stretch => period.has(stretch.day) and stretch.overtime is not none) {
-      continue
-    }
-
-    if average_over(name, worked, rates, rules.stacks, edit unpriced) is some(average) {
-      averages[week] = average
-    }
+  if weeks.is_empty() { return averages }
+  worked_by_week =
+    rated.group_by(((stretch, _)) => week_of(stretch.day, rules.thresholds.week_starts))
+  for week, worked in worked_by_week {
+    if weeks.has(week) { averages[week] = average_over(worked, rules.stacks) }
   }
 
   averages

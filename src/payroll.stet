@@ -1,16 +1,17 @@
 // Works out a pay period: what each person is paid for each stretch of their time.
 import ./averages { Averages }
+import ./base_rates { are_rated, is_unrated }
 import ./calendar { Day, Period, Weekday, week_of }
 import ./invalid { Invalid }
 import ./names { Name }
 import ./overlaps { is_overlapping, overlap }
 import ./pay_lines { PayLine, Selection }
 import ./premiums { Holidays }
-import ./pricing { Average, Stack }
+import ./pricing { Rate, Stack }
 import ./rates { Rates }
 import ./rulebook { Rules }
 import ./shifts { Shift }
-import ./terms { Terms, is_price_of, terms_of }
+import ./terms { Terms, average_on, is_price_of, price }
 import ./timesheet { Scope, Stretch, Timesheet }
 
 part narrowing, specs/payroll, proofs/harms, proofs/payroll
@@ -67,39 +68,42 @@ fn Payroll.new(period: Period, take people: List<Person>, stacks: [Stack]) -> Pa
   Payroll { period, department: none, people, lines }
 }
 
-// A shift that has no rate for some of its time goes in `unpriced`, by its line.
-fn price(
-  name: Str,
-  stretches: [Stretch],
-  weekly: Averages,
-  inputs: Inputs,
-  period: Period,
-  edit unpriced: Map<Int, Shift>,
-) -> List<(Stretch, Terms)> {
-  claim if unpriced.is_empty() {
-    (old unpriced).is_empty() and is_priced(inputs, period, name, stretches, weekly, result)
+// It fails with all of this person's shifts that lack a rate.
+fn Person.new(name: Name, own: [Shift], inputs: Inputs, period: Period) -> Person {
+  proved require identical(own, inputs.shifts_of(name))
+
+  claim if fails { inputs.lacks_rate(period) }
+  claim if succeeds { result.name == name and result.is_right(inputs, period) }
+
+  rules = inputs.rules
+  built = timesheet.build(own, rules, inputs.holidays, period)
+  weeks = averages.weeks_needed(built.stretches, rules, period)
+  paid_or_averaged = built.stretches.filter(stretch => {
+    period.has(stretch.day) or weeks.has(week_of(stretch.day, rules.thresholds.week_starts))
+  })
+
+  prove identical(paid_or_averaged, averages.needing_rates(built.stretches, rules, period))
+  proof rate_is_lacking(inputs, period, name, built)
+  rated = base_rates.look_up(name, paid_or_averaged, inputs.rates)
+  weekly = averages.by_week(rated, weeks, rules)
+  proof averages.averages_of_rated(
+    name, built.stretches, rules, inputs.rates, period, rated, weeks, weekly,
+  )
+  spec looked_up = rated
+  priced = price(rated, weekly, rules, period)
+  proof priced_from_rated(inputs, period, name, built.stretches, weekly, looked_up, priced)
+  Person { name, is_complete: built.held.is_empty(), timesheet: built, averages: weekly, priced }
+}
+
+fn missing_rates(take unrated: List<Shift>) -> Invalid {
+  var in_order = unrated
+  in_order.sort_by(shift => shift.line)
+  in_order.dedup_by(shift => shift.line)
+  Invalid {
+    problems: in_order.map(shift => {
+      "line {shift.line}: {shift.person} has no rate for this shift in {shift.department}"
+    }),
   }
-
-  claim unpriced.is_empty()
-    or not (old unpriced).is_empty()
-    or stretches.any(stretch => has_no_rate(inputs, period, name, stretch))
-
-  var priced = List<(Stretch, Terms)>()
-  for at, stretch in stretches {
-    invariant if unpriced.is_empty() {
-      (old unpriced).is_empty() and is_priced(inputs, period, name, stretches[..at], weekly, priced)
-    }
-
-    if not period.has(stretch.day) { continue }
-    if inputs.rates.find(name, stretch.shift.department, stretch.day) is some(base) {
-      average = weekly.get(week_of(stretch.day, inputs.rules.thresholds.week_starts))?.rate
-      priced.push((stretch, terms_of(stretch, base, average, inputs.rules)))
-    } else {
-      unpriced[stretch.shift.line] = stretch.shift
-    }
-  }
-
-  priced
 }
 
 // It fails if a minute to be paid or averaged has no rate. The problems are about the shifts file.
@@ -135,48 +139,34 @@ pub fn work_out(inputs: Inputs, period: Period) -> Payroll {
     }
   }
 
-  var people = List<Person>(), unpriced = Map<Int, Shift>()
+  var people = List<Person>(), unrated = List<Shift>()
   by_person = inputs.shifts.group_by(shift => shift.person)
   prove every shift in inputs.shifts { by_person.has(shift.person) }
   prove every who: Text { by_person.has(who) or inputs.shifts_of(who).size == 0 }
   for name, own in by_person {
-    invariant unpriced.is_empty() or inputs.lacks_rate(period)
-    invariant if unpriced.is_empty() {
-      every person in people { person.is_right(inputs, period) }
-    }
-
-    invariant if unpriced.is_empty() {
-      every who: Text, department: Text? {
+    invariant every person in people { person.is_right(inputs, period) }
+    invariant if unrated.is_empty() {
+      (every who: Text, department: Text? {
         selected_minutes(Selection { person: who, department }, people)
           == if _rest.has(who) { 0 } else { inputs.minutes_due(period, who, department) }
-      }
+      })
+        and every who: Text {
+          is_incomplete(people, who) == (not _rest.has(who) and inputs.has_overlap(period, who))
+        }
+    } else {
+      inputs.lacks_rate(period)
     }
 
-    invariant every who: Text {
-      is_incomplete(people, who) == (not _rest.has(who) and inputs.has_overlap(period, who))
+    // The others are still worked out, so that one refusal lists every missing rate.
+    person = Person(name, own, inputs, period) catch missing {
+      unrated.extend(missing.shifts)
+      continue
     }
 
-    prove identical(own, inputs.shifts_of(name))
-    built = timesheet.build(own, inputs.rules, inputs.holidays, period)
-    proof held_if_overlapping(inputs, period, name, built)
-    proof rate_is_lacking(inputs, period, name, built)
-    weekly =
-      averages.by_week(name, built.stretches, inputs.rules, inputs.rates, period, edit unpriced)
-    priced = price(name, built.stretches, weekly, inputs, period, edit unpriced)
-    person = Person {
-      name,
-      is_complete: built.held.is_empty(),
-      timesheet: built,
-      averages: weekly,
-      priced,
-    }
-
-    prove if unpriced.is_empty() { person.is_right(inputs, period) }
+    proof complete_unless_overlapping(inputs, period, person)
     prove every department: Text? {
-      if unpriced.is_empty() {
-        Selection { person: name, department }.in_priced(name, person.priced)
-          == inputs.minutes_due(period, name, department)
-      }
+      Selection { person: name, department }.in_priced(name, person.priced)
+        == inputs.minutes_due(period, name, department)
     } by {
       priced_minutes(inputs, period, person, department)
     }
@@ -185,14 +175,7 @@ pub fn work_out(inputs: Inputs, period: Period) -> Payroll {
     people.push(person)
   }
 
-  if not unpriced.is_empty() {
-    problems = unpriced.values().sorted_by(shift => shift.line).map(shift => {
-      "line {shift.line}: {shift.person} has no rate for this shift in {shift.department}"
-    })
-
-    fail Invalid { problems }
-  }
-
+  if not unrated.is_empty() { fail missing_rates(unrated) }
   people.sort_by(person => person.name.lower_ascii())
   Payroll(period, people, inputs.rules.stacks)
 }

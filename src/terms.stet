@@ -1,4 +1,6 @@
 // Prices stretches of time, from their base rates, overtime and premiums.
+import ./averages { Averages }
+import ./calendar { Day, Period, week_of }
 import ./overtime { Rule }
 import ./pricing { Average, Hourly, Money, Rate, Stack, Uplift }
 import ./rulebook { Rules }
@@ -16,7 +18,7 @@ pub fn Terms.category(self) -> Category {
   if @overtime is not none { :overtime } else if @paid.is_empty() { :regular } else { :premium }
 }
 
-pub fn terms_of(stretch: Stretch, base: Rate, average: Average?, rules: Rules) -> Terms {
+fn terms_of(stretch: Stretch, base: Rate, average: Average?, rules: Rules) -> Terms {
   claim result.base == base and is_price_of(stretch, average, rules.stacks, result)
 
   // Time that's reported as regular is paid the base rate, and premium time is paid more.
@@ -55,6 +57,32 @@ pub fn terms_of(stretch: Stretch, base: Rate, average: Average?, rules: Rules) -
   }
 
   Terms { base, overtime: stretch.overtime?.rule, paid, hourly: pricing.hourly(base, paid) }
+}
+
+// Prices the time that's in the period. The rest of `rated` was there only to be averaged.
+pub fn price(
+  take rated: List<(Stretch, Rate)>,
+  weekly: Averages,
+  rules: Rules,
+  period: Period,
+) -> List<(Stretch, Terms)> {
+  claim identical(
+    result.map(((stretch, terms)) => (stretch, terms.base)),
+    rated.filter(((stretch, _)) => period.has(stretch.day)),
+  )
+  claim every (stretch, terms) in result {
+    is_price_of(stretch, average_on(stretch.day, rules, weekly), rules.stacks, terms)
+  }
+
+  var priced = List<(Stretch, Terms)>()
+  for (stretch, base) in take rated {
+    if not period.has(stretch.day) { continue }
+    average = weekly.get(week_of(stretch.day, rules.thresholds.week_starts))?.rate
+    terms = terms_of(stretch, base, average, rules)
+    priced.push((stretch, terms))
+  }
+
+  priced
 }
 
 // What this time would be paid if none of it were overtime.

@@ -59,12 +59,12 @@ proof fn overlaps_are_unpaid(inputs: Inputs, period: Period, person: Person) {
 proof fn rate_is_lacking(inputs: Inputs, period: Period, name: Str, built: Timesheet) {
   require built.is_right(inputs.shifts_of(name), inputs.rules, inputs.holidays, period)
 
-  claim if built.stretches.any(stretch => is_refused(inputs, period, name, built, stretch)) {
+  spec needed = averages.needing_rates(built.stretches, inputs.rules, period)
+  claim if needed.any(stretch => is_unrated(name, stretch, inputs.rates)) {
     inputs.lacks_rate(period)
   }
 
-  if built.stretches.first_where(stretch => is_refused(inputs, period, name, built, stretch))
-      is some(stretch) {
+  if needed.first_where(stretch => is_unrated(name, stretch, inputs.rates)) is some(stretch) {
     spec shift = stretch.shift
     prove inputs.rules.calendar.falls_in(
       range_list(shift.start, shift.end)[stretch.start - shift.start],
@@ -76,20 +76,43 @@ proof fn rate_is_lacking(inputs: Inputs, period: Period, name: Str, built: Times
   }
 }
 
-spec fn has_no_rate(inputs: Inputs, period: Period, name: Str, stretch: Stretch) -> Bool {
-  period.has(stretch.day)
-    and inputs.rates.is_rate_for(name, stretch.shift.department, stretch.day, none)
-}
-
-spec fn is_refused(
+proof fn priced_from_rated(
   inputs: Inputs,
   period: Period,
   name: Str,
-  built: Timesheet,
-  stretch: Stretch,
-) -> Bool {
-  has_no_rate(inputs, period, name, stretch)
-    or averages.spoils_average(name, built.stretches, inputs.rules, inputs.rates, period, stretch)
+  stretches: [Stretch],
+  weekly: Averages,
+  rated: [(Stretch, Rate)],
+  priced: [(Stretch, Terms)],
+) {
+  require are_rated(
+    name,
+    averages.needing_rates(stretches, inputs.rules, period),
+    inputs.rates,
+    rated,
+  )
+  require identical(
+    priced.map(((stretch, terms)) => (stretch, terms.base)),
+    rated.filter(((stretch, _)) => period.has(stretch.day)),
+  )
+  require every (stretch, terms) in priced {
+    is_price_of(stretch, average_on(stretch.day, inputs.rules, weekly), inputs.rules.stacks, terms)
+  }
+
+  claim is_priced(inputs, period, name, stretches, weekly, priced)
+
+  base_rates.part_is_rated(
+    name,
+    stretches,
+    inputs.rates,
+    rated,
+    stretch => averages.needs_rate(stretches, inputs.rules, period, stretch.day),
+    stretch => period.has(stretch.day),
+  )
+  prove identical(
+    priced.map(((stretch, _)) => stretch),
+    rated.filter(((stretch, _)) => period.has(stretch.day)).map(((stretch, _)) => stretch),
+  )
 }
 
 proof fn complete_unless_overlapping(inputs: Inputs, period: Period, person: Person) {

@@ -12,21 +12,14 @@ pub spec fn needs_average(stretches: [Stretch], rules: Rules, period: Period, we
   }
 }
 
-spec fn is_unrated(name: Str, stretch: Stretch, rates: Rates) -> Bool {
-  rates.is_rate_for(name, stretch.shift.department, stretch.day, none)
+// Whether a person's time on `day` is to be paid or averaged.
+pub spec fn needs_rate(stretches: [Stretch], rules: Rules, period: Period, day: Day) -> Bool {
+  period.has(day)
+    or needs_average(stretches, rules, period, week_of(day, rules.thresholds.week_starts))
 }
 
-// Whether `stretch`, which is one of `stretches`, belongs in an average and has no rate.
-pub spec fn spoils_average(
-  name: Str,
-  stretches: [Stretch],
-  rules: Rules,
-  rates: Rates,
-  period: Period,
-  stretch: Stretch,
-) -> Bool {
-  needs_average(stretches, rules, period, week_of(stretch.day, rules.thresholds.week_starts))
-    and is_unrated(name, stretch, rates)
+pub spec fn needing_rates(stretches: [Stretch], rules: Rules, period: Period) -> [Stretch] {
+  stretches.filter(stretch => needs_rate(stretches, rules, period, stretch.day))
 }
 
 // The best that the stretch could be paid with no overtime, and only the premiums that are counted.

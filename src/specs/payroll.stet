@@ -9,10 +9,6 @@ pub spec fn Inputs.shifts_of(self, name: Str) -> [Shift] {
   @shifts.filter(shift => shift.person == name)
 }
 
-spec fn average_on(day: Day, rules: Rules, weekly: Averages) -> Average? {
-  weekly.get(week_of(day, rules.thresholds.week_starts))?.rate
-}
-
 // Whether `priced` is the stretches that are in the period, each at its own rate and terms.
 spec fn is_priced(
   inputs: Inputs,

@@ -34,3 +34,7 @@ pub spec fn is_pay_without_overtime(
 
   is_nearest_cent(cents, exact)
 }
+
+pub spec fn average_on(day: Day, rules: Rules, weekly: Averages) -> Average? {
+  weekly.get(week_of(day, rules.thresholds.week_starts))?.rate
+}
