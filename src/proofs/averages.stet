@@ -91,8 +91,6 @@ pub proof fn averages_of_rated(
 
   prove every week: Int {
     if weeks.has(week) { averages.has(week) }
-  } by {
-    week_is_rated(name, stretches, rules, rates, period, rated, week)
   }
 
   prove every week, average in averages {

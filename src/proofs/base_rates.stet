@@ -18,18 +18,4 @@ pub proof fn part_is_rated(
     rates,
     rated.filter(((stretch, _)) => is_in_part(stretch)),
   )
-
-  narrower_filter(stretches, is_looked_up, is_in_part)
-  prove identical(
-    rated.filter(((stretch, _)) => is_in_part(stretch)).map(((stretch, _)) => stretch),
-    rated.map(((stretch, _)) => stretch).filter(is_in_part),
-  )
-}
-
-proof fn narrower_filter<T: Exact>(items: [T], wide: fn(T) -> Bool, narrow: fn(T) -> Bool) {
-  require every item in items { wide(item) or not narrow(item) }
-
-  claim identical(items.filter(wide).filter(narrow), items.filter(narrow))
-
-  if items.size > 0 { narrower_filter(items[..items.size - 1], wide, narrow) }
 }

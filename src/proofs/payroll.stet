@@ -109,10 +109,6 @@ proof fn priced_from_rated(
     stretch => averages.needs_rate(stretches, inputs.rules, period, stretch.day),
     stretch => period.has(stretch.day),
   )
-  prove identical(
-    priced.map(((stretch, _)) => stretch),
-    rated.filter(((stretch, _)) => period.has(stretch.day)).map(((stretch, _)) => stretch),
-  )
 }
 
 proof fn complete_unless_overlapping(inputs: Inputs, period: Period, person: Person) {
