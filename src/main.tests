@@ -50,6 +50,7 @@ test "a report that can't be written isn't a success" with scenarios {
 }
 
 const example = embed "../example/"
+const readme: Str = embed "../README.md"
 
 // It has every part of every format, so it's also the sample that gets damaged in a thorough run.
 test "the example in README.md" with scenarios {
@@ -60,5 +61,7 @@ test "the example in README.md" with scenarios {
     expect result.exit_code == 1
     expect result.stdout == read_file("report.txt")
     expect not result.stderr.contains("warning")
+    expect readme.contains("```text\n{result.stdout}```")
+    expect readme.contains("```text\n{result.stderr}```")
   })
 }
