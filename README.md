@@ -155,13 +155,13 @@ A warning goes to standard error, and doesn't change the exit code. There's one 
 
 ## One department's report
 `--department NAME` may be given once, with any format. The name is matched as those in the files are.
-The report then has just that department's paid time and held shifts, and the people who have either. Their
-rows and the totals add up only that time, and line numbers are still those of the shifts file.
+The report then has just that department's paid time and held shifts, and the people who have either.
+Their rows and the totals add up only that time, and line numbers are still those of the shifts file.
 
 - Each minute is paid as in the whole report, so overtime still counts work in every department.
 - The title ends with the department's name, and "Overtime by department" is left out.
 - "Weekly averages" has the workweeks whose overtime is shown. Each row is still the person's whole
-  workweek, so its hours and straight pay include their work in other departments. So it can give away
+  workweek, so its hours and straight pay include their work in other departments. That can give away
   a person's rate elsewhere.
 - The department and the totals are marked incomplete, and the exit code is 1, just when a person who's
   shown is incomplete. Their held shifts may be in another department, and then aren't listed.
